@@ -1,0 +1,64 @@
+// Works backward from the handover. `work` has an item for each day of work, in the order that it
+// has to be done, and a timetable gives each item its day.
+import ./jobs { Job }
+
+// Each job is on a day that its rota allows, after those before it and before the handover.
+spec fn is_timetable(days: [Int], work: [Job], handover: Int) -> Bool {
+  days.size == work.size
+    and every i in 0..work.size { work[i].rota.allows(days[i]) and days[i] < handover }
+    and every later in 0..work.size {
+      every i in 0..later { days[i] < days[later] }
+    }
+}
+
+// What it means to empty the house in time, however the days are picked.
+pub spec fn can_be_done(work: [Job], start: Int, handover: Int) -> Bool {
+  start <= handover and any days: List<Int> {
+    is_timetable(days, work, handover)
+      and every i in 0..work.size { start + work[i].notice <= days[i] }
+  }
+}
+
+// The timetable that leaves every job as late as it can be.
+pub fn latest_days(work: [Job], handover: Int) -> List<Int> {
+  claim is_timetable(result, work, handover)
+  claim every other: List<Int> {
+    if is_timetable(other, work, handover) {
+      every i in 0..work.size { other[i] <= result[i] }
+    }
+  }
+
+  last_job = work.last() else return []
+  last_day = last_job.rota.last_before(handover)
+  prove every other: List<Int> {
+    if is_timetable(other, work, handover) {
+      last_job.rota.allows(other[work.size - 1]) and other[work.size - 1] <= last_day
+    }
+  }
+
+  var days = latest_days(work[..work.size - 1], last_day)
+  prove every other: List<Int> {
+    if is_timetable(other, work, handover) {
+      is_timetable(other[..work.size - 1], work[..work.size - 1], last_day)
+    }
+  }
+
+  days.push(last_day)
+  days
+}
+
+// The last day on which the executor can give the go-ahead.
+pub fn latest_start(work: [Job], handover: Int) -> Int {
+  claim every start: Int { (start <= result) == can_be_done(work, start, handover) }
+
+  days = latest_days(work, handover)
+  var latest = handover
+  for at, job in work {
+    invariant latest <= handover and every i in 0..at { latest + work[i].notice <= days[i] }
+    invariant latest == handover or any i in 0..at { latest + work[i].notice == days[i] }
+
+    latest = min(latest, days[at] - job.notice)
+  }
+
+  latest
+}
