@@ -1,0 +1,28 @@
+// The facts, which no plan can change.
+import json { Json }
+import time
+
+// `loads` is how many lorries the contents would fill, and `value` is their worth in pounds.
+pub table HouseSize | phrase: Str      | loads: Size | value: Int {
+  cottage           | "a cottage"      | 1           | 7_000
+  family            | "a family house" | 2           | 16_000
+  large             | "a large house"  | 3           | 34_000
+}
+
+pub data House { size: HouseSize, has_narrow_lane: Bool, has_piano: Bool }
+
+// The limits catch a year that's half typed, and leave room to count back from any date.
+pub type PlanDate = time.Date where 2000 <= it.year <= 2999, "Give a year from 2000 to 2999."
+
+// `start` is the first day on which anything can be booked or done.
+pub data Estate { house: House, start: PlanDate, handover: PlanDate }
+pub Estate is Json
+
+pub fn Estate.start_day(self) -> Int { @start.day_number() }
+
+pub fn Estate.handover_day(self) -> Int { @handover.day_number() }
+
+// A lorry can't get down a narrow lane, and a van holds half as much.
+pub fn House.days_to_haul(self, loads: Size) -> Size {
+  if @has_narrow_lane { loads * 2 } else { loads }
+}
