@@ -1,5 +1,5 @@
 // What there is to settle, and the ways of settling it. A phrase is how an option reads in the
-// plan's paragraph.
+// plan's paragraph. An effect is what it adds to the prices, and like a commission is in percent.
 import json { Json }
 
 pub table Topic | label: Str {
@@ -12,41 +12,41 @@ pub table Topic | label: Str {
   leftovers     | "Leftovers"
 }
 
-pub table Venue | phrase: Str {
-  all_comers    | "on site to all comers"
-  invited       | "on site by invitation"
-  online        | "online"
-  saleroom      | "at the saleroom"
+pub table Venue | phrase: Str             | effect: Int | commission: Int {
+  all_comers    | "on site to all comers" | 10          | 15
+  invited       | "on site by invitation" | -5          | 15
+  online        | "online"                | 0           | 12
+  saleroom      | "at the saleroom"       | 5           | 20
 }
 
-pub table Catalogue | phrase: Str {
-  roomfuls          | "by the roomful"
-  lots              | "lot by lot"
-  researched        | "with full research"
+pub table Catalogue | phrase: Str          | effect: Int {
+  roomfuls          | "by the roomful"     | -25
+  lots              | "lot by lot"         | 0
+  researched        | "with full research" | 15
 }
 
-pub table Preview | phrase: Str {
-  unseen          | "no preview"
-  private         | "private previews"
-  open            | "an open preview"
+pub table Preview | phrase: Str        | effect: Int {
+  unseen          | "no preview"       | -10
+  private         | "private previews" | 0
+  open            | "an open preview"  | 4
 }
 
-pub table Reserves | phrase: Str {
-  unreserved       | "no reserves"
-  few              | "a few reserves"
-  throughout       | "reserves throughout"
+pub table Reserves | phrase: Str           | effect: Int {
+  unreserved       | "no reserves"         | 0
+  few              | "a few reserves"      | 6
+  throughout       | "reserves throughout" | 11
 }
 
-pub table Pickup | phrase: Str {
-  one_day        | "collect in one day"
-  slots          | "collect in timed slots"
-  delivery       | "take delivery"
+pub table Pickup | phrase: Str              | effect: Int {
+  one_day        | "collect in one day"     | -3
+  slots          | "collect in timed slots" | 0
+  delivery       | "take delivery"          | 7
 }
 
-pub table Piano | phrase: Str {
-  sold          | "sells with the rest"
-  specialist    | "goes to a specialist"
-  kept          | "stays in the family"
+pub table Piano | phrase: Str            | price: Int {
+  sold          | "sells with the rest"  | 900
+  specialist    | "goes to a specialist" | 2_400
+  kept          | "stays in the family"  | 0
 }
 
 pub table Leftovers | phrase: Str {
