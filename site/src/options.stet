@@ -103,3 +103,11 @@ pub fn Topic.options(self) -> List<Option> {
     :leftovers => Leftovers.all.map(it => Option.leftovers(it))
   }
 }
+
+pub fn choice_for(choices: [Option], topic: Topic) -> Option? {
+  choices.first_where(choice => choice.topic() == topic)
+}
+
+pub fn choices_besides(choices: [Option], topic: Topic) -> List<Option> {
+  choices.filter(choice => choice.topic() != topic)
+}
