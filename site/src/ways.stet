@@ -35,3 +35,10 @@ pub fn Ways.is_available(self, option: Option, choices: [Option]) -> Bool {
   others = choices_besides(choices, option.topic())
   @plans.any(plan => plan.has(option) and plan.has_all(others))
 }
+
+// For a single question, this is quicker than finding all the ways.
+pub fn can_keep(choices: [Option], estate: Estate) -> Bool {
+  claim result == any plan: Plan { works(plan, estate) and plan.has_all(choices) }
+
+  all_plans().any(plan => plan.has_all(choices) and works(plan, estate))
+}

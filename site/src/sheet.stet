@@ -1,0 +1,82 @@
+// All that's been written down at the kitchen table. Only the functions here can change a choice.
+import json { Json }
+import time
+import ./days { Rota }
+import ./estate { Estate, House }
+import ./options { Option, Topic, choices_besides }
+import ./plans { Plan }
+import ./ways { can_keep }
+import ./work { works }
+
+pub type Sheet { pub name: Text, pub estate: Estate, pub readonly choices: List<Option> = [] }
+  // allow(slow-guard): the page saves at most seven choices.
+  claim every a in @choices {
+    every b in @choices { a == b or a.topic() != b.topic() }
+  }
+
+pub Sheet is Json
+
+// The choices that someone has agreed to give up, and what they get for them.
+pub data Trade { gives: List<Option>, takes: List<Option> }
+
+// The keys go on the first Friday that's at least four weeks off.
+pub fn sample_sheet(today: time.Date) -> Sheet {
+  house = House { size: :family, has_narrow_lane: true, has_piano: true }
+  handover = time.Date.from_day_number(Rota.fridays.last_before(today.day_number() + 35))
+  Sheet { name: "Glebe House", estate: Estate { house, start: today, handover } }
+}
+
+// Returns false, and changes nothing, if no plan would be left that empties the house in time.
+pub fn Sheet.accept(edit self, trade: Trade) -> Bool {
+  claim result == any plan: Plan {
+    works(plan, @estate)
+      and plan.has_all(trade.takes)
+      and every choice in old @choices { trade.gives.has(choice) or plan.has(choice) }
+  }
+
+  claim if not result { identical(self, old self) }
+  claim @estate == old @estate
+  claim every choice in old @choices { @choices.has(choice) or trade.gives.has(choice) }
+  claim every choice in @choices { (old @choices).has(choice) or trade.takes.has(choice) }
+  claim if result {
+    every option in trade.takes { @choices.has(option) }
+  }
+
+  // Choosing never leads into a dead end.
+  claim if result {
+    any plan: Plan { works(plan, @estate) and plan.has_all(@choices) }
+  }
+
+  kept = @choices.filter(choice => not trade.gives.has(choice) and not trade.takes.has(choice))
+  after = kept + trade.takes
+  if not can_keep(after, @estate) { return false }
+  @choices = after
+  true
+}
+
+pub fn Sheet.reopen(edit self, topic: Topic) {
+  claim every option: Option {
+    @choices.has(option) == ((old @choices).has(option) and option.topic() != topic)
+  }
+
+  @choices = choices_besides(@choices, topic)
+}
+
+pub fn Sheet.reopen_all(edit self) { @choices = [] }
+
+// A choice about a piano that has been taken out of the house is kept, but has no effect.
+pub fn Sheet.topics(self) -> List<Topic> {
+  Topic.all.filter(topic => topic != :piano or @estate.house.has_piano)
+}
+
+pub fn Sheet.open_topics(self) -> List<Topic> {
+  @topics().filter(topic => not @choices.any(choice => choice.topic() == topic))
+}
+
+pub fn Sheet.can_print(self) -> Bool {
+  claim result
+    == (@open_topics().is_empty()
+      and any plan: Plan { works(plan, @estate) and plan.has_all(@choices) })
+
+  @open_topics().is_empty() and can_keep(@choices, @estate)
+}
