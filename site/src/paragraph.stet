@@ -1,0 +1,85 @@
+// The plan, as a paragraph. An open topic shows all its options, as a form does that says "delete
+// as applicable", and a settled one shows just its choice.
+import widgets/menus
+import ./notes { note_on }
+import ./options { Option, Topic, choice_for }
+import ./planner
+
+pub view Paragraph() {
+  <div class="paragraph" role="group" aria-label="The plan">
+    "We sell " <Blank topic={:venue} ending=","/>
+    " catalogued " <Blank topic={:catalogue} ending=","/>
+    " with " <Blank topic={:preview}/>
+    " and " <Blank topic={:reserves} ending="."/>
+    " Buyers " <Blank topic={:pickup} ending="."/>
+    if planner.estate.house.has_piano {
+      " The piano " <Blank topic={:piano} ending=","/> " and what’s left goes "
+    } else {
+      " What’s left goes "
+    }
+    <Blank topic={:leftovers} ending="."/>
+  </div>
+}
+
+// `ending` is the punctuation that follows, which has to stay on the last phrase's line.
+view Blank(topic: Topic, ending: Str = "") {
+  <span class="blank topic-{topic.name}" role="group" aria-label={topic.label}>
+    if choice_for(planner.choices, topic) is some(choice) {
+      <span class="unbroken"><Settled choice={choice}/>{ending}</span>
+    } else {
+      offered = topic.options()
+      for i, option in offered key i {
+        is_last = i == offered.size - 1
+        <span class="unbroken">
+          <Offered option={option}/>
+          if is_last { {ending} } else { <span class="stroke" aria-hidden="true">" /"</span> }
+        </span>
+        if not is_last { " " }
+      }
+    }
+  </span>
+}
+
+view Offered(option: Option) {
+  live is_available = planner.possible.is_available(option, planner.choices)
+
+  <button
+    class="plain phrase offered"
+    class.struck={not @is_available}
+    aria-description={if @is_available { none } else { "Ruled out. Press to see why." }}
+    data-tip={note_on(option)}
+    on.click={
+      // The paragraph closes up after a choice, so a second click would land on another phrase.
+      if event.click_count > 1 { return }
+      planner.touch(option)
+      Window.focus("choice-{option.topic().name}")
+    }
+  >
+    {option.phrase()}
+  </button>
+}
+
+view Settled(choice: Option) {
+  live topic = choice.topic()
+
+  <menus.Select id="choice-{@topic.name}" class="plain phrase settled" popup_label={@topic.label}>
+    view label() { {choice.phrase()} }
+    for i, option in @topic.options() key i {
+      is_available = planner.possible.is_available(option, planner.choices)
+      <menus.Option selected={option == choice} on.click={planner.touch(option)}>
+        <span class="alternative">
+          <strong class.struck={not is_available}>{option.phrase()}</strong>
+          <small>
+            if is_available { {note_on(option)} } else { "Ruled out. Touch it to see why." }
+          </small>
+        </span>
+      </menus.Option>
+    }
+    <menus.Option selected={false} on.click={reopen(@topic)}>"Leave this open"</menus.Option>
+  </menus.Select>
+}
+
+fn reopen(topic: Topic) {
+  planner.reopen(topic)
+  Window.focus_match(".blank.topic-{topic.name} .phrase", 0)
+}

@@ -1,0 +1,21 @@
+// What the page tests share. A test's clock starts on Monday 1 March 2027.
+import test_tabs { BrowserTab, css }
+
+pub const online_phrases: List<Text> = [
+  "online", "lot by lot", "private previews", "a few reserves", "collect in timed slots",
+  "sells with the rest", "to a clearance firm",
+]
+
+pub fn choose_online_plan(tab: BrowserTab) {
+  for phrase in online_phrases { tab.click(phrase) }
+}
+
+// Opens a settled phrase, and touches another of its options.
+pub fn change(tab: BrowserTab, from: Str, to: Str) {
+  tab.click(css(".settled", text: from))
+  tab.click(css("[role=option]", showing: to))
+}
+
+pub fn chosen(tab: BrowserTab) -> List<Text> { tab.texts(css(".settled")) }
+
+pub fn struck(tab: BrowserTab) -> List<Text> { tab.texts(css(".paragraph .struck")) }

@@ -1,0 +1,39 @@
+.paragraph { font: 400 clamp(1.2rem, 2vw, 1.5rem) / 1.7 var(--serif) }
+.unbroken { white-space: nowrap }
+.stroke { color: var(--pencil); opacity: 0.5 }
+
+/* A button that reads as part of its sentence. */
+.phrase {
+  display: inline;
+  width: auto;
+  min-height: 0;
+  padding: 0;
+  border: 0;
+  border-radius: 2px;
+  background: none;
+  box-shadow: none;
+  color: var(--topic, inherit);
+  font: inherit;
+  letter-spacing: inherit;
+  vertical-align: baseline;
+  cursor: pointer;
+  text-decoration: underline dotted 1px;
+  text-underline-offset: 0.22em;
+  transition: color 0.25s;
+}
+
+.phrase::after { content: none }
+.phrase:hover { background: var(--wash) }
+.offered { font-style: italic }
+.settled { text-decoration: underline solid 2px }
+
+.struck {
+  color: var(--pencil);
+  text-decoration: line-through solid 1px var(--ink);
+}
+
+.floating-panel { font: 400 0.9rem / 1.4 var(--font-sans); letter-spacing: 0; white-space: normal }
+.alternative { display: grid; max-width: 20rem; gap: 0.1rem; padding-block: 0.25rem; white-space: normal; text-align: start }
+.alternative strong { font: 400 1.2rem var(--serif) }
+.alternative strong:not(.struck) { color: var(--topic) }
+.alternative small { color: var(--pencil) }
