@@ -8,7 +8,7 @@ pub fn note_on(option: Option) -> Text {
     :venue(:invited) =>
       "A quiet day’s sale to dealers and neighbours. It’s quick, but fewer people bid."
     :venue(:online) => "A week of bidding that closes on a Sunday, for the lowest commission."
-    :venue(:saleroom) => "Everything is carted away first, so the sale itself can come after the handover. The commission is highest."
+    :venue(:saleroom) => "Everything is carted away first, so the sale itself can come after the handover. Everyday things fetch less there."
     :catalogue(:roomfuls) =>
       "Job lots, with no photographs. It’s quick, and good things go cheaply."
     :catalogue(:lots) => "A line and a photograph for every lot."

@@ -14,9 +14,9 @@ pub table Topic | label: Str {
 
 pub table Venue | phrase: Str             | effect: Int | commission: Int {
   all_comers    | "on site to all comers" | 10          | 15
-  invited       | "on site by invitation" | -5          | 15
+  invited       | "on site by invitation" | -2          | 15
   online        | "online"                | 0           | 12
-  saleroom      | "at the saleroom"       | 5           | 20
+  saleroom      | "at the saleroom"       | -15         | 20
 }
 
 pub table Catalogue | phrase: Str          | effect: Int {
