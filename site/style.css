@@ -1,5 +1,6 @@
 @import "stet/look";
 @import "./styles/paragraph.css";
+@import "./styles/dialogs.css";
 
 @palette { color: #2f5d50; gray: warm; buttons: ink }
 
@@ -30,3 +31,5 @@ html, body { background: var(--paper); color: var(--ink) }
 .page { max-width: 78rem; margin: 0 auto; padding: 0 clamp(1rem, 4vw, 3rem) 3rem }
 
 h1 { font: 400 clamp(1.7rem, 3.4vw, 2.6rem) / 1.2 var(--serif); letter-spacing: -0.01em; overflow-wrap: anywhere }
+
+h3, .topic-label { font: 600 0.72rem / 1.4 var(--font-sans); letter-spacing: 0.09em; text-transform: uppercase; color: var(--pencil) }

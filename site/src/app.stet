@@ -1,6 +1,7 @@
 // A planner for selling the contents of a house, which works back from the day it has to be empty.
 import widgets/tooltips
 import ./days
+import ./explanation { Explanation }
 import ./paragraph { Paragraph }
 import ./planner
 
@@ -12,6 +13,7 @@ view Page() {
       </h1>
       <Paragraph/>
     </main>
+    if planner.asking_about is some(option) { <Explanation option={option}/> }
     <tooltips.Tooltips/>
   </div>
 }

@@ -52,7 +52,7 @@ view Offered(option: Option) {
       // The paragraph closes up after a choice, so a second click would land on another phrase.
       if event.click_count > 1 { return }
       planner.touch(option)
-      Window.focus("choice-{option.topic().name}")
+      if planner.choices.has(option) { Window.focus("choice-{option.topic().name}") }
     }
   >
     {option.phrase()}

@@ -1,0 +1,56 @@
+import test_tabs { css, open_tab }
+import ./steps { change, choose_online_plan, chosen, online_phrases }
+
+with test_tabs
+
+test "an option that the lane rules out has no trade" {
+  tab = open_tab("/")
+  tab.click("on site to all comers")
+  expect tab.texts(css(".reason")) == [
+    "A sale to all comers draws a crowd, and the narrow lane can’t take one.",
+    "No other choice can make up for that.",
+  ]
+  expect tab.count(css(".trades li")) == 0 and chosen(tab).is_empty()
+}
+
+test "a trade names every choice that has to give, and changes just those" {
+  tab = open_tab("/")
+  choose_online_plan(tab)
+  change(tab, "lot by lot", "by the roomful")
+  expect tab.texts(css(".trades p"))
+    == ["Sale online → on site by invitation", "Reserves a few reserves → no reserves"]
+
+  // The sales are 73% of £16,000, plus £900. Then 15% comes off, and £2,700 of fees.
+  expect tab.texts(css(".trades small")) == ["Leaves up to £7,993 for the estate."]
+  tab.click("Agree: on site by invitation, no reserves")
+  expect chosen(tab) == [
+    "on site by invitation", "by the roomful", "private previews", "no reserves",
+    "collect in timed slots", "sells with the rest", "to a clearance firm",
+  ]
+  expect tab.count(css("dialog")) == 0
+}
+
+test "declining leaves the plan as it was" {
+  tab = open_tab("/")
+  choose_online_plan(tab)
+  before = tab.stored(:local, "sheet")
+  change(tab, "to a clearance firm", "to relatives")
+  expect tab.count(css("dialog")) == 1
+  if each(true, false) { tab.press("escape") } else { tab.click("Leave the plan as it is") }
+  expect tab.count(css("dialog")) == 0
+  expect chosen(tab) == online_phrases and tab.stored(:local, "sheet") == before
+}
+
+test "an option that's only short of time can be had by waiting" {
+  tab = open_tab("/")
+  choose_online_plan(tab)
+  change(tab, "to a clearance firm", "to relatives")
+
+  // Relatives need 21, 27 and 28 March, which pushes the close of bidding back two Sundays.
+  expect tab.texts(css(".reason")) == [
+    "There’s more work than time. Counting back from the handover, we’d have to begin by Friday 19 February, 10 days before we can.",
+  ]
+  tab.click("Agree: hand over on Sunday 11 April")
+  expect tab.texts(css("h1")) == ["Glebe House must be empty by Sunday 11 April."]
+  expect chosen(tab) == online_phrases[..6] + ["to relatives"]
+}

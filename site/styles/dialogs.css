@@ -1,0 +1,14 @@
+dialog { width: min(37rem, 94vw); max-width: none; background: var(--paper); color: var(--ink) }
+dialog h2 { font: 400 1.65rem / 1.2 var(--serif); outline: none }
+dialog footer { background: var(--paper) }
+
+.reason { font: 400 1.15rem / 1.45 var(--serif) }
+.bargain h3 { margin-top: 1.4rem }
+
+.trades { margin: 0.4rem 0 0; padding: 0; border-bottom: 1px solid var(--rule); list-style: none; outline: none }
+.trades li { display: flex; align-items: center; justify-content: space-between; gap: 1rem; margin: 0; padding: 0.65rem 0; border-top: 1px solid var(--rule) }
+.trades p { margin: 0; font: 400 1.1rem / 1.45 var(--serif) }
+.trades .topic-label { margin-right: 0.4rem }
+.trades del, .trades small { color: var(--pencil); background: none }
+.trades ins { color: var(--topic); background: none; text-decoration: none; white-space: nowrap }
+.trades button { flex: none }
