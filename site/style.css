@@ -1,5 +1,6 @@
 @import "stet/look";
 @import "./styles/paragraph.css";
+@import "./styles/costs.css";
 @import "./styles/dialogs.css";
 
 @palette { color: #2f5d50; gray: warm; buttons: ink }
@@ -32,4 +33,11 @@ html, body { background: var(--paper); color: var(--ink) }
 
 h1 { font: 400 clamp(1.7rem, 3.4vw, 2.6rem) / 1.2 var(--serif); letter-spacing: -0.01em; overflow-wrap: anywhere }
 
-h3, .topic-label { font: 600 0.72rem / 1.4 var(--font-sans); letter-spacing: 0.09em; text-transform: uppercase; color: var(--pencil) }
+.sheet h2, h3, .topic-label, .proceeds dt { font: 600 0.72rem / 1.4 var(--font-sans); letter-spacing: 0.09em; text-transform: uppercase; color: var(--pencil) }
+
+.sheet { display: grid; grid-template-columns: minmax(0, 1fr) 17.5rem; gap: 1.4rem 3rem; align-items: start }
+.sheet > :first-child { grid-column: 1 / -1 }
+
+@media screen and (max-width: 58rem) {
+  .sheet { grid-template-columns: minmax(0, 1fr) }
+}

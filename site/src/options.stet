@@ -2,14 +2,14 @@
 // plan's paragraph. An effect is what it adds to the prices, and like a commission is in percent.
 import json { Json }
 
-pub table Topic | label: Str {
-  venue         | "Sale"
-  catalogue     | "Catalogue"
-  preview       | "Preview"
-  reserves      | "Reserves"
-  pickup        | "Pickup"
-  piano         | "Piano"
-  leftovers     | "Leftovers"
+pub table Topic | label: Str  | expense: Str {
+  venue         | "Sale"      | "Sale and carting"
+  catalogue     | "Catalogue" | "Cataloguing"
+  preview       | "Preview"   | "Previews"
+  reserves      | "Reserves"  | "Hauling unsold lots"
+  pickup        | "Pickup"    | "Pickup"
+  piano         | "Piano"     | "Piano movers"
+  leftovers     | "Leftovers" | "Leftovers"
 }
 
 pub table Venue | phrase: Str             | effect: Int | commission: Int {

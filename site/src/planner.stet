@@ -4,6 +4,7 @@ import storage
 import time
 import ./estate { PlanDate }
 import ./options { Option, Topic }
+import ./outlook { outlook_for }
 import ./sheet { Sheet, Trade, sample_sheet }
 import ./ways { Ways }
 
@@ -18,6 +19,7 @@ pub live current = @saved.value
 pub live estate = @current.estate
 pub live choices = @current.choices
 pub live possible = Ways(@estate)
+pub live prospects = outlook_for(@choices, @possible)
 
 fn local_today() -> time.Date { locale.local_date(Clock.now()) else time.date(Clock.now()) }
 

@@ -1,0 +1,26 @@
+import test_tabs { css, open_tab }
+import ./steps { change, choose_online_plan }
+
+with test_tabs
+
+test "a complete plan has exact costs" {
+  tab = open_tab("/")
+  choose_online_plan(tab)
+  expect tab.texts(css(".costs tbody tr")) == [
+    "Commission £2,143", "Sale and carting £300", "Cataloguing £720", "Previews £270",
+    "Hauling unsold lots £480", "Pickup £360", "Piano movers £380", "Leftovers £680",
+  ]
+  expect tab.texts(css(".costs dl div"))
+    == ["Costs in all £5,333", "Expected sales £17,860", "Left for the estate £12,527"]
+}
+
+test "an open topic gives a range" {
+  tab = open_tab("/")
+  choose_online_plan(tab)
+  change(tab, "sells with the rest", "Leave this open")
+
+  // Keeping the piano loses £900 of sales. There's no time for the specialist, who isn't counted.
+  expect tab.texts(css(".costs tbody tr")).has("Piano movers £380")
+  expect tab.texts(css(".costs dd"))
+    == ["£5,225 – £5,333", "£16,960 – £17,860", "£11,735 – £12,527"]
+}
