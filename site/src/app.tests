@@ -5,7 +5,7 @@ with test_tabs
 
 test "at first, only the narrow lane rules anything out" {
   tab = open_tab("/")
-  expect tab.texts(css("h1")) == ["Glebe House must be empty by Friday 2 April."]
+  expect tab.texts(css(".headline")) == ["Glebe House must be empty by Friday 2 April."]
   expect tab.count(css(".offered")) == 22
   expect struck(tab) == ["on site to all comers"]
 }

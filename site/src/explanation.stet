@@ -1,4 +1,4 @@
-// Says why an option is struck through, and offers the trades that would make room for it.
+// Says why an option is struck through or the choices clash, and offers the trades that would help.
 import widgets/dialog
 import ./days
 import ./money { estimate, pounds }
@@ -12,12 +12,20 @@ import ./trades { given_up, trades_for }
 
 const trades_at_first = 3
 
-pub view Explanation(option: Option) {
-  live others = choices_besides(planner.choices, option.topic())
-
-  <Bargain title="Why not “{option.phrase()}”?" wanted={[option]} others={@others}>
-    <p class="muted">{note_on(option)}</p>
-  </Bargain>
+pub view Explanation(question: planner.Question) {
+  match question {
+    :why_not(option) => {
+      others = choices_besides(planner.choices, option.topic())
+      <Bargain title="Why not “{option.phrase()}”?" wanted={[option]} others={others}>
+        {note_on(option)}
+      </Bargain>
+    }
+    :clash => {
+      <Bargain title="What has to give?" wanted={[]} others={planner.choices}>
+        "Nothing changes until you agree to it."
+      </Bargain>
+    }
+  }
 }
 
 // `others` are the choices that may have to give, to make room for what's `wanted`.
@@ -30,7 +38,7 @@ view Bargain(title: Str, wanted: List<Option>, others: List<Option>, children: v
 
   <dialog.AlertDialog class="bargain" aria-labelledby="bargain-title" on.close={planner.decline()}>
     <h2 id="bargain-title" tabindex="-1" autofocus>{title}</h2>
-    children()
+    <p class="muted">children()</p>
     for reason in @reasons { <p class="reason">{reason}</p> }
     if @trades.is_empty() {
       <p class="reason">"No other choice can make up for that."</p>

@@ -51,6 +51,6 @@ test "an option that's only short of time can be had by waiting" {
     "There’s more work than time. Counting back from the handover, we’d have to begin by Friday 19 February, 10 days before we can.",
   ]
   tab.click("Agree: hand over on Sunday 11 April")
-  expect tab.texts(css("h1")) == ["Glebe House must be empty by Sunday 11 April."]
+  expect tab.texts(css(".headline")) == ["Glebe House must be empty by Sunday 11 April."]
   expect chosen(tab) == online_phrases[..6] + ["to relatives"]
 }

@@ -61,8 +61,15 @@ view Offered(option: Option) {
 
 view Settled(choice: Option) {
   live topic = choice.topic()
+  live is_clashing = planner.clashes.has(choice)
 
-  <menus.Select id="choice-{@topic.name}" class="plain phrase settled" popup_label={@topic.label}>
+  <menus.Select
+    id="choice-{@topic.name}"
+    class="plain phrase settled"
+    class.clashing={@is_clashing}
+    aria-description={if @is_clashing { "This choice clashes." } else { none }}
+    popup_label={@topic.label}
+  >
     view label() { {choice.phrase()} }
     for i, option in @topic.options() key i {
       is_available = planner.possible.is_available(option, planner.choices)

@@ -2,16 +2,19 @@
 import locale
 import storage
 import time
-import ./estate { PlanDate }
+import ./estate { House, PlanDate }
 import ./options { Option, Topic }
 import ./outlook { outlook_for }
 import ./sheet { Sheet, Trade, sample_sheet }
+import ./trades { clashing }
 import ./ways { Ways }
 
 pub var today = local_today()
 
-// The struck-through option that's being explained.
-pub var asking_about: Option? = none
+pub type Question = why_not(Option) | clash
+
+// What the page is explaining. Asking changes nothing on the sheet.
+pub var question: Question? = none
 
 live saved = storage.slot("sheet", sample_sheet(@today))
 
@@ -21,7 +24,18 @@ pub live choices = @current.choices
 pub live possible = Ways(@estate)
 pub live prospects = outlook_for(@choices, @possible)
 
+pub live clashes =
+  clashing(@choices, @possible).filter(choice => @current.topics().has(choice.topic()))
+
 fn local_today() -> time.Date { locale.local_date(Clock.now()) else time.date(Clock.now()) }
+
+// A page may be left open overnight.
+task follow_the_date {
+  loop {
+    await sleep(1m)
+    @today = local_today()
+  }
+}
 
 // Picking an option is agreeing to give up the one on its own topic, and no other.
 fn swap_for(wanted: [Option]) -> Trade {
@@ -31,14 +45,16 @@ fn swap_for(wanted: [Option]) -> Trade {
 
 pub fn touch(option: Option) {
   trade = swap_for([option])
-  if not @saved.change(it => it.accept(trade)) { @asking_about = option }
+  if not @saved.change(it => it.accept(trade)) { @question = :why_not(option) }
 }
 
 pub fn agree(trade: Trade) {
-  if @saved.change(it => it.accept(trade)) { @asking_about = none }
+  if @saved.change(it => it.accept(trade)) { @question = none }
 }
 
-pub fn decline() { @asking_about = none }
+pub fn ask_about_clash() { @question = :clash }
+
+pub fn decline() { @question = none }
 
 pub fn reopen(topic: Topic) { @saved.change(it => it.reopen(topic)) }
 
@@ -50,5 +66,13 @@ pub fn agree_to_wait(handover: PlanDate, wanted: [Option]) {
     if later.accept(trade) { it = later }
   })
 
-  @asking_about = none
+  @question = none
+}
+
+pub fn move_handover(date: PlanDate) { @saved.change(it => it.estate.handover = date) }
+
+pub fn move_start(date: PlanDate) { @saved.change(it => it.estate.start = date) }
+
+pub fn describe_house(name: Str, house: House) {
+  @saved.change(it => (it.name, it.estate.house) = (name, house))
 }

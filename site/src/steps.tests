@@ -19,3 +19,20 @@ pub fn change(tab: BrowserTab, from: Str, to: Str) {
 pub fn chosen(tab: BrowserTab) -> List<Text> { tab.texts(css(".settled")) }
 
 pub fn struck(tab: BrowserTab) -> List<Text> { tab.texts(css(".paragraph .struck")) }
+
+pub fn marked(tab: BrowserTab) -> List<Text> { tab.texts(css(".clashing")) }
+
+pub fn move_handover(tab: BrowserTab, date: Str) {
+  tab.click(css(".headline .phrase"))
+  tab.type("The keys are handed over on", date)
+  tab.click("Set the day")
+}
+
+// Ticks or unticks a fact about the house.
+pub fn toggle_fact(tab: BrowserTab, fact: Str) {
+  tab.click(css(".house"))
+  tab.click(fact)
+  tab.click("Save")
+}
+
+pub fn standing(tab: BrowserTab) -> Text { tab.texts(css(".standing p")).join("") }

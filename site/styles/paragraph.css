@@ -37,3 +37,19 @@
 .alternative strong { font: 400 1.2rem var(--serif) }
 .alternative strong:not(.struck) { color: var(--topic) }
 .alternative small { color: var(--pencil) }
+
+.clashing {
+  background: color-mix(in srgb, var(--red) 9%, transparent);
+  color: var(--red);
+  text-decoration: underline wavy 1.5px;
+}
+
+.particulars { margin-top: 0.4rem; color: var(--pencil); font: 400 1.15rem / 1.5 var(--serif) }
+.house { white-space: normal; text-align: start }
+.stale { margin-top: 0.4rem; color: var(--red) }
+
+/* It keeps its height, so that the timeline stays under the finger that's dragging it. */
+.standing { display: flex; align-items: center; justify-content: space-between; gap: 1rem; min-height: 3.6rem; border-block: 1px solid var(--rule) }
+.standing p { margin: 0; font: italic 400 1.1rem / 1.25 var(--serif) }
+.standing button { flex: none }
+.standing.alarming { border-color: var(--red); color: var(--red) }

@@ -1,0 +1,98 @@
+// The facts that head the sheet. Each is a phrase that opens a small form, so nothing that's half
+// typed reaches the plan.
+import widgets/menus
+import ./days
+import ./estate { House, HouseSize, PlanDate }
+import ./planner
+
+pub view Facts() {
+  <div class="facts">
+    <div class="headline" role="heading" aria-level="1">
+      "{planner.current.name} must be empty by "
+      <DatePhrase
+        date={planner.estate.handover}
+        meaning="The keys are handed over on"
+        on.pick={planner.move_handover(value)}
+      />
+    </div>
+    <div class="particulars">
+      "It’s "
+      <menus.Popover class="plain phrase house" popup_label="The house">
+        view label() { {describe(planner.estate.house)} }
+        <HouseForm/>
+      </menus.Popover>
+      " and we can begin on "
+      <DatePhrase
+        date={planner.estate.start}
+        meaning="Work can begin on"
+        on.pick={planner.move_start(value)}
+      />
+    </div>
+    if planner.estate.start < planner.today {
+      <p class="stale">
+        "That day has passed, and the plan still counts from it. "
+        <button class="link" on.click={planner.move_start(planner.today)}>
+          "Count from today"
+        </button>
+      </p>
+    }
+  </div>
+}
+
+fn describe(house: House) -> Text {
+  road = if house.has_narrow_lane { "down a narrow lane" } else { "on a wide road" }
+  piano = if house.has_piano { "a piano" } else { "no piano" }
+  "{house.size.phrase} with {piano} {road}"
+}
+
+view DatePhrase(date: PlanDate, meaning: Str, on.pick: PlanDate) {
+  <span class="unbroken">
+    <menus.Popover class="plain phrase" popup_label="Change the day">
+      view label() {
+        {days.long_name(date.day_number())}
+        if date.year != planner.today.year { " {date.year}" }
+      }
+      <DateForm date={date} meaning={meaning} on.pick={on.pick(value)}/>
+    </menus.Popover>
+    "."
+  </span>
+}
+
+view DateForm(date: PlanDate, meaning: Str, on.pick: PlanDate) {
+  var draft: PlanDate? = date
+
+  fn submit() {
+    on.pick(@draft else return)
+    menus.close_popover()
+  }
+
+  <form on.submit={submit()}>
+    <label>{meaning} <input type="date" required value={edit @draft}/></label>
+    <button class="primary">"Set the day"</button>
+  </form>
+}
+
+view HouseForm() {
+  var name = planner.current.name
+  var house = planner.estate.house
+
+  fn submit() {
+    planner.describe_house(@name.trim(), @house)
+    menus.close_popover()
+  }
+
+  <form on.submit={submit()}>
+    <label>"Name of the house" <input value={edit @name}/></label>
+    <label>
+      "Size"
+      <select value={edit @house.size}>
+        for size in HouseSize.all { <option value={size.name}>{size.phrase}</option> }
+      </select>
+    </label>
+    <label>
+      <input type="checkbox" checked={edit @house.has_narrow_lane}/>"It’s down a narrow lane"
+    </label>
+    <label><input type="checkbox" checked={edit @house.has_piano}/>"It has a piano"</label>
+    <button class="primary" disabled={@name.is_blank()}>"Save"</button>
+  </form>
+}

@@ -1,0 +1,77 @@
+import test_tabs { css, open_tab, wait }
+import ./steps {
+  change, choose_online_plan, chosen, marked, move_handover, online_phrases, standing, struck,
+  toggle_fact,
+}
+
+with test_tabs
+
+test "an earlier handover marks just the choice that clashes, until a trade is agreed" {
+  tab = open_tab("/")
+  phrases: List<Text> = ["at the saleroom", "a few reserves", "goes to a specialist"]
+  for phrase in phrases { tab.click(phrase) }
+  move_handover(tab, "2027-03-26")
+  expect chosen(tab) == phrases and marked(tab) == ["goes to a specialist"]
+  expect standing(tab) == "1 choice clashes, so the plan can’t be printed."
+  tab.click("See what has to give")
+  expect tab.texts(css(".reason")) == [
+    "We need 21 days’ notice for the specialist’s piano movers. Counting back from the handover, we’d have to begin by Thursday 25 February, 4 days before we can.",
+  ]
+  tab.click("Leave the plan as it is")
+  expect chosen(tab) == phrases and marked(tab) == ["goes to a specialist"]
+  tab.click("See what has to give")
+  tab.click("Agree: sells with the rest")
+  expect chosen(tab) == phrases[..2] + ["sells with the rest"] and marked(tab).is_empty()
+}
+
+test "a handover that's too soon for anything loses no choice" {
+  tab = open_tab("/")
+  choose_online_plan(tab)
+  move_handover(tab, each("2027-03-04", "2026-03-04"))
+  expect standing(tab) == "No way of selling can empty the house by then."
+  expect marked(tab) == online_phrases
+  move_handover(tab, "2027-04-02")
+  expect chosen(tab) == online_phrases and marked(tab).is_empty()
+}
+
+test "a date that's blank, half typed or abandoned changes nothing" {
+  tab = open_tab("/")
+  move_handover(tab, each("", "0027-03-20"))
+  tab.type("The keys are handed over on", "2027-03-20")
+  tab.press("escape")
+  expect tab.texts(css(".headline")) == ["Glebe House must be empty by Friday 2 April."]
+  tab.click("Friday 2 April")
+  expect tab.value("The keys are handed over on") == "2027-04-02"
+}
+
+test "a wide road allows a crowd, which clashes if the road turns out to be a lane" {
+  tab = open_tab("/")
+  toggle_fact(tab, "It’s down a narrow lane")
+  expect struck(tab).is_empty()
+  tab.click("on site to all comers")
+  tab.click("no reserves")
+  toggle_fact(tab, "It’s down a narrow lane")
+  expect marked(tab) == ["on site to all comers"]
+}
+
+test "a house with no piano leaves it out, and remembers what was chosen for it" {
+  tab = open_tab("/")
+  choose_online_plan(tab)
+  move_handover(tab, "2027-06-01")
+  toggle_fact(tab, "It has a piano")
+  change(tab, "to a clearance firm", "Leave this open")
+  expect standing(tab) == "3 plans still empty the house in time."
+  expect chosen(tab) == online_phrases[..5] and tab.count(css(".costs tbody tr")) == 7
+  toggle_fact(tab, "It has a piano")
+  expect chosen(tab) == online_phrases[..6]
+}
+
+test "once the first day has passed, the page offers to count from today" {
+  tab = open_tab("/")
+  tab.click("online")
+  expect not tab.is_visible("Count from today")
+  wait(16h)
+  tab.click("Count from today")
+  expect tab.texts(css(".particulars"))
+    == ["It’s a family house with a piano down a narrow lane and we can begin on Tuesday 2 March."]
+}
