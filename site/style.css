@@ -1,5 +1,6 @@
 @import "stet/look";
 @import "./styles/paragraph.css";
+@import "./styles/timeline.css";
 @import "./styles/costs.css";
 @import "./styles/dialogs.css";
 

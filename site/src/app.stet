@@ -6,6 +6,7 @@ import ./facts { Facts }
 import ./paragraph { Paragraph }
 import ./planner
 import ./standing { Standing }
+import ./timeline { Timeline }
 
 view Page() {
   <div class="page">
@@ -14,6 +15,7 @@ view Page() {
       <div class="plan">
         <Paragraph/>
         <Standing/>
+        <Timeline/>
       </div>
       <Costs/>
     </main>

@@ -1,0 +1,68 @@
+// A plan's dates, arranged for drawing.
+import ./days { Rota }
+import ./estate { Estate }
+import ./jobs { Job }
+import ./plans { Plan }
+import ./timetable
+import ./work { go_ahead_by, work_for }
+
+// The timeline leaves off idle days that are further than this from the handover.
+const most_idle_days = 56
+
+pub data Entry { job: Job, days: List<Int> }
+
+pub data Diary { start: Int, go_ahead: Int, entries: List<Entry>, handover: Int }
+
+// The days that the timeline shows, with both ends included.
+pub data Axis { first: Int, last: Int }
+
+pub fn diary_for(plan: Plan, estate: Estate) -> Diary {
+  work = work_for(plan, estate.house)
+  var entries = List<Entry>()
+  for at, day in timetable.latest_days(work, estate.handover_day()) {
+    if at == 0 or work[at] != work[at - 1] { entries.push(Entry { job: work[at], days: [] }) }
+    entries[entries.size - 1].days.push(day)
+  }
+
+  Diary {
+    start: estate.start_day(),
+    go_ahead: go_ahead_by(plan, estate),
+    entries,
+    handover: estate.handover_day(),
+  }
+}
+
+// The saleroom sells on the first Wednesday that's at least a week after the last load arrives.
+pub fn Diary.saleroom_day(self) -> Int? {
+  carting = try @entries.first_where(entry => entry.job == :carting)
+  Rota.wednesdays.last_before((try carting.days.last()) + 14)
+}
+
+// It runs on past the handover to a Sunday, so that there's room to drag the handover later.
+pub fn Diary.axis(self) -> Axis {
+  Axis {
+    first: min(@go_ahead, max(@start, @handover - most_idle_days)),
+    last: Rota.sundays.last_before(@handover + 12),
+  }
+}
+
+pub fn Diary.deadline(self) -> Text {
+  day = days.long_name(@go_ahead)
+  gap = (@go_ahead - @start).abs().with_noun("day", "days")
+  if @go_ahead < @start {
+    "We’d have to begin by {day}, {gap} before we can."
+  } else {
+    "Give the go-ahead by {day}, with {if @go_ahead == @start { "not a day" } else { gap }} to spare."
+  }
+}
+
+// For example, "Fri 5 – Wed 10 Mar, 4 days".
+pub fn Entry.dates(self) -> Text {
+  (first, last) = (@days[0], @days[@days.size - 1])
+  if first == last { return days.short_name(first) }
+  is_one_month = days.format("%b", first) == days.format("%b", last)
+  from = if is_one_month { days.format("%a %-d", first) } else { days.short_name(first) }
+  "{from} – {days.short_name(last)}, {@days.size} days"
+}
+
+expect Entry { job: :bidding, days: [30, 31] }.dates() == "Sat 31 Jan – Sun 1 Feb, 2 days"

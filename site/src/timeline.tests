@@ -1,0 +1,67 @@
+import test_tabs { BrowserTab, css, open_tab }
+import ./steps { change, choose_online_plan, move_handover }
+
+with test_tabs
+
+// The strip, with a character for each day.
+fn strip(tab: BrowserTab) -> Text {
+  marks = [
+    (":has(.keys)", "K"), (":has(.topic-catalogue)", "c"), (":has(.topic-preview)", "v"),
+    (":has(.topic-venue)", "s"), (":has(.topic-pickup)", "u"), (":has(.topic-reserves)", "h"),
+    (":has(.topic-piano)", "p"), (":has(.topic-leftovers)", "l"),
+  ]
+  var drawn = ""
+  for n in 1..=tab.count(css(".day")) {
+    found = marks.first_where(mark => tab.count(css(".day:nth-child({n}){mark.0}")) == 1)
+    drawn.add(if found is some((_, letter)) { letter } else { "." })
+  }
+
+  drawn
+}
+
+test "the timeline shows each job on its days" {
+  tab = open_tab("/")
+  choose_online_plan(tab)
+  expect strip(tab) == "....c..cccvvv.sssssss...uuu.hhplK........."
+  expect tab.texts(css(".monday")) == ["1 Mar", "8 Mar", "15 Mar", "22 Mar", "29 Mar", "5 Apr"]
+  expect tab.texts(css(".diary li")) == [
+    "Cataloguing Fri 5 – Wed 10 Mar, 4 days",
+    "Private previews Thu 11 – Sat 13 Mar, 3 days",
+    "Online bidding Mon 15 – Sat 20 Mar, 6 days",
+    "Bidding closes Sun 21 Mar",
+    "Buyers collect Thu 25 – Sat 27 Mar, 3 days",
+    "Hauling unsold furniture Mon 29 – Tue 30 Mar, 2 days",
+    "Piano movers Wed 31 Mar",
+    "Clearance firm Thu 1 Apr",
+  ]
+  expect tab.texts(css(".deadline"))
+    == ["Give the go-ahead by Friday 5 March, with 4 days to spare."]
+  expect tab.count(css(".day:nth-child(5) .go-ahead")) == 1
+  expect tab.count(css(".pencilled")) == 0
+}
+
+test "only an open topic is pencilled in" {
+  tab = open_tab("/")
+  choose_online_plan(tab)
+  change(tab, "sells with the rest", "Leave this open")
+  expect tab.texts(css("li.pencilled")) == ["Piano movers Wed 31 Mar"]
+}
+
+test "a plan that's too slow runs back past the first day" {
+  tab = open_tab("/")
+  choose_online_plan(tab)
+  move_handover(tab, "2027-03-26")
+  expect tab.count(css(".too-soon")) == 3
+  expect tab.texts(css(".deadline"))
+    == ["We’d have to begin by Friday 26 February, 3 days before we can."]
+}
+
+test "the saleroom may sell after the keys have gone" {
+  tab = open_tab("/")
+  choose_online_plan(tab)
+  change(tab, "online", "at the saleroom")
+  expect strip(tab) == "................ccc..cssss..ssplK........."
+  expect tab.texts(css(".deadline")) == [
+    "Give the go-ahead by Tuesday 16 March, with 15 days to spare. The saleroom’s auction is on Wednesday 7 April.",
+  ]
+}
