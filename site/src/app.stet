@@ -1,4 +1,6 @@
 // A planner for selling the contents of a house, which works back from the day it has to be empty.
+import icons { Icon }
+import widgets/shortcuts
 import widgets/tooltips
 import ./costs { Costs }
 import ./explanation { Explanation }
@@ -8,8 +10,26 @@ import ./planner
 import ./standing { Standing }
 import ./timeline { Timeline }
 
+type Shortcut = undo | redo
+
+const commands: List<shortcuts.Command<Shortcut>> = [
+  shortcuts.Command { id: Shortcut.undo, label: "Undo", keys: "mod+z" },
+  shortcuts.Command { id: Shortcut.redo, label: "Redo", keys: "mod+shift+z" },
+]
+
 view Page() {
-  <div class="page">
+  var listener = shortcuts.Listener()
+
+  fn press(key: KeyEvent) {
+    shortcut = @listener.press(key, commands) else return
+    match shortcut {
+      :undo => planner.undo_change()
+      :redo => planner.redo_change()
+    }
+  }
+
+  <div class="page" on.keydown={press(event)}>
+    <Toolbar/>
     <main class="sheet">
       <Facts/>
       <div class="plan">
@@ -22,4 +42,31 @@ view Page() {
     if planner.question is some(question) { <Explanation question={question}/> }
     <tooltips.Tooltips/>
   </div>
+}
+
+view Toolbar() {
+  <header class="toolbar">
+    <span class="wordmark">"Empty House Sale Planner"</span>
+    <button
+      class="ghost icon"
+      aria-label="Undo"
+      data-tip="Undo"
+      disabled={not planner.history.can_undo()}
+      on.click={planner.undo_change()}
+    >
+      <Icon name={icons.undo_2}/>
+    </button>
+    <button
+      class="ghost icon"
+      aria-label="Redo"
+      data-tip="Redo"
+      disabled={not planner.history.can_redo()}
+      on.click={planner.redo_change()}
+    >
+      <Icon name={icons.redo_2}/>
+    </button>
+    <button class="ghost" disabled={planner.choices.is_empty()} on.click={planner.reopen_all()}>
+      "Start over"
+    </button>
+  </header>
 }

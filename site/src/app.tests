@@ -1,5 +1,5 @@
 import test_tabs { css, open_tab }
-import ./steps { change, choose_online_plan, chosen, struck }
+import ./steps { change, choose_online_plan, chosen, online_phrases, standing, struck }
 
 with test_tabs
 
@@ -35,4 +35,39 @@ test "a double click makes one choice" {
   tab = open_tab("/")
   tab.double_click("on site by invitation")
   expect chosen(tab) == ["on site by invitation"]
+}
+
+test "Undo takes back a whole trade, or starting over, as one step" {
+  tab = open_tab("/")
+  choose_online_plan(tab)
+  change(tab, "lot by lot", "by the roomful")
+  tab.click("Agree: on site by invitation, no reserves")
+  traded = chosen(tab)
+  tab.click("Start over")
+  expect chosen(tab).is_empty()
+  tab.click("Undo")
+  tab.press("ctrl+z")
+  expect chosen(tab) == online_phrases
+  tab.click("Redo")
+  expect chosen(tab) == traded
+}
+
+test "settling the rest keeps what's chosen, and takes the top of the range" {
+  tab = open_tab("/")
+  for phrase in online_phrases[..5] { tab.click(phrase) }
+  range = tab.texts(css(".proceeds dd"))[0]
+  tab.click("Settle the rest for us")
+  expect chosen(tab)[..5] == online_phrases[..5]
+  expect standing(tab) == "It’s all settled, and the house is empty in time."
+  expect range.ends_with(" – {tab.texts(css(".proceeds dd"))[0]}")
+}
+
+test "another tab's change withdraws an open offer, and can't be undone from here" {
+  (tab, other) = (open_tab("/"), open_tab("/"))
+  tab.click("online")
+  tab.click("by the roomful")
+  expect tab.count(css("dialog")) == 1
+  other.click("a few reserves")
+  expect tab.count(css("dialog")) == 0 and tab.is_disabled("Undo")
+  expect chosen(tab) == ["online", "a few reserves"]
 }

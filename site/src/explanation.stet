@@ -1,5 +1,6 @@
 // Says why an option is struck through or the choices clash, and offers the trades that would help.
 import widgets/dialog
+import ./clicks { is_deliberate }
 import ./days
 import ./money { estimate, pounds }
 import ./notes { note_on }
@@ -72,7 +73,7 @@ view Bargain(title: Str, wanted: List<Option>, others: List<Option>, children: v
       </ul>
     }
     <footer>
-      <button class="primary" on.click={if event.click_count < 2 { planner.decline() }}>
+      <button class="primary" on.click={if is_deliberate(event) { planner.decline() }}>
         "Leave the plan as it is"
       </button>
     </footer>
@@ -103,8 +104,7 @@ view TradeOffer(plan: Plan, wanted: List<Option>, others: List<Option>) {
 view Offer(label: Str, children: view(), on.agree) {
   <li>
     <div>children()</div>
-    // The second half of a double click on a phrase isn't agreement.
-    <button aria-label="Agree: {label}" on.click={if event.click_count < 2 { on.agree() }}>
+    <button aria-label="Agree: {label}" on.click={if is_deliberate(event) { on.agree() }}>
       "Agree"
     </button>
   </li>

@@ -2,6 +2,7 @@
 import locale
 import storage
 import time
+import extra/undo
 import ./estate { House, PlanDate }
 import ./options { Option, Topic }
 import ./outlook { outlook_for }
@@ -10,13 +11,14 @@ import ./trades { clashing }
 import ./ways { Ways }
 
 pub var today = local_today()
+pub var history = undo.History<Sheet>.new()
 
 pub type Question = why_not(Option) | clash
 
 // What the page is explaining. Asking changes nothing on the sheet.
 pub var question: Question? = none
 
-live saved = storage.slot("sheet", sample_sheet(@today))
+live saved = storage.slot("sheet", sample_sheet(@today), on.outside_change: catch_up())
 
 pub live current = @saved.value
 pub live estate = @current.estate
@@ -37,6 +39,33 @@ task follow_the_date {
   }
 }
 
+// Makes a change that Undo can take back.
+fn change(make_change: pure fn(edit Sheet)) {
+  before = @saved.change(it => {
+    newest = copy it
+    make_change(edit it)
+    newest
+  })
+
+  if @current != before { @history.record(before) }
+}
+
+pub fn undo_change() {
+  var restored = copy @current
+  if @history.undo(edit restored) { @saved.set(restored) }
+}
+
+pub fn redo_change() {
+  var restored = copy @current
+  if @history.redo(edit restored) { @saved.set(restored) }
+}
+
+// After another tab's change, Undo would erase its work, and an open question may be out of date.
+fn catch_up() {
+  @history.clear()
+  @question = none
+}
+
 // Picking an option is agreeing to give up the one on its own topic, and no other.
 fn swap_for(wanted: [Option]) -> Trade {
   gives = @choices.filter(choice => wanted.any(option => option.topic() == choice.topic()))
@@ -44,23 +73,31 @@ fn swap_for(wanted: [Option]) -> Trade {
 }
 
 pub fn touch(option: Option) {
-  trade = swap_for([option])
-  if not @saved.change(it => it.accept(trade)) { @question = :why_not(option) }
-}
-
-pub fn agree(trade: Trade) {
-  if @saved.change(it => it.accept(trade)) { @question = none }
+  if @choices.has(option) {
+    if @clashes.has(option) { ask_about_clash() }
+  } else if @possible.is_available(option, @choices) {
+    agree(swap_for([option]))
+  } else {
+    @question = :why_not(option)
+  }
 }
 
 pub fn ask_about_clash() { @question = :clash }
 
-pub fn decline() { @question = none }
+pub fn decline() {
+  claim never uses Storage
 
-pub fn reopen(topic: Topic) { @saved.change(it => it.reopen(topic)) }
+  @question = none
+}
+
+pub fn agree(trade: Trade) {
+  change(it => _ = it.accept(trade))
+  @question = none
+}
 
 pub fn agree_to_wait(handover: PlanDate, wanted: [Option]) {
   trade = swap_for(wanted)
-  @saved.change(it => {
+  change(it => {
     var later = it
     later.estate.handover = handover
     if later.accept(trade) { it = later }
@@ -69,10 +106,22 @@ pub fn agree_to_wait(handover: PlanDate, wanted: [Option]) {
   @question = none
 }
 
-pub fn move_handover(date: PlanDate) { @saved.change(it => it.estate.handover = date) }
+// Takes the options that are pencilled in on the timeline.
+pub fn settle_the_rest() {
+  agree(Trade {
+    gives: [],
+    takes: @current.open_topics().map(topic => @prospects.drawn.option(topic)),
+  })
+}
 
-pub fn move_start(date: PlanDate) { @saved.change(it => it.estate.start = date) }
+pub fn reopen_all() { change(it => it.reopen_all()) }
+
+pub fn reopen(topic: Topic) { change(it => it.reopen(topic)) }
+
+pub fn move_handover(date: PlanDate) { change(it => it.estate.handover = date) }
+
+pub fn move_start(date: PlanDate) { change(it => it.estate.start = date) }
 
 pub fn describe_house(name: Str, house: House) {
-  @saved.change(it => (it.name, it.estate.house) = (name, house))
+  change(it => (it.name, it.estate.house) = (name, house))
 }

@@ -1,11 +1,19 @@
 // A line on how the plan stands, with the thing to do next.
+import ./clicks { is_deliberate }
 import ./planner
 
 pub view Standing() {
-  <div class="standing" class.alarming={not planner.prospects.fits}>
+  <div tabindex="-1" class="standing" class.alarming={not planner.prospects.fits}>
     <p role="status">{summary()}</p>
     if not planner.prospects.fits {
       <button on.click={planner.ask_about_clash()}>"See what has to give"</button>
+    } else if not planner.current.open_topics().is_empty() {
+      <button
+        data-tip="Takes the remaining plan that leaves most for the estate."
+        on.click={if is_deliberate(event) { planner.settle_the_rest() }}
+      >
+        "Settle the rest for us"
+      </button>
     }
   </div>
 }
@@ -20,5 +28,10 @@ fn summary() -> Text {
     return "It’s all settled, and the house is empty in time."
   }
 
-  "{planner.prospects.plans.size.with_noun("plan still empties", "plans still empty")} the house in time."
+  count = planner.prospects.plans.size
+  if planner.choices.is_empty() {
+    return "Touch a phrase to choose it. {count.with_noun("plan empties", "plans empty")} the house in time."
+  }
+
+  "{count.with_noun("plan still empties", "plans still empty")} the house in time."
 }
