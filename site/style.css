@@ -3,6 +3,7 @@
 @import "./styles/timeline.css";
 @import "./styles/costs.css";
 @import "./styles/dialogs.css";
+@import "./styles/print.css";
 
 @palette { color: #2f5d50; gray: warm; buttons: ink }
 

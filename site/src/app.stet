@@ -7,6 +7,7 @@ import ./explanation { Explanation }
 import ./facts { Facts }
 import ./paragraph { Paragraph }
 import ./planner
+import ./printing
 import ./standing { Standing }
 import ./timeline { Timeline }
 
@@ -30,7 +31,7 @@ view Page() {
 
   <div class="page" on.keydown={press(event)}>
     <Toolbar/>
-    <main class="sheet">
+    <main class="sheet" class.unprintable={not printing.is_allowed}>
       <Facts/>
       <div class="plan">
         <Paragraph/>
@@ -39,6 +40,7 @@ view Page() {
       </div>
       <Costs/>
     </main>
+    <printing.PaperOnly/>
     if planner.question is some(question) { <Explanation question={question}/> }
     <tooltips.Tooltips/>
   </div>
@@ -68,5 +70,6 @@ view Toolbar() {
     <button class="ghost" disabled={planner.choices.is_empty()} on.click={planner.reopen_all()}>
       "Start over"
     </button>
+    <printing.PrintButton/>
   </header>
 }

@@ -1,0 +1,31 @@
+import test_tabs { css, open_tab }
+import ./steps { change, choose_online_plan, marked, move_handover }
+
+with test_tabs
+
+test "Print waits for a complete plan with no clash, even after a reload" {
+  tab = open_tab("/")
+  expect tab.is_disabled("Print")
+  choose_online_plan(tab)
+  expect tab.is_enabled("Print")
+  move_handover(tab, "2027-03-26")
+  tab.reload()
+  expect tab.is_disabled("Print") and marked(tab).has("online")
+  change(tab, "online", "at the saleroom")
+  expect tab.is_enabled("Print") and marked(tab).is_empty()
+}
+
+test "the browser's own Print gets a refusal in place of a plan that isn't ready" {
+  tab = open_tab("/")
+  choose_online_plan(tab)
+  tab.set_printing(true)
+  expect [".paragraph", ".timeline", ".costs", ".signatures"].all(part => tab.is_visible(css(part)))
+  tab.set_printing(false)
+  move_handover(tab, "2027-03-26")
+  tab.set_printing(true)
+  expect tab.texts(css("body")) == ["This plan can’t be printed until its clashes are resolved."]
+  tab.set_printing(false)
+  change(tab, "online", "Leave this open")
+  tab.set_printing(true)
+  expect tab.texts(css("body")) == ["This plan can’t be printed yet. Still to settle: sale."]
+}
