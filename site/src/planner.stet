@@ -120,6 +120,9 @@ pub fn reopen(topic: Topic) { change(it => it.reopen(topic)) }
 
 pub fn move_handover(date: PlanDate) { change(it => it.estate.handover = date) }
 
+// Goes on with a move that has begun, so that Undo takes back a whole drag.
+pub fn move_handover_further(date: PlanDate) { @saved.change(it => it.estate.handover = date) }
+
 pub fn move_start(date: PlanDate) { change(it => it.estate.start = date) }
 
 pub fn describe_house(name: Str, house: House) {

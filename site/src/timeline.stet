@@ -1,15 +1,43 @@
 // A thin strip with a cell for each day, and a numbered list of what's done on them.
 import icons { Icon }
+import time
 import ./days
-import ./diary { Diary, Entry, diary_for }
+import ./diary { Axis, Diary, Entry, diary_for }
+import ./estate { PlanDate }
 import ./planner
 
 pub view Timeline() {
   live dates = diary_for(planner.prospects.drawn, planner.estate)
-  live axis = @dates.axis()
+
+  // The scale stays still while the key is being dragged along it.
+  var held_axis: Axis? = none
+  live axis = @held_axis else @dates.axis()
+
+  fn drag_key(day: Int) {
+    date = PlanDate.of(time.Date.from_day_number(day)) else return
+    if @held_axis is none {
+      @held_axis = @axis
+      planner.move_handover(date)
+    } else {
+      planner.move_handover_further(date)
+    }
+  }
 
   <section class="timeline" aria-label="Timeline">
     <div class="strip">
+      <input
+        type="range"
+        aria-label="Handover day"
+        aria-valuetext={days.long_name(@dates.handover)}
+        min="0"
+        max={@axis.last + 1 - @axis.first}
+        value={@dates.handover - @axis.first}
+        on.input={drag_key(min(@axis.first + value, @axis.last))}
+        on.change={@held_axis = none}
+        on.pointerup={@held_axis = none}
+        on.pointercancel={@held_axis = none}
+        on.blur={@held_axis = none}
+      />
       <div class="days" aria-hidden="true">
         for day in @axis.first..=@axis.last { <Day day={day} dates={@dates}/> }
       </div>
@@ -27,11 +55,12 @@ pub view Timeline() {
         " The saleroom’s auction is on {days.long_name(day)}."
       }
     </p>
-    if @dates.entries.any(entry => is_pencilled(entry)) and planner.prospects.fits {
-      <small class="hint">
-        "Hatched days are pencilled in, from the remaining plan that leaves most for the estate."
-      </small>
-    }
+    <small class="hint">
+      "Drag the key to try another handover."
+      if planner.prospects.fits and @dates.entries.any(entry => is_pencilled(entry)) {
+        " Hatched days are pencilled in, from the plan that leaves most for the estate."
+      }
+    </small>
   </section>
 }
 

@@ -1,5 +1,5 @@
 import test_tabs { BrowserTab, css, open_tab }
-import ./steps { change, choose_online_plan, move_handover }
+import ./steps { change, choose_online_plan, chosen, marked, move_handover, online_phrases }
 
 with test_tabs
 
@@ -64,4 +64,44 @@ test "the saleroom may sell after the keys have gone" {
   expect tab.texts(css(".deadline")) == [
     "Give the go-ahead by Tuesday 16 March, with 15 days to spare. The saleroom’s auction is on Wednesday 7 April.",
   ]
+}
+
+// How far along the strip a day of March begins, while the strip has its first 42 days.
+fn place_of(tab: BrowserTab, day: Int) -> F64 {
+  tab.bounding_box(css(".strip")).width * F64(day - 1) / 42.0
+}
+
+test "dragging the key marks clashes on the way, and is one step to undo" {
+  tab = open_tab("/")
+  choose_online_plan(tab)
+  tab.point_at(css(".strip"), place_of(tab, 33), 2.0)
+  tab.pointer_down()
+  for day in [31, 28, 24, 26] {
+    tab.point_at(css(".strip"), place_of(tab, day), 2.0)
+    expect marked(tab).is_empty() == (day == 31)
+  }
+
+  tab.pointer_up()
+  expect tab.texts(css(".headline .phrase")) == ["Friday 26 March"]
+    and chosen(tab) == online_phrases
+  expect tab.count(css(".too-soon")) == 3
+  tab.click("Undo")
+  expect tab.texts(css(".headline .phrase")) == ["Friday 2 April"] and chosen(tab) == online_phrases
+}
+
+test "a drag that's interrupted doesn't leave the scale stuck" {
+  tab = open_tab("/")
+  choose_online_plan(tab)
+  tab.finger_down(css(".strip"), place_of(tab, 33), 2.0)
+  tab.finger_move(css(".strip"), place_of(tab, 26), 2.0)
+  tab.cancel_touch()
+  expect tab.texts(css(".headline .phrase")) == ["Friday 26 March"]
+  expect tab.count(css(".too-soon")) == 3
+}
+
+test "the arrow keys move the handover a day at a time" {
+  tab = open_tab("/")
+  move_handover(tab, "2027-08-01")
+  for _ in 0..3 { tab.press_in("Handover day", "right") }
+  expect tab.texts(css(".headline .phrase")) == ["Wednesday 4 August"]
 }
