@@ -5,7 +5,7 @@ import ./days
 import ./money { estimate, pounds }
 import ./notes { note_on }
 import ./obstacles { next_possible_handover, reasons_against }
-import ./options { Option, choices_besides }
+import ./options { Option, choice_for, choices_besides }
 import ./planner
 import ./plans { Plan }
 import ./sheet { Trade }
@@ -19,6 +19,9 @@ pub view Explanation(question: planner.Question) {
       others = choices_besides(planner.choices, option.topic())
       <Bargain title="Why not “{option.phrase()}”?" wanted={[option]} others={others}>
         {note_on(option)}
+        if choice_for(planner.choices, option.topic()) is some(choice) {
+          " It would replace “{choice.phrase()}”."
+        }
       </Bargain>
     }
     :clash => {
@@ -34,8 +37,11 @@ view Bargain(title: Str, wanted: List<Option>, others: List<Option>, children: v
   var shows_all = false
   live trades = trades_for(wanted, others, planner.possible)
   live shown = if @shows_all { @trades.size } else { min(@trades.size, trades_at_first) }
-  live reasons = reasons_against(wanted + others, planner.estate)
   live later = next_possible_handover(wanted + others, planner.estate)
+
+  // If no trade helps, the other choices aren't to blame.
+  live reasons =
+    reasons_against(if @trades.is_empty() { wanted } else { wanted + others }, planner.estate)
 
   <dialog.AlertDialog class="bargain" aria-labelledby="bargain-title" on.close={planner.decline()}>
     <h2 id="bargain-title" tabindex="-1" autofocus>{title}</h2>

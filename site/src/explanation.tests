@@ -1,5 +1,5 @@
 import test_tabs { css, open_tab }
-import ./steps { change, choose_online_plan, chosen, online_phrases }
+import ./steps { change, choose_online_plan, chosen, move_handover, online_phrases, toggle_fact }
 
 with test_tabs
 
@@ -53,4 +53,35 @@ test "an option that's only short of time can be had by waiting" {
   tab.click("Agree: hand over on Sunday 11 April")
   expect tab.texts(css(".headline")) == ["Glebe House must be empty by Sunday 11 April."]
   expect chosen(tab) == online_phrases[..6] + ["to relatives"]
+}
+
+test "an option that's too slow by itself isn't blamed on another choice" {
+  tab = open_tab("/")
+  move_handover(tab, "2027-03-14")
+  tab.click("by the roomful")
+  tab.click("online")
+  expect tab.has_text(css(".reason"), "There’s more work than time.")
+  expect tab.is_visible("No other choice can make up for that.")
+}
+
+test "a double click on a struck phrase agrees to nothing" {
+  tab = open_tab("/")
+  tab.click("online")
+  tab.double_click("collect in one day")
+  expect tab.count(css("dialog")) == 1 and chosen(tab) == ["online"]
+}
+
+test "a long list of trades begins with three" {
+  tab = open_tab("/")
+  choose_online_plan(tab)
+  toggle_fact(tab, "It’s down a narrow lane")
+  move_handover(tab, "2027-03-27")
+  tab.click("See what has to give")
+  expect tab.count(css(".trades del")) == 3
+
+  // The plan is a day over, which the sale, the pickup or the reserves can each make up. Dropping
+  // the preview would too, but then the piano can't be sold unplayed.
+  tab.click("Show 1 more")
+  expect tab.texts(css(".trades li:nth-child(4) del"))
+    == ["private previews", "sells with the rest"]
 }

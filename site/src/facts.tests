@@ -52,6 +52,12 @@ test "a wide road allows a crowd, which clashes if the road turns out to be a la
   tab.click("no reserves")
   toggle_fact(tab, "It’s down a narrow lane")
   expect marked(tab) == ["on site to all comers"]
+  expect tab.texts(css(".deadline"))
+    == ["There’s time for this, but it can’t go ahead while the choices clash."]
+
+  // A choice that has no part in the clash isn't struck through in its own list.
+  tab.click("no reserves")
+  expect tab.texts(css(".alternative strong:not(.struck)")) == ["no reserves"]
 }
 
 test "a house with no piano leaves it out, and remembers what was chosen for it" {

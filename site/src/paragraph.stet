@@ -72,18 +72,27 @@ view Settled(choice: Option) {
   >
     view label() { {choice.phrase()} }
     for i, option in @topic.options() key i {
-      is_available = planner.possible.is_available(option, planner.choices)
-      <menus.Option selected={option == choice} on.click={planner.touch(option)}>
-        <span class="alternative">
-          <strong class.struck={not is_available}>{option.phrase()}</strong>
-          <small>
-            if is_available { {note_on(option)} } else { "Ruled out. Touch it to see why." }
-          </small>
-        </span>
-      </menus.Option>
+      <Alternative option={option} is_chosen={option == choice}/>
     }
     <menus.Option selected={false} on.click={reopen(@topic)}>"Leave this open"</menus.Option>
   </menus.Select>
+}
+
+view Alternative(option: Option, is_chosen: Bool) {
+  live is_struck = if is_chosen {
+    planner.clashes.has(option)
+  } else {
+    not planner.possible.is_available(option, planner.choices)
+  }
+
+  <menus.Option selected={is_chosen} on.click={planner.touch(option)}>
+    <span class="alternative">
+      <strong class.struck={@is_struck}>{option.phrase()}</strong>
+      <small>
+        if @is_struck { "Ruled out. Touch it to see why." } else { {note_on(option)} }
+      </small>
+    </span>
+  </menus.Option>
 }
 
 fn reopen(topic: Topic) {

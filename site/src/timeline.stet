@@ -50,7 +50,13 @@ pub view Timeline() {
       }
     </ol>
     <p class="deadline">
-      <span class.late={@dates.go_ahead < @dates.start}>{@dates.deadline()}</span>
+      <span class.late={not planner.prospects.fits}>
+        if planner.prospects.fits or @dates.go_ahead < @dates.start {
+          {@dates.deadline()}
+        } else {
+          "There’s time for this, but it can’t go ahead while the choices clash."
+        }
+      </span>
       if @dates.saleroom_day() is some(day) {
         " The saleroom’s auction is on {days.long_name(day)}."
       }
