@@ -20,7 +20,7 @@
   --red: light-dark(#b3261e, #ff9084);
 }
 
-/* A topic has one colour in the paragraph, the timeline and the costs. */
+/* A topic has one colour in the paragraph, the timeline and the trades. */
 .topic-venue { --topic: light-dark(#1f6350, #72c7ab) }
 .topic-catalogue { --topic: light-dark(#30548f, #92b3ee) }
 .topic-preview { --topic: light-dark(#74458c, #c9a1de) }
@@ -31,15 +31,15 @@
 
 html, body { background: var(--paper); color: var(--ink) }
 
-.page { max-width: 78rem; margin: 0 auto; padding: 0 clamp(1rem, 4vw, 3rem) 3rem }
+.page { max-width: 78rem; margin: 0 auto; padding: 0 clamp(1rem, 4vw, 3rem) 3rem; overflow-x: clip }
 
 .headline { font: 400 clamp(1.7rem, 3.4vw, 2.6rem) / 1.2 var(--serif); letter-spacing: -0.01em; overflow-wrap: anywhere }
 
 .sheet h2, h3, .topic-label, .proceeds dt { font: 600 0.72rem / 1.4 var(--font-sans); letter-spacing: 0.09em; text-transform: uppercase; color: var(--pencil) }
 
-.sheet { display: grid; grid-template-columns: minmax(0, 1fr) 17.5rem; gap: 1.4rem 3rem; align-items: start }
+.sheet { display: grid; grid-template-columns: minmax(0, 1fr) 17.5rem; gap: 1.1rem 3rem; align-items: start }
 .sheet > :first-child { grid-column: 1 / -1 }
-.plan { display: grid; grid-template-columns: minmax(0, 1fr); gap: 1.2rem }
+.plan { display: grid; grid-template-columns: minmax(0, 1fr); gap: 1rem }
 
 @media screen and (max-width: 58rem) {
   .sheet { grid-template-columns: minmax(0, 1fr) }

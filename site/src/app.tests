@@ -71,3 +71,15 @@ test "another tab's change withdraws an open offer, and can't be undone from her
   expect tab.count(css("dialog")) == 0 and tab.is_disabled("Undo")
   expect chosen(tab) == ["online", "a few reserves"]
 }
+
+test "the page fits a phone" {
+  tab = open_tab("/")
+  tab.resize(340, 700)
+  expect not tab.overflows_horizontally(css("html, .toolbar, .facts, .paragraph, .diary, .costs"))
+}
+
+test "random use never breaks the page" {
+  set_time_limit(180s)
+  tab = open_tab("/")
+  tab.run_random_steps(80)
+}

@@ -16,12 +16,11 @@ pub view Facts() {
       />
     </div>
     <div class="particulars">
-      "It’s "
       <menus.Popover class="plain phrase house" popup_label="The house">
         view label() { {describe(planner.estate.house)} }
         <HouseForm/>
       </menus.Popover>
-      " and we can begin on "
+      " We can begin on "
       <DatePhrase
         date={planner.estate.start}
         meaning="Work can begin on"
@@ -42,7 +41,7 @@ pub view Facts() {
 fn describe(house: House) -> Text {
   road = if house.has_narrow_lane { "down a narrow lane" } else { "on a wide road" }
   piano = if house.has_piano { "a piano" } else { "no piano" }
-  "{house.size.phrase} with {piano} {road}"
+  "It’s {house.size.phrase} {road}, with {piano}."
 }
 
 view DatePhrase(date: PlanDate, meaning: Str, on.pick: PlanDate) {
@@ -50,7 +49,7 @@ view DatePhrase(date: PlanDate, meaning: Str, on.pick: PlanDate) {
     <menus.Popover class="plain phrase" popup_label="Change the day">
       view label() {
         {days.long_name(date.day_number())}
-        if date.year != planner.today.year { " {date.year}" }
+        <span class.paper-only={date.year == planner.today.year}>" {date.year}"</span>
       }
       <DateForm date={date} meaning={meaning} on.pick={on.pick(value)}/>
     </menus.Popover>

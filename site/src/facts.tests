@@ -79,5 +79,5 @@ test "once the first day has passed, the page offers to count from today" {
   wait(16h)
   tab.click("Count from today")
   expect tab.texts(css(".particulars"))
-    == ["It’s a family house with a piano down a narrow lane and we can begin on Tuesday 2 March."]
+    == ["It’s a family house down a narrow lane, with a piano. We can begin on Tuesday 2 March."]
 }

@@ -4,7 +4,12 @@ import ./planner
 
 pub view Standing() {
   <div tabindex="-1" class="standing" class.alarming={not planner.prospects.fits}>
-    <p role="status">{summary()}</p>
+    <div>
+      <p role="status">{summary()}</p>
+      if planner.prospects.fits and not planner.current.open_topics().is_empty() {
+        <small class="hint">"Touch a phrase to choose it, or a struck one to ask why not."</small>
+      }
+    </div>
     if not planner.prospects.fits {
       <button on.click={planner.ask_about_clash()}>"See what has to give"</button>
     } else if not planner.current.open_topics().is_empty() {
@@ -29,9 +34,5 @@ fn summary() -> Text {
   }
 
   count = planner.prospects.plans.size
-  if planner.choices.is_empty() {
-    return "Touch a phrase to choose it. {count.with_noun("plan empties", "plans empty")} the house in time."
-  }
-
   "{count.with_noun("plan still empties", "plans still empty")} the house in time."
 }

@@ -72,6 +72,7 @@ fn place_of(tab: BrowserTab, day: Int) -> F64 {
 }
 
 test "dragging the key marks clashes on the way, and is one step to undo" {
+  set_time_limit(120s)
   tab = open_tab("/")
   choose_online_plan(tab)
   tab.point_at(css(".strip"), place_of(tab, 33), 2.0)

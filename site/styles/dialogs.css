@@ -12,3 +12,8 @@ dialog footer { background: var(--paper) }
 .trades del, .trades small { color: var(--pencil); background: none }
 .trades ins { color: var(--topic); background: none; text-decoration: none; white-space: nowrap }
 .trades button { flex: none }
+
+@media (max-width: 34rem) {
+  .trades li { flex-direction: column; align-items: start; gap: 0.5rem }
+  .trades .topic-label { display: block; margin-top: 0.3rem }
+}

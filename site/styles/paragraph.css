@@ -39,7 +39,8 @@
 .alternative small { color: var(--pencil) }
 
 .clashing {
-  background: color-mix(in srgb, var(--red) 9%, transparent);
+  --blush: color-mix(in srgb, var(--red) 9%, transparent);
+  background: linear-gradient(var(--blush), var(--blush)) center / 100% 70% no-repeat;
   color: var(--red);
   text-decoration: underline wavy 1.5px;
 }
@@ -49,7 +50,12 @@
 .stale { margin-top: 0.4rem; color: var(--red) }
 
 /* It keeps its height, so that the timeline stays under the finger that's dragging it. */
-.standing { display: flex; align-items: center; justify-content: space-between; gap: 1rem; min-height: 3.6rem; border-block: 1px solid var(--rule) }
+.standing { display: flex; align-items: center; justify-content: space-between; gap: 1rem; min-height: 4rem; border-block: 1px solid var(--rule); outline: none }
 .standing p { margin: 0; font: italic 400 1.1rem / 1.25 var(--serif) }
 .standing button { flex: none }
 .standing.alarming { border-color: var(--red); color: var(--red) }
+.standing small { display: block; margin-top: 0.15rem; line-height: 1.3 }
+
+@media screen and (max-width: 34rem) {
+  .standing { flex-direction: column; align-items: start; justify-content: center; gap: 0.6rem; min-height: 7.5rem }
+}

@@ -7,6 +7,7 @@
   body .page { padding: 0 }
   .page :is(.unprintable, .toolbar, .standing, .hint, .stale) { display: none }
   .page .sheet { grid-template-columns: minmax(0, 1fr) 15rem; column-gap: 2rem }
+  .page .paragraph { font-size: 1.45rem }
   .page .phrase { text-decoration: none }
   .refusal { font: 400 1.5rem var(--serif) }
   .signatures { display: flex; gap: 2rem; margin-top: 6rem; break-inside: avoid }

@@ -1,26 +1,26 @@
 .timeline { display: grid; grid-template-columns: minmax(0, 1fr); gap: 0.7rem; print-color-adjust: exact }
-.strip { position: relative; margin: 2.2rem 0 1.6rem }
+.strip { position: relative; margin: 42px 0 26px }
 .days { display: flex; height: 14px }
 
 .day { position: relative; flex: 1; min-width: 0; background: var(--wash); box-shadow: inset -1px 0 var(--paper) }
 .day.weekend { background: color-mix(in srgb, var(--rule) 70%, var(--wash)) }
 .day.afterward { background: linear-gradient(var(--rule), var(--rule)) center / 100% 1px no-repeat }
-.day.too-soon::after { content: ""; position: absolute; inset: -3px 0; border-block: 2px solid var(--red); background: color-mix(in srgb, var(--red) 45%, transparent) }
+.day.too-soon::after { content: ""; position: absolute; inset: -3px 0; border-block: 2px solid var(--red); background: color-mix(in srgb, var(--paper) 55%, transparent) }
 
 .work { position: absolute; inset: 0 1px 0 0; background: var(--topic) }
 .work.pencilled { background: repeating-linear-gradient(135deg, var(--topic) 0 1.5px, var(--paper) 1.5px 4px) }
 .work b { position: absolute; bottom: 100%; left: 0; right: 0; color: var(--topic); font-size: 0.72rem; line-height: 1.7; text-align: center }
 
-.monday, .go-ahead { position: absolute; left: -1px; padding-left: 4px; border-left: 1px solid; color: var(--pencil); font-size: 0.7rem; line-height: 1; white-space: nowrap }
+.monday, .go-ahead { position: absolute; left: 0; padding-left: 4px; border-left: 1px solid; color: var(--pencil); font-size: 0.7rem; line-height: 1; white-space: nowrap }
 .monday { top: 100%; padding-top: 8px; border-color: var(--rule) }
 .go-ahead { bottom: 100%; height: 2.1rem }
 .too-soon .go-ahead, .late { color: var(--red) }
 
 /* The key hangs above the start of its day, on a stem that crosses the strip. */
-.keys { position: absolute; bottom: 20px; left: -15px; z-index: 1; display: grid; place-items: center; width: 30px; height: 30px; border-radius: 50%; background: var(--ink); color: var(--paper) }
-.keys::after { content: ""; position: absolute; top: 100%; left: 14px; width: 2px; height: 24px; background: var(--ink) }
+.keys { position: absolute; bottom: 32px; left: -15px; z-index: 1; display: grid; place-items: center; width: 30px; height: 30px; border-radius: 50%; background: var(--ink); color: var(--paper) }
+.keys::after { content: ""; position: absolute; top: 100%; left: 14px; width: 2px; height: 36px; background: var(--ink) }
 
-.diary { display: grid; grid-template-columns: repeat(auto-fill, minmax(12.25rem, 1fr)); gap: 0.5rem 0.6rem; margin: 0; padding: 0; list-style: none }
+.diary { display: grid; grid-template-columns: repeat(auto-fill, minmax(min(12.25rem, 45%), 1fr)); gap: 0.5rem 0.6rem; margin: 0; padding: 0; list-style: none }
 .diary li { display: flex; gap: 0.45rem; margin: 0; font: 400 1rem / 1.25 var(--serif); counter-increment: job }
 .diary li::before { content: counter(job); flex: none; display: grid; place-items: center; width: 1.2rem; height: 1.2rem; border: 1px solid var(--topic); border-radius: 50%; background: var(--topic); color: var(--paper); font: 700 0.7rem var(--font-sans) }
 .diary li.pencilled { font-style: italic }
@@ -32,9 +32,9 @@
 
 /* An unseen slider lies over the strip. Only its thumb, which is on the key, takes a press, so a
    stray touch on the strip doesn't move the handover. */
-.strip input { position: absolute; bottom: -6px; left: -22px; z-index: 2; width: calc(100% + 44px); max-width: none; height: 60px; margin: 0; padding: 0; border: 0; opacity: 0; appearance: none; pointer-events: none; touch-action: none }
-.strip input::-webkit-slider-thumb { width: 44px; height: 60px; margin: 0; border: 0; border-radius: 0; appearance: none; cursor: ew-resize; pointer-events: auto }
-.strip input::-webkit-slider-runnable-track { height: 60px }
-.strip input::-moz-range-thumb { width: 44px; height: 60px; border: 0; border-radius: 0; cursor: ew-resize; pointer-events: auto }
+.strip input { position: absolute; bottom: -6px; left: -22px; z-index: 2; width: calc(100% + 44px); max-width: none; height: 72px; margin: 0; padding: 0; border: 0; opacity: 0; appearance: none; pointer-events: none; touch-action: none }
+.strip input::-webkit-slider-thumb { width: 44px; height: 72px; margin: 0; border: 0; border-radius: 0; appearance: none; cursor: ew-resize; pointer-events: auto }
+.strip input::-webkit-slider-runnable-track { height: 72px }
+.strip input::-moz-range-thumb { width: 44px; height: 72px; border: 0; border-radius: 0; cursor: ew-resize; pointer-events: auto }
 .strip:has(input:hover) .keys { box-shadow: 0 0 0 5px var(--rule) }
 .strip:has(input:focus-visible) .keys { outline: 2px solid var(--ink); outline-offset: 2px }
