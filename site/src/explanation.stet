@@ -1,6 +1,5 @@
 // Says why an option is struck through or the choices clash, and offers the trades that would help.
 import widgets/dialog
-import ./clicks { is_deliberate }
 import ./days
 import ./money { estimate, pounds }
 import ./notes { note_on }
@@ -79,9 +78,7 @@ view Bargain(title: Str, wanted: List<Option>, others: List<Option>, children: v
       </ul>
     }
     <footer>
-      <button class="primary" on.click={if is_deliberate(event) { planner.decline() }}>
-        "Leave the plan as it is"
-      </button>
+      <button class="primary" on.click={planner.decline()}>"Leave the plan as it is"</button>
     </footer>
   </dialog.AlertDialog>
 }
@@ -110,8 +107,6 @@ view TradeOffer(plan: Plan, wanted: List<Option>, others: List<Option>) {
 view Offer(label: Str, children: view(), on.agree) {
   <li>
     <div>children()</div>
-    <button aria-label="Agree: {label}" on.click={if is_deliberate(event) { on.agree() }}>
-      "Agree"
-    </button>
+    <button aria-label="Agree: {label}" on.click={on.agree()}>"Agree"</button>
   </li>
 }

@@ -1,7 +1,6 @@
 // The plan, as a paragraph. An open topic shows all its options, as a form does that says "delete
 // as applicable", and a settled one shows just its choice.
 import widgets/menus
-import ./clicks { is_deliberate }
 import ./notes { note_on }
 import ./options { Option, Topic, choice_for }
 import ./planner
@@ -50,7 +49,6 @@ view Offered(option: Option) {
     aria-description={if @is_available { none } else { "Ruled out. Press to see why." }}
     data-tip={note_on(option)}
     on.click={
-      if not is_deliberate(event) { return }
       planner.touch(option)
       if planner.choices.has(option) { Window.focus("choice-{option.topic().name}") }
     }

@@ -1,5 +1,4 @@
 // A line on how the plan stands, with the thing to do next.
-import ./clicks { is_deliberate }
 import ./planner
 
 pub view Standing() {
@@ -15,7 +14,7 @@ pub view Standing() {
     } else if not planner.current.open_topics().is_empty() {
       <button
         data-tip="Takes the remaining plan that leaves most for the estate."
-        on.click={if is_deliberate(event) { planner.settle_the_rest() }}
+        on.click={planner.settle_the_rest()}
       >
         "Settle the rest for us"
       </button>
