@@ -48,6 +48,7 @@ view Offered(option: Option) {
     class.struck={not @is_available}
     aria-description={if @is_available { none } else { "Ruled out. Press to see why." }}
     data-tip={note_on(option)}
+    data-tip-side="top"
     on.click={
       planner.touch(option)
       if planner.choices.has(option) { Window.focus("choice-{option.topic().name}") }

@@ -33,6 +33,10 @@
 }
 
 .floating-panel { font: 400 0.9rem / 1.4 var(--font-sans); letter-spacing: 0; white-space: normal }
+
+/* A note may lie over another phrase, which still has to take a click. */
+.floating-panel:is([role="tooltip"], :has([role="tooltip"])) { pointer-events: none }
+
 .alternative { display: grid; max-width: 20rem; gap: 0.1rem; padding-block: 0.25rem; white-space: normal; text-align: start }
 .alternative strong { font: 400 1.2rem var(--serif) }
 .alternative strong:not(.struck) { color: var(--topic) }
@@ -45,7 +49,7 @@
   text-decoration: underline wavy 1.5px;
 }
 
-.particulars { margin-top: 0.4rem; color: var(--pencil); font: 400 1.15rem / 1.5 var(--serif) }
+.particulars { margin-top: 0.4rem; color: var(--pencil); font: 400 clamp(1rem, 3vw, 1.15rem) / 1.5 var(--serif) }
 .house { white-space: normal; text-align: start }
 .stale { margin-top: 0.4rem; color: var(--red) }
 

@@ -20,12 +20,17 @@
 .keys { position: absolute; bottom: 32px; left: -15px; z-index: 1; display: grid; place-items: center; width: 30px; height: 30px; border-radius: 50%; background: var(--ink); color: var(--paper) }
 .keys::after { content: ""; position: absolute; top: 100%; left: 14px; width: 2px; height: 36px; background: var(--ink) }
 
-.diary { display: grid; grid-template-columns: repeat(auto-fill, minmax(min(12.25rem, 45%), 1fr)); gap: 0.5rem 0.6rem; margin: 0; padding: 0; list-style: none }
+.diary { display: grid; grid-template-columns: repeat(auto-fill, minmax(12.25rem, 1fr)); gap: 0.5rem 0.6rem; margin: 0; padding: 0; list-style: none }
 .diary li { display: flex; gap: 0.45rem; margin: 0; font: 400 1rem / 1.25 var(--serif); counter-increment: job }
 .diary li::before { content: counter(job); flex: none; display: grid; place-items: center; width: 1.2rem; height: 1.2rem; border: 1px solid var(--topic); border-radius: 50%; background: var(--topic); color: var(--paper); font: 700 0.7rem var(--font-sans) }
 .diary li.pencilled { font-style: italic }
 .diary li.pencilled::before { background: none; color: var(--topic) }
 .diary small { display: block; color: var(--pencil); font: 400 0.74rem / 1.5 var(--font-sans) }
+
+@media screen and (max-width: 34rem) {
+  .diary { grid-template-columns: 1fr }
+  .diary span { display: flex; flex: 1; flex-wrap: wrap; align-items: baseline; justify-content: space-between; column-gap: 0.5rem }
+}
 
 .deadline { margin: 0.3rem 0 0; font: 400 1.1rem / 1.4 var(--serif) }
 .hint { color: var(--pencil) }
