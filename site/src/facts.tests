@@ -81,3 +81,18 @@ test "once the first day has passed, the page offers to count from today" {
   expect tab.texts(css(".particulars"))
     == ["It’s a family house down a narrow lane, with a piano. We can begin on Tuesday 2 March."]
 }
+
+test "a house can be renamed and resized, but needs a name" {
+  tab = open_tab("/")
+  choose_online_plan(tab)
+  tab.click(css(".house"))
+  tab.type("Name of the house", "  ")
+  expect tab.is_disabled("Save")
+  tab.type("Name of the house", "2 Mill End")
+  tab.type("Size", "a cottage")
+  tab.click("Save")
+  expect tab.texts(css(".headline")) == ["2 Mill End must be empty by Friday 2 April."]
+
+  // That's 106% of £7,000, and £900 for the piano.
+  expect tab.texts(css(".costs dl div")).has("Expected sales £8,320")
+}

@@ -70,6 +70,12 @@ pub fn Sheet.topics(self) -> List<Topic> {
 }
 
 pub fn Sheet.open_topics(self) -> List<Topic> {
+  claim every topic: Topic {
+    result.has(topic)
+      == ((topic != :piano or @estate.house.has_piano)
+        and every choice in @choices { choice.topic() != topic })
+  }
+
   @topics().filter(topic => not @choices.any(choice => choice.topic() == topic))
 }
 

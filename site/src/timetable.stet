@@ -30,6 +30,8 @@ pub fn latest_days(work: [Job], handover: Int) -> List<Int> {
 
   last_job = work.last() else return []
   last_day = last_job.rota.last_before(handover)
+
+  // No other timetable ends later than this, so its earlier jobs also fit before `last_day`.
   prove every other: List<Int> {
     if is_timetable(other, work, handover) {
       last_job.rota.allows(other[work.size - 1]) and other[work.size - 1] <= last_day

@@ -12,6 +12,8 @@ pub fn given_up(plan: Plan, choices: [Option]) -> List<Option> {
 
 // Whether `plan` keeps every choice that `other` does.
 fn keeps_as_much(plan: Plan, other: Plan, choices: [Option]) -> Bool {
+  claim result == every lost in given_up(plan, choices) { given_up(other, choices).has(lost) }
+
   choices.all(choice => plan.has(choice) or not other.has(choice))
 }
 
@@ -83,6 +85,15 @@ pub fn clashing(choices: [Option], ways: Ways) -> List<Option> {
   // The choices that aren't marked can all be kept.
   claim ways.plans.is_empty() or any plan: Plan {
     works(plan, ways.estate) and every choice in choices { result.has(choice) or plan.has(choice) }
+  }
+
+  // No choice is marked for nothing: some of the others fit together without it, and not with it.
+  claim ways.plans.is_empty() or every marked in result {
+    any without in ways.plans {
+      every plan in ways.plans {
+        not (plan.has(marked) and keeps_as_much(plan, without, choices))
+      }
+    }
   }
 
   nearest = closest(ways.plans, choices)

@@ -18,7 +18,9 @@ pub fn works(plan: Plan, estate: Estate) -> Bool {
 
   // No crowd is ever invited down a narrow lane.
   claim if result and estate.house.has_narrow_lane {
-    plan.venue != :all_comers and (plan.preview != :open or plan.venue == :saleroom)
+    plan.venue != :all_comers
+      and (plan.preview != :open or plan.venue == :saleroom)
+      and not (plan.venue == :online and plan.pickup == :one_day)
   }
 
   objections_to(plan, estate.house).is_empty() and estate.start_day() <= go_ahead_by(plan, estate)
