@@ -1,5 +1,5 @@
 import test_tabs { css, open_tab }
-import ./steps { change, choose_online_plan }
+import ./steps { change, choose_online_plan, move_handover }
 
 with test_tabs
 
@@ -23,4 +23,16 @@ test "an open topic gives a range" {
   expect tab.texts(css(".costs tbody tr")).has("Piano movers £380")
   expect tab.texts(css(".costs dd"))
     == ["£5,225 – £5,333", "£16,960 – £17,860", "£11,735 – £12,527"]
+}
+
+test "with months in hand, the best plan has every trimming" {
+  tab = open_tab("/")
+  move_handover(tab, "2028-03-25")
+  tab.click("Settle the rest for us")
+  expect tab.texts(css(".headline .phrase")) == ["Saturday 25 March 2028"]
+
+  // Online, the contents fetch 133% of £16,000, and the specialist gets £2,400 for the piano.
+  expect tab.texts(css(".costs td:last-child"))
+    == ["£2,841", "£300", "£1,440", "£270", "£960", "£1,100", "£540", "£120"]
+  expect tab.texts(css(".costs dd")) == ["£7,571", "£23,680", "£16,109"]
 }
