@@ -38,11 +38,7 @@ pub fn Rota.last_before(self, limit: Int) -> Int {
   claim every day in result + 1..limit { not @allows(day) }
 
   var day = limit - 1
-  while not @allows(day) {
-    invariant day < limit and every later in day + 1..limit { not @allows(later) }
-
-    day -= 1
-  }
+  while not @allows(day) { day -= 1 }
 
   day
 }

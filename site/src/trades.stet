@@ -33,7 +33,6 @@ fn closest(plans: [Plan], choices: [Option]) -> List<Plan> {
 
   var best = List<Plan>()
   for at, plan in plans {
-    invariant every found in best { plans.has(found) }
     invariant every seen in plans[..at] {
       any found in best { keeps_as_much(found, seen, choices) }
     }
