@@ -1,4 +1,5 @@
 import test_tabs { BrowserTab, css, open_tab }
+import ./helpers { march }
 import ./steps { change, choose_online_plan, chosen, marked, move_handover, online_phrases }
 
 with test_tabs
@@ -23,6 +24,7 @@ test "the timeline shows each job on its days" {
   tab = open_tab("/")
   choose_online_plan(tab)
   expect strip(tab) == "....c..cccvvv.sssssss...uuu.hhplK........."
+  expect tab.texts(css(".work b")).join("") == "12345678"
   expect tab.texts(css(".monday")) == ["1 Mar", "8 Mar", "15 Mar", "22 Mar", "29 Mar", "5 Apr"]
   expect tab.texts(css(".diary li")) == [
     "Cataloguing Fri 5 – Wed 10 Mar, 4 days",
@@ -105,4 +107,12 @@ test "the arrow keys move the handover a day at a time" {
   move_handover(tab, "2027-08-01")
   for _ in 0..3 { tab.press_in("Handover day", "right") }
   expect tab.texts(css(".headline .phrase")) == ["Wednesday 4 August"]
+}
+
+test "the saleroom needs a full week after the last load" {
+  for (last_load, sale) in [(3, 10), (4, 17)] {
+    entries: List<Entry> = [Entry { job: :carting, days: [march(last_load)] }]
+    dates = Diary { start: march(1), go_ahead: march(1), entries, handover: march(5) }
+    expect dates.saleroom_day() == march(sale)
+  }
 }
