@@ -1,7 +1,7 @@
 import test_tabs { css, open_tab, wait }
 import ./steps {
-  change, choose_online_plan, chosen, marked, move_handover, online_phrases, standing, struck,
-  toggle_fact,
+  change, choose_online_plan, chosen, describe_house, marked, move_handover, move_start,
+  online_phrases, standing, struck, toggle_fact,
 }
 
 with test_tabs
@@ -95,4 +95,79 @@ test "a house can be renamed and resized, but needs a name" {
 
   // That's 106% of £7,000, and £900 for the piano.
   expect tab.texts(css(".costs dl div")).has("Expected sales £8,320")
+}
+
+type FactChange =
+  | earlier_start
+  | later_start
+  | count_from_today
+  | earlier_handover
+  | later_handover
+  | key_moved
+  | renamed
+  | resized
+  | road_widened
+  | piano_removed
+
+test "each change of a fact saves that fact alone, and every choice stays" {
+  set_time_limit(180s)
+  tab = open_tab("/")
+  choose_online_plan(tab)
+  before = tab.stored(:local, "sheet") else panic("the plan wasn't saved")
+  (was, now) = match each(FactChange.all) {
+    :earlier_start => {
+      move_start(tab, "2027-02-10")
+      ("2027-03-01", "2027-02-10")
+    }
+    :later_start => {
+      move_start(tab, "2027-05-01")
+      ("2027-03-01", "2027-05-01")
+    }
+    :count_from_today => {
+      wait(16h)
+      tab.click("Count from today")
+      ("2027-03-01", "2027-03-02")
+    }
+    :earlier_handover => {
+      move_handover(tab, "2027-03-20")
+      ("2027-04-02", "2027-03-20")
+    }
+    :later_handover => {
+      move_handover(tab, "2999-12-31")
+      ("2027-04-02", "2999-12-31")
+    }
+    :key_moved => {
+      tab.press_in("Handover day", "left")
+      ("2027-04-02", "2027-04-01")
+    }
+    :renamed => {
+      describe_house(tab, "Name of the house", "2 Mill End")
+      ("Glebe House", "2 Mill End")
+    }
+    :resized => {
+      describe_house(tab, "Size", "a large house")
+      ("family", "large")
+    }
+    :road_widened => {
+      toggle_fact(tab, "It’s down a narrow lane")
+      (`"has_narrow_lane":true`, `"has_narrow_lane":false`)
+    }
+    :piano_removed => {
+      toggle_fact(tab, "It has a piano")
+      (`"has_piano":true`, `"has_piano":false`)
+    }
+  }
+
+  expect before.contains(was) and tab.stored(:local, "sheet") == before.replace(was, now)
+  tab.click("Undo")
+  expect tab.stored(:local, "sheet") == before
+}
+
+test "a start after the last day for the go-ahead marks the clash, and loses no choice" {
+  tab = open_tab("/")
+  choose_online_plan(tab)
+  move_start(tab, "2027-03-05")
+  expect marked(tab).is_empty() and tab.is_enabled("Print")
+  move_start(tab, "2027-03-06")
+  expect chosen(tab) == online_phrases and marked(tab).has("online") and tab.is_disabled("Print")
 }

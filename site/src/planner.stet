@@ -6,7 +6,7 @@ import extra/undo
 import ./estate { House, PlanDate }
 import ./options { Option, Topic }
 import ./outlook { outlook_for }
-import ./sheet { Sheet, Trade, sample_sheet }
+import ./sheet { Fact, Sheet, Trade, sample_sheet }
 import ./trades { clashing }
 import ./ways { Ways }
 
@@ -99,7 +99,7 @@ pub fn agree_to_wait(handover: PlanDate, wanted: [Option]) {
   trade = swap_for(wanted)
   change(it => {
     var later = it
-    later.estate.handover = handover
+    later.set_fact(:handover(handover))
     if later.accept(trade) { it = later }
   })
 
@@ -118,13 +118,37 @@ pub fn reopen_all() { change(it => it.reopen_all()) }
 
 pub fn reopen(topic: Topic) { change(it => it.reopen(topic)) }
 
-pub fn move_handover(date: PlanDate) { change(it => it.estate.handover = date) }
+fn set_fact(fact: Fact) {
+  claim never uses Sheet.accept
+  claim never uses Sheet.reopen
+  claim never uses Sheet.reopen_all
+
+  change(it => it.set_fact(fact))
+}
+
+pub fn move_handover(date: PlanDate) {
+  claim never uses Storage.set except [set_fact]
+
+  set_fact(:handover(date))
+}
 
 // Goes on with a move that has begun, so that Undo takes back a whole drag.
-pub fn move_handover_further(date: PlanDate) { @saved.change(it => it.estate.handover = date) }
+pub fn move_handover_further(date: PlanDate) {
+  claim never uses Sheet.accept
+  claim never uses Sheet.reopen
+  claim never uses Sheet.reopen_all
 
-pub fn move_start(date: PlanDate) { change(it => it.estate.start = date) }
+  @saved.change(it => it.set_fact(:handover(date)))
+}
+
+pub fn move_start(date: PlanDate) {
+  claim never uses Storage.set except [set_fact]
+
+  set_fact(:start(date))
+}
 
 pub fn describe_house(name: Str, house: House) {
-  change(it => (it.name, it.estate.house) = (name, house))
+  claim never uses Storage.set except [set_fact]
+
+  set_fact(:house(name, house))
 }

@@ -1,14 +1,18 @@
-// All that's been written down at the kitchen table. Only the functions here can change a choice.
+// All that's been written down at the kitchen table. Only the functions here can change it.
 import json { Json }
 import time
 import ./days { Rota }
-import ./estate { Estate, House }
+import ./estate { Estate, House, PlanDate }
 import ./options { Option, Topic, choices_besides }
 import ./plans { Plan }
 import ./ways { can_keep }
 import ./work { works }
 
-pub type Sheet { pub name: Text, pub estate: Estate, pub readonly choices: List<Option> = [] }
+pub type Sheet {
+  pub readonly name: Text,
+  pub readonly estate: Estate,
+  pub readonly choices: List<Option> = [],
+}
   // allow(slow-guard): the page saves at most seven choices.
   claim every a in @choices {
     every b in @choices { a == b or a.topic() != b.topic() }
@@ -19,11 +23,29 @@ pub Sheet is Json
 // The choices that someone has agreed to give up, and what they get for them.
 pub data Trade { gives: List<Option>, takes: List<Option> }
 
+pub type Fact = start(PlanDate) | handover(PlanDate) | house(name: Text, house: House)
+
 // The keys go on the first Friday that's at least four weeks off.
 pub fn sample_sheet(today: time.Date) -> Sheet {
   house = House { size: :family, has_narrow_lane: true, has_piano: true }
   handover = time.Date.from_day_number(Rota.fridays.last_before(today.day_number() + 35))
   Sheet { name: "Glebe House", estate: Estate { house, start: today, handover } }
+}
+
+// Choices that no longer fit stay where they are, until someone agrees to give them up.
+pub fn Sheet.set_fact(edit self, fact: Fact) {
+  claim @choices == old @choices
+  claim match fact {
+    :start(start) => @name == old @name and @estate == Estate { ..old @estate, start }
+    :handover(handover) => @name == old @name and @estate == Estate { ..old @estate, handover }
+    :house(name, house) => @name == name and @estate == Estate { ..old @estate, house }
+  }
+
+  match fact {
+    :start(date) => @estate.start = date
+    :handover(date) => @estate.handover = date
+    :house(name, house) => (@name, @estate.house) = (name, house)
+  }
 }
 
 // Returns false, and changes nothing, if no plan would be left that empties the house in time.
@@ -35,7 +57,7 @@ pub fn Sheet.accept(edit self, trade: Trade) -> Bool {
   }
 
   claim if not result { identical(self, old self) }
-  claim @estate == old @estate
+  claim @name == old @name and @estate == old @estate
   claim every choice in old @choices { @choices.has(choice) or trade.gives.has(choice) }
   claim every choice in @choices { (old @choices).has(choice) or trade.takes.has(choice) }
   claim if result {
@@ -55,6 +77,7 @@ pub fn Sheet.accept(edit self, trade: Trade) -> Bool {
 }
 
 pub fn Sheet.reopen(edit self, topic: Topic) {
+  claim @name == old @name and @estate == old @estate
   claim every option: Option {
     @choices.has(option) == ((old @choices).has(option) and option.topic() != topic)
   }
@@ -62,7 +85,11 @@ pub fn Sheet.reopen(edit self, topic: Topic) {
   @choices = choices_besides(@choices, topic)
 }
 
-pub fn Sheet.reopen_all(edit self) { @choices = [] }
+pub fn Sheet.reopen_all(edit self) {
+  claim @name == old @name and @estate == old @estate and @choices.is_empty()
+
+  @choices = []
+}
 
 // A choice about a piano that has been taken out of the house is kept, but has no effect.
 pub fn Sheet.topics(self) -> List<Topic> {

@@ -28,6 +28,19 @@ pub fn move_handover(tab: BrowserTab, date: Str) {
   tab.click("Set the day")
 }
 
+pub fn move_start(tab: BrowserTab, date: Str) {
+  tab.click(css(".particulars .unbroken .phrase"))
+  tab.type("Work can begin on", date)
+  tab.click("Set the day")
+}
+
+// Types in one of the house's fields.
+pub fn describe_house(tab: BrowserTab, field: Str, text: Str) {
+  tab.click(css(".house"))
+  tab.type(field, text)
+  tab.click("Save")
+}
+
 // Ticks or unticks a fact about the house.
 pub fn toggle_fact(tab: BrowserTab, fact: Str) {
   tab.click(css(".house"))
