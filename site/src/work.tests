@@ -1,5 +1,7 @@
-import ./helpers { estate_until, lane_house, march, online_plan }
+import ./helpers { estate_until, houses, lane_house, march, online_plan }
 import ./objections { Objection }
+import ./options { Option }
+import ./plans { all_plans }
 
 test "an online sale, worked back by hand from Friday 2 April" {
   days = timetable.latest_days(work_for(online_plan, lane_house), march(33))
@@ -55,4 +57,63 @@ test "a later handover never rules a plan out" (plan: Plan, house: House) {
       expect works(plan, estate_until(day + 1, house: house))
     }
   }
+}
+
+// The days of a job that an option needs in each of the six houses. Every plan with that option has
+// to agree, and needs no other work on that topic, apart from the close of bidding.
+fn days_needed(option: Option, job: Job) -> List<Int> {
+  is_done_by_saleroom = option.topic() is :preview | :reserves | :pickup
+  plans = all_plans()
+    .filter(plan => plan.has(option) and not (is_done_by_saleroom and plan.venue == :saleroom))
+  houses().map(house => {
+    count = work_for(plans[0], house).count(it => it == job)
+    for plan in plans {
+      work =
+        work_for(plan, house).filter(it => it.topic == option.topic() and it != :bidding_closes)
+      expect work == List.filled(count, job)
+    }
+
+    count
+  })
+}
+
+test days_needed {
+  :venue(:all_comers), :public_auction    => [1, 1, 1, 1, 1, 1]
+  :venue(:invited), :invited_auction      => [1, 1, 1, 1, 1, 1]
+  :venue(:online), :bidding               => [6, 6, 6, 6, 6, 6]
+  :venue(:saleroom), :carting             => [2, 4, 6, 3, 6, 9]
+  :catalogue(:roomfuls), :cataloguing     => [1, 2, 3, 1, 2, 3]
+  :catalogue(:lots), :cataloguing         => [2, 4, 6, 2, 4, 6]
+  :catalogue(:researched), :cataloguing   => [4, 8, 12, 4, 8, 12]
+  :preview(:unseen), :private_previews    => [0, 0, 0, 0, 0, 0]
+  :preview(:private), :private_previews   => [3, 3, 3, 3, 3, 3]
+  :preview(:open), :open_preview          => [1, 1, 1, 1, 1, 1]
+  :reserves(:unreserved), :hauling        => [0, 0, 0, 0, 0, 0]
+  :reserves(:few), :hauling               => [1, 1, 1, 2, 2, 2]
+  :reserves(:throughout), :hauling        => [1, 2, 3, 2, 4, 6]
+  :pickup(:one_day), :collection          => [1, 1, 1, 1, 1, 1]
+  :pickup(:slots), :collection            => [2, 3, 4, 2, 3, 4]
+  :pickup(:delivery), :deliveries         => [2, 3, 4, 3, 5, 7]
+  :piano(:sold), :piano_movers            => [1, 1, 1, 1, 1, 1]
+  :piano(:specialist), :specialist_movers => [1, 1, 1, 1, 1, 1]
+  :piano(:kept), :piano_movers            => [1, 1, 1, 1, 1, 1]
+  :leftovers(:relatives), :relatives      => [2, 3, 4, 2, 3, 4]
+  :leftovers(:charity), :charity_van      => [1, 2, 3, 1, 2, 3]
+  :leftovers(:cleared), :clearance        => [1, 1, 1, 1, 1, 1]
+}
+
+test "the saleroom's previews, pickup and unsold lots take no days at the house" (
+  plan: Plan,
+  house: House,
+) {
+  work = work_for(Plan { ..plan, venue: :saleroom }, house)
+  expect not work.any(job => job.topic is :preview | :reserves | :pickup)
+}
+
+test "the charity van's notice can be all that's in the way" {
+  cottage = House { size: :cottage, has_narrow_lane: false, has_piano: false }
+  plan = Plan { ..online_plan, venue: :saleroom, leftovers: :charity }
+
+  // The van comes on Friday 12 March. Carting on the 10th and 11th could be booked on the 3rd.
+  expect go_ahead_by(plan, estate_until(13, house: cottage)) == march(2)
 }
