@@ -45,6 +45,16 @@ test "each objection is raised by its own plan" {
   for (plan, objection) in cases { expect objections_to(plan, lane_house) == [objection] }
 }
 
+// Of the 2,916 plans, a quarter have a given venue, and a third have any other given option.
+test "no objection rules out more plans than it's about" {
+  house = each(houses() + houses(has_piano: false))
+  raised = all_plans().flat_map(plan => objections_to(plan, house))
+  crowds = if house.has_narrow_lane { [729, 729, 243] } else { [0, 0, 0] }
+  counts = Objection.all.map(objection => raised.count(it => it == objection))
+  expect counts[..3] == crowds
+  expect counts[3..] == [243, 648, 324, 324, if house.has_piano { 324 } else { 0 }, 243]
+}
+
 test "a crowd is welcome on a wide road, or at the saleroom" {
   crowded = Plan { ..online_plan, venue: :all_comers, preview: :open, pickup: :one_day }
   expect works(crowded, estate_until(33, house: House { ..lane_house, has_narrow_lane: false }))
