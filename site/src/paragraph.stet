@@ -41,12 +41,12 @@ view Blank(topic: Topic, ending: Str = "") {
 }
 
 view Offered(option: Option) {
-  live is_available = planner.possible.is_available(option, planner.choices)
+  live is_struck = planner.marked.struck.has(option)
 
   <button
     class="plain phrase offered"
-    class.struck={not @is_available}
-    aria-description={if @is_available { none } else { "Ruled out. Press to see why." }}
+    class.struck={@is_struck}
+    aria-description={if @is_struck { "Ruled out. Press to see why." } else { none }}
     data-tip={note_on(option)}
     data-tip-side="top"
     on.click={
@@ -60,7 +60,7 @@ view Offered(option: Option) {
 
 view Settled(choice: Option) {
   live topic = choice.topic()
-  live is_clashing = planner.clashes.has(choice)
+  live is_clashing = planner.marked.clashes.has(choice)
 
   <menus.Select
     id="choice-{@topic.name}"
@@ -78,11 +78,7 @@ view Settled(choice: Option) {
 }
 
 view Alternative(option: Option, is_chosen: Bool) {
-  live is_struck = if is_chosen {
-    planner.clashes.has(option)
-  } else {
-    not planner.possible.is_available(option, planner.choices)
-  }
+  live is_struck = planner.marked.struck.has(option)
 
   <menus.Option selected={is_chosen} on.click={planner.touch(option)}>
     <span class="alternative">

@@ -4,10 +4,10 @@ import storage
 import time
 import extra/undo
 import ./estate { House, PlanDate }
+import ./marks { marks_for }
 import ./options { Option, Topic }
 import ./outlook { outlook_for }
 import ./sheet { Fact, Sheet, Trade, sample_sheet }
-import ./trades { clashing }
 import ./ways { Ways }
 
 pub var today = local_today()
@@ -25,9 +25,7 @@ pub live estate = @current.estate
 pub live choices = @current.choices
 pub live possible = Ways(@estate)
 pub live prospects = outlook_for(@choices, @possible)
-
-pub live clashes =
-  clashing(@choices, @possible).filter(choice => @current.topics().has(choice.topic()))
+pub live marked = marks_for(@current, @possible)
 
 fn local_today() -> time.Date { locale.local_date(Clock.now()) else time.date(Clock.now()) }
 
@@ -74,7 +72,7 @@ fn swap_for(wanted: [Option]) -> Trade {
 
 pub fn touch(option: Option) {
   if @choices.has(option) {
-    if @clashes.has(option) { ask_about_clash() }
+    if @marked.clashes.has(option) { ask_about_clash() }
   } else if @possible.is_available(option, @choices) {
     agree(swap_for([option]))
   } else {

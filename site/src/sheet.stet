@@ -93,6 +93,10 @@ pub fn Sheet.reopen_all(edit self) {
 
 // A choice about a piano that has been taken out of the house is kept, but has no effect.
 pub fn Sheet.topics(self) -> List<Topic> {
+  claim every topic: Topic {
+    result.has(topic) == (topic != :piano or @estate.house.has_piano)
+  }
+
   Topic.all.filter(topic => topic != :piano or @estate.house.has_piano)
 }
 

@@ -25,7 +25,7 @@ pub view Standing() {
 fn summary() -> Text {
   if planner.possible.plans.is_empty() { return "No way of selling can empty the house by then." }
   if not planner.prospects.fits {
-    return "{planner.clashes.size.with_noun("choice clashes", "choices clash")}, so the plan can’t be printed."
+    return "{planner.marked.clashes.size.with_noun("choice clashes", "choices clash")}, so the plan can’t be printed."
   }
 
   if planner.current.open_topics().is_empty() {

@@ -11,7 +11,7 @@ pub fn given_up(plan: Plan, choices: [Option]) -> List<Option> {
 }
 
 // Whether `plan` keeps every choice that `other` does.
-fn keeps_as_much(plan: Plan, other: Plan, choices: [Option]) -> Bool {
+pub fn keeps_as_much(plan: Plan, other: Plan, choices: [Option]) -> Bool {
   claim result == every lost in given_up(plan, choices) { given_up(other, choices).has(lost) }
 
   choices.all(choice => plan.has(choice) or not other.has(choice))
