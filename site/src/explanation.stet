@@ -4,43 +4,40 @@ import ./days
 import ./money { estimate, pounds }
 import ./notes { note_on }
 import ./obstacles { next_possible_handover, reasons_against }
-import ./options { Option, choice_for, choices_besides }
+import ./offers { Offer, Question, offers_for }
 import ./planner
-import ./plans { Plan }
-import ./sheet { Trade }
-import ./trades { given_up, trades_for }
 
 const trades_at_first = 3
 
-pub view Explanation(question: planner.Question) {
+pub view Explanation(question: Question) {
   match question {
     :why_not(option) => {
-      others = choices_besides(planner.choices, option.topic())
-      <Bargain title="Why not “{option.phrase()}”?" wanted={[option]} others={others}>
+      <Bargain title="Why not “{option.phrase()}”?" question={question}>
         {note_on(option)}
-        if choice_for(planner.choices, option.topic()) is some(choice) {
+        if question.replaced(planner.current) is some(choice) {
           " It would replace “{choice.phrase()}”."
         }
       </Bargain>
     }
     :clash => {
-      <Bargain title="What has to give?" wanted={[]} others={planner.choices}>
+      <Bargain title="What has to give?" question={question}>
         "Nothing changes until you agree to it."
       </Bargain>
     }
   }
 }
 
-// `others` are the choices that may have to give, to make room for what's `wanted`.
-view Bargain(title: Str, wanted: List<Option>, others: List<Option>, children: view()) {
+view Bargain(title: Str, question: Question, children: view()) {
   var shows_all = false
-  live trades = trades_for(wanted, others, planner.possible)
+  live wanted = question.wanted()
+  live others = question.others(planner.current)
+  live trades = offers_for(question, planner.current, planner.possible)
   live shown = if @shows_all { @trades.size } else { min(@trades.size, trades_at_first) }
-  live later = next_possible_handover(wanted + others, planner.estate)
+  live later = next_possible_handover(@wanted + @others, planner.estate)
 
   // If no trade helps, the other choices aren't to blame.
   live reasons =
-    reasons_against(if @trades.is_empty() { wanted } else { wanted + others }, planner.estate)
+    reasons_against(if @trades.is_empty() { @wanted } else { @wanted + @others }, planner.estate)
 
   <dialog.AlertDialog class="bargain" aria-labelledby="bargain-title" on.close={planner.decline()}>
     <h2 id="bargain-title" tabindex="-1" autofocus>{title}</h2>
@@ -57,8 +54,8 @@ view Bargain(title: Str, wanted: List<Option>, others: List<Option>, children: v
         }
       </h3>
       <ul class="trades" tabindex="-1">
-        for i, plan in @trades[..@shown] key i {
-          <TradeOffer plan={plan} wanted={wanted} others={others}/>
+        for i, offer in @trades[..@shown] key i {
+          <TradeOffer offer={offer}/>
         }
       </ul>
       if @shown < @trades.size {
@@ -71,10 +68,10 @@ view Bargain(title: Str, wanted: List<Option>, others: List<Option>, children: v
       name = days.long_name(date.day_number())
       <h3>"If the keys could wait"</h3>
       <ul class="trades later">
-        <Offer label="hand over on {name}" on.agree={planner.agree_to_wait(date, wanted)}>
+        <OfferRow label="hand over on {name}" on.agree={planner.agree_to_wait(date, @wanted)}>
           <p>"Hand over on {name}"</p>
           <small>"Nothing else has to give."</small>
-        </Offer>
+        </OfferRow>
       </ul>
     }
     <footer>
@@ -83,28 +80,24 @@ view Bargain(title: Str, wanted: List<Option>, others: List<Option>, children: v
   </dialog.AlertDialog>
 }
 
-view TradeOffer(plan: Plan, wanted: List<Option>, others: List<Option>) {
-  live lost = given_up(plan, others).sorted_by(choice => Int(choice.topic()))
-  live instead = @lost.map(choice => plan.option(choice.topic()))
-  live trade = Trade { gives: given_up(plan, planner.choices), takes: wanted + @instead }
-
-  <Offer
-    label={@instead.map(option => option.phrase()).join(", ")}
-    on.agree={planner.agree(@trade)}
+view TradeOffer(offer: Offer) {
+  <OfferRow
+    label={offer.swaps.map(swap => swap.to.phrase()).join(", ")}
+    on.agree={planner.agree(offer.trade)}
   >
-    for i, choice in @lost key i {
-      <p class="topic-{choice.topic().name}">
-        <span class="topic-label">{choice.topic().label}</span>
-        " " <del>{choice.phrase()}</del> " → " <ins>{plan.option(choice.topic()).phrase()}</ins>
+    for i, swap in offer.swaps key i {
+      <p class="topic-{swap.from.topic().name}">
+        <span class="topic-label">{swap.from.topic().label}</span>
+        " " <del>{swap.from.phrase()}</del> " → " <ins>{swap.to.phrase()}</ins>
       </p>
     }
     <small>
-      "Leaves up to {pounds(estimate(plan, planner.estate.house).proceeds())} for the estate."
+      "Leaves up to {pounds(estimate(offer.plan, planner.estate.house).proceeds())} for the estate."
     </small>
-  </Offer>
+  </OfferRow>
 }
 
-view Offer(label: Str, children: view(), on.agree) {
+view OfferRow(label: Str, children: view(), on.agree) {
   <li>
     <div>children()</div>
     <button aria-label="Agree: {label}" on.click={on.agree()}>"Agree"</button>

@@ -85,3 +85,42 @@ test "a long list of trades begins with three" {
   expect tab.texts(css(".trades li:nth-child(4) del"))
     == ["private previews", "sells with the rest"]
 }
+
+test "each Agree button makes the trade in its own row" {
+  set_time_limit(120s)
+  tab = open_tab("/")
+  choose_online_plan(tab)
+  toggle_fact(tab, "It’s down a narrow lane")
+  move_handover(tab, "2027-03-27")
+  for place in 1..=4 {
+    tab.click("See what has to give")
+    tab.click("Show 1 more")
+    row = ".trades:not(.later) li:nth-child({place})"
+    (lost, gained) = (tab.texts(css("{row} del")), tab.texts(css("{row} ins")))
+    tab.click(css("{row} button"))
+    expect chosen(tab) == online_phrases.map(phrase => if lost.find(phrase) is some(at) {
+      gained[at]
+    } else {
+      phrase
+    })
+
+    expect tab.is_enabled("Print") and tab.is_visible("Saturday 27 March")
+    tab.click("Undo")
+  }
+}
+
+test "the page names the choice that a struck option would replace" {
+  tab = open_tab("/")
+  choose_online_plan(tab)
+  change(tab, "lot by lot", "by the roomful")
+  expect tab.has_text(css("dialog"), "It would replace “lot by lot”.")
+}
+
+test "the keyboard can't undo the plan from under an offer" {
+  tab = open_tab("/")
+  tab.click("online")
+  tab.click("by the roomful")
+  tab.press("ctrl+z")
+  tab.click("Leave the plan as it is")
+  expect chosen(tab) == ["online"]
+}

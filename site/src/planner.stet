@@ -5,6 +5,7 @@ import time
 import extra/undo
 import ./estate { House, PlanDate }
 import ./marks { marks_for }
+import ./offers { Question }
 import ./options { Option, Topic }
 import ./outlook { outlook_for }
 import ./sheet { Fact, Sheet, Trade, sample_sheet }
@@ -12,8 +13,6 @@ import ./ways { Ways }
 
 pub var today = local_today()
 pub var history = undo.History<Sheet>.new()
-
-pub type Question = why_not(Option) | clash
 
 // What the page is explaining. Asking changes nothing on the sheet.
 pub var question: Question? = none

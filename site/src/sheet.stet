@@ -23,6 +23,20 @@ pub Sheet is Json
 // The choices that someone has agreed to give up, and what they get for them.
 pub data Trade { gives: List<Option>, takes: List<Option> }
 
+// Whether some plan that works would be left after this trade.
+pub spec fn Trade.is_possible(self, choices: [Option], estate: Estate) -> Bool {
+  any plan: Plan {
+    works(plan, estate)
+      and plan.has_all(@takes)
+      and every choice in choices { @gives.has(choice) or plan.has(choice) }
+  }
+}
+
+// Whether an option is among the choices after this trade.
+pub spec fn Trade.leaves(self, option: Option, choices: [Option]) -> Bool {
+  @takes.has(option) or (choices.has(option) and not @gives.has(option))
+}
+
 pub type Fact = start(PlanDate) | handover(PlanDate) | house(name: Text, house: House)
 
 // The keys go on the first Friday that's at least four weeks off.
@@ -50,18 +64,13 @@ pub fn Sheet.set_fact(edit self, fact: Fact) {
 
 // Returns false, and changes nothing, if no plan would be left that empties the house in time.
 pub fn Sheet.accept(edit self, trade: Trade) -> Bool {
-  claim result == any plan: Plan {
-    works(plan, @estate)
-      and plan.has_all(trade.takes)
-      and every choice in old @choices { trade.gives.has(choice) or plan.has(choice) }
-  }
-
+  claim result == trade.is_possible(old @choices, @estate)
   claim if not result { identical(self, old self) }
   claim @name == old @name and @estate == old @estate
   claim every choice in old @choices { @choices.has(choice) or trade.gives.has(choice) }
   claim every choice in @choices { (old @choices).has(choice) or trade.takes.has(choice) }
   claim if result {
-    every option in trade.takes { @choices.has(option) }
+    every option: Option { @choices.has(option) == trade.leaves(option, old @choices) }
   }
 
   // Choosing never leads into a dead end.

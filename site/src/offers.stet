@@ -1,0 +1,107 @@
+// What the page offers to change, each with the trade that agreeing to it makes.
+import ./options { Option, choice_for, choices_besides }
+import ./plans { Plan }
+import ./sheet { Sheet, Trade }
+import ./trades { given_up, trades_for }
+import ./ways { Ways }
+import ./work { works }
+
+pub type Question = why_not(Option) | clash
+
+pub fn Question.wanted(self) -> List<Option> {
+  claim every option: Option { result.has(option) == (self == :why_not(option)) }
+
+  if self is :why_not(option) { [option] } else { [] }
+}
+
+// The choice that the page says the wanted option would replace.
+pub fn Question.replaced(self, sheet: Sheet) -> Option? {
+  claim every choice: Option {
+    (result == some(choice))
+      == (sheet.choices.has(choice)
+        and self is :why_not(option)
+        and option.topic() == choice.topic())
+  }
+
+  if self is :why_not(option) { choice_for(sheet.choices, option.topic()) } else { none }
+}
+
+// The choices that may have to give, to make room for what's wanted.
+pub fn Question.others(self, sheet: Sheet) -> List<Option> {
+  claim every choice: Option {
+    result.has(choice) == (sheet.choices.has(choice) and @replaced(sheet) != some(choice))
+  }
+
+  if self is :why_not(option) {
+    choices_besides(sheet.choices, option.topic())
+  } else {
+    sheet.choices
+  }
+}
+
+pub data Swap { from: Option, to: Option }
+
+// The page shows the `swaps` and what the `plan` would leave, and its Agree button makes the
+// `trade`.
+pub data Offer { plan: Plan, swaps: List<Swap>, trade: Trade }
+
+// Each swap puts another option of the same topic in the place of something that's chosen.
+spec fn shows_real_swaps(offer: Offer, sheet: Sheet) -> Bool {
+  every swap in offer.swaps {
+    sheet.choices.has(swap.from) and swap.to != swap.from and swap.to.topic() == swap.from.topic()
+  }
+}
+
+spec fn does_what_it_shows(offer: Offer, question: Question, sheet: Sheet) -> Bool {
+  every option: Option {
+    is_coming = question == :why_not(option) or offer.swaps.any(swap => swap.to == option)
+    is_going =
+      question.replaced(sheet) == some(option) or offer.swaps.any(swap => swap.from == option)
+    offer.trade.leaves(option, sheet.choices)
+      == (is_coming or (sheet.choices.has(option) and not is_going))
+  }
+}
+
+// The swaps are of just the choices that the plan gives up, for the options that it has instead.
+spec fn follows_its_plan(offer: Offer, question: Question, sheet: Sheet) -> Bool {
+  every swap: Swap {
+    offer.swaps.has(swap)
+      == (question.others(sheet).has(swap.from)
+        and not offer.plan.has(swap.from)
+        and swap.to == offer.plan.option(swap.from.topic()))
+  }
+}
+
+pub fn offers_for(question: Question, sheet: Sheet, ways: Ways) -> List<Offer> {
+  require ways.estate == sheet.estate
+  claim result.map(offer => offer.plan)
+    == trades_for(question.wanted(), question.others(sheet), ways)
+  claim every offer in result { follows_its_plan(offer, question, sheet) }
+
+  // Agreeing is never refused, and changes just what was shown.
+  claim every offer in result { offer.trade.is_possible(sheet.choices, sheet.estate) }
+  claim every offer in result {
+    shows_real_swaps(offer, sheet) and does_what_it_shows(offer, question, sheet)
+  }
+
+  var offers = List<Offer>()
+  for plan in trades_for(question.wanted(), question.others(sheet), ways) {
+    offers.push(offer_of(plan, question, sheet))
+  }
+
+  offers
+}
+
+fn offer_of(plan: Plan, question: Question, sheet: Sheet) -> Offer {
+  proved require works(plan, sheet.estate) and plan.has_all(question.wanted())
+  claim result.plan == plan and follows_its_plan(result, question, sheet)
+  claim shows_real_swaps(result, sheet)
+  claim result.trade.is_possible(sheet.choices, sheet.estate)
+  claim does_what_it_shows(result, question, sheet)
+
+  lost = given_up(plan, question.others(sheet)).sorted_by(choice => Int(choice.topic()))
+  swaps = lost.map(from => Swap { from, to: plan.option(from.topic()) })
+  prove every option: Option { swaps.any(swap => swap.from == option) == lost.has(option) }
+  takes = question.wanted() + swaps.map(swap => swap.to)
+  Offer { plan, swaps, trade: Trade { gives: given_up(plan, sheet.choices), takes } }
+}
