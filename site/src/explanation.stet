@@ -3,8 +3,8 @@ import widgets/dialog
 import ./days
 import ./money { estimate, pounds }
 import ./notes { note_on }
-import ./obstacles { next_possible_handover, reasons_against }
-import ./offers { Offer, Question, offers_for }
+import ./obstacles { reasons_against }
+import ./offers { Offer, Question, offers_for, postponement_for }
 import ./planner
 
 const trades_at_first = 3
@@ -33,7 +33,7 @@ view Bargain(title: Str, question: Question, children: view()) {
   live others = question.others(planner.current)
   live trades = offers_for(question, planner.current, planner.possible)
   live shown = if @shows_all { @trades.size } else { min(@trades.size, trades_at_first) }
-  live later = next_possible_handover(@wanted + @others, planner.estate)
+  live later = postponement_for(question, planner.current)
 
   // If no trade helps, the other choices aren't to blame.
   live reasons =
@@ -64,11 +64,11 @@ view Bargain(title: Str, question: Question, children: view()) {
         </button>
       }
     }
-    if @later is some(date) {
-      name = days.long_name(date.day_number())
+    if @later is some(offer) {
+      name = days.long_name(offer.handover.day_number())
       <h3>"If the keys could wait"</h3>
       <ul class="trades later">
-        <OfferRow label="hand over on {name}" on.agree={planner.agree_to_wait(date, @wanted)}>
+        <OfferRow label="hand over on {name}" on.agree={planner.agree_to_wait(offer)}>
           <p>"Hand over on {name}"</p>
           <small>"Nothing else has to give."</small>
         </OfferRow>

@@ -124,3 +124,24 @@ test "the keyboard can't undo the plan from under an offer" {
   tab.click("Leave the plan as it is")
   expect chosen(tab) == ["online"]
 }
+
+test "waiting ends a clash, and keeps every choice" {
+  tab = open_tab("/")
+  choose_online_plan(tab)
+  move_handover(tab, each("2027-03-26", "2026-03-26"))
+  tab.click("See what has to give")
+  tab.click("Agree: hand over on Wednesday 31 March")
+  expect tab.texts(css(".headline .phrase")) == ["Wednesday 31 March"]
+  expect chosen(tab) == online_phrases and tab.is_enabled("Print")
+}
+
+test "an offer that another tab has just made impossible changes nothing" {
+  tab = open_tab("/")
+  choose_online_plan(tab)
+  change(tab, "to a clearance firm", "to relatives")
+  saved = tab.stored(:local, "sheet") else panic("the plan wasn't saved")
+  newer = saved.replace("2027-03-01", "2027-04-01")
+  tab.store(:local, "sheet", newer, is_heard: false)
+  tab.click(each("Agree: on site by invitation", "Agree: hand over on Sunday 11 April"))
+  expect tab.stored(:local, "sheet") == newer and tab.count(css("dialog")) == 0
+}

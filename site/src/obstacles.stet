@@ -50,6 +50,7 @@ fn job_short_of_notice(plan: Plan, estate: Estate) -> Job? {
 // The first handover after this estate's that would leave time for these options. It's none if time
 // isn't all that's wrong.
 pub fn next_possible_handover(options: [Option], estate: Estate) -> PlanDate? {
+  claim if result is some(handover) { handover > estate.handover }
   claim if result is some(handover) {
     any plan: Plan {
       plan.has_all(options) and works(plan, Estate { ..estate, handover })
@@ -61,6 +62,8 @@ pub fn next_possible_handover(options: [Option], estate: Estate) -> PlanDate? {
   if plans.is_empty() { return none }
   var later = Estate { ..estate, handover: max(estate.start, estate.handover) }
   loop {
+    invariant later.handover >= estate.handover
+
     later.handover = try PlanDate.of(try later.handover.plus_days(1))
     if plans.any(plan => works(plan, later)) { return later.handover }
   }

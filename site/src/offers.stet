@@ -1,4 +1,6 @@
 // What the page offers to change, each with the trade that agreeing to it makes.
+import ./estate { Estate, PlanDate }
+import ./obstacles { next_possible_handover }
 import ./options { Option, choice_for, choices_besides }
 import ./plans { Plan }
 import ./sheet { Sheet, Trade }
@@ -104,4 +106,64 @@ fn offer_of(plan: Plan, question: Question, sheet: Sheet) -> Offer {
   prove every option: Option { swaps.any(swap => swap.from == option) == lost.has(option) }
   takes = question.wanted() + swaps.map(swap => swap.to)
   Offer { plan, swaps, trade: Trade { gives: given_up(plan, sheet.choices), takes } }
+}
+
+// Picking an option is agreeing to give up the one on its own topic, and no other.
+pub fn picking(option: Option, sheet: Sheet) -> Trade {
+  claim every other: Option {
+    result.leaves(other, sheet.choices)
+      == (other == option or (sheet.choices.has(other) and other.topic() != option.topic()))
+  }
+
+  // It's accepted exactly when the option is available.
+  claim result.is_possible(sheet.choices, sheet.estate) == any plan: Plan {
+    works(plan, sheet.estate)
+      and plan.has(option)
+      and every choice in sheet.choices { choice.topic() == option.topic() or plan.has(choice) }
+  }
+
+  Trade { gives: sheet.choices.filter(choice => choice.topic() == option.topic()), takes: [option] }
+}
+
+pub data Postponement { handover: PlanDate, trade: Trade }
+
+// The offer to wait for what's wanted, if time is all that's in the way.
+pub fn postponement_for(question: Question, sheet: Sheet) -> Postponement? {
+  claim if result is some(offer) {
+    offer.handover > sheet.estate.handover and offer.trade.is_possible(sheet.choices, Estate {
+      ..sheet.estate,
+      handover: offer.handover,
+    })
+  }
+
+  // Nothing else has to give.
+  claim if result is some(offer) {
+    every option: Option {
+      offer.trade.leaves(option, sheet.choices)
+        == (question == :why_not(option) or question.others(sheet).has(option))
+    }
+  }
+
+  handover = try next_possible_handover(question.wanted() + question.others(sheet), sheet.estate)
+  trade = match question {
+    :why_not(option) => picking(option, sheet)
+    :clash => Trade { gives: [], takes: [] }
+  }
+
+  Postponement { handover, trade }
+}
+
+// Takes the plan's option for each topic that's still open.
+pub fn settling(plan: Plan, sheet: Sheet) -> Trade {
+  claim if works(plan, sheet.estate) and plan.has_all(sheet.choices) {
+    result.is_possible(sheet.choices, sheet.estate)
+  }
+
+  claim every option: Option {
+    result.leaves(option, sheet.choices)
+      == (sheet.choices.has(option)
+        or (plan.has(option) and sheet.open_topics().has(option.topic())))
+  }
+
+  Trade { gives: [], takes: sheet.open_topics().map(topic => plan.option(topic)) }
 }

@@ -5,7 +5,7 @@ import time
 import extra/undo
 import ./estate { House, PlanDate }
 import ./marks { marks_for }
-import ./offers { Question }
+import ./offers { Postponement, Question, picking, settling }
 import ./options { Option, Topic }
 import ./outlook { outlook_for }
 import ./sheet { Fact, Sheet, Trade, sample_sheet }
@@ -63,17 +63,11 @@ fn catch_up() {
   @question = none
 }
 
-// Picking an option is agreeing to give up the one on its own topic, and no other.
-fn swap_for(wanted: [Option]) -> Trade {
-  gives = @choices.filter(choice => wanted.any(option => option.topic() == choice.topic()))
-  Trade { gives, takes: wanted }
-}
-
 pub fn touch(option: Option) {
   if @choices.has(option) {
     if @marked.clashes.has(option) { ask_about_clash() }
   } else if @possible.is_available(option, @choices) {
-    agree(swap_for([option]))
+    agree(picking(option, @current))
   } else {
     @question = :why_not(option)
   }
@@ -92,24 +86,13 @@ pub fn agree(trade: Trade) {
   @question = none
 }
 
-pub fn agree_to_wait(handover: PlanDate, wanted: [Option]) {
-  trade = swap_for(wanted)
-  change(it => {
-    var later = it
-    later.set_fact(:handover(handover))
-    if later.accept(trade) { it = later }
-  })
-
+pub fn agree_to_wait(offer: Postponement) {
+  change(it => _ = it.accept_later(offer.handover, offer.trade))
   @question = none
 }
 
 // Takes the options that are pencilled in on the timeline.
-pub fn settle_the_rest() {
-  agree(Trade {
-    gives: [],
-    takes: @current.open_topics().map(topic => @prospects.drawn.option(topic)),
-  })
-}
+pub fn settle_the_rest() { agree(settling(@prospects.drawn, @current)) }
 
 pub fn reopen_all() { change(it => it.reopen_all()) }
 

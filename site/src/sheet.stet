@@ -85,6 +85,23 @@ pub fn Sheet.accept(edit self, trade: Trade) -> Bool {
   true
 }
 
+// Moves the handover and makes the trade, or does neither.
+pub fn Sheet.accept_later(edit self, handover: PlanDate, trade: Trade) -> Bool {
+  spec later_estate = Estate { ..old @estate, handover }
+  claim result == trade.is_possible(old @choices, later_estate)
+  claim if not result { identical(self, old self) }
+  claim if result { @name == old @name and @estate == later_estate }
+  claim if result {
+    every option: Option { @choices.has(option) == trade.leaves(option, old @choices) }
+  }
+
+  var later = copy self
+  later.set_fact(:handover(handover))
+  if not later.accept(trade) { return false }
+  self = later
+  true
+}
+
 pub fn Sheet.reopen(edit self, topic: Topic) {
   claim @name == old @name and @estate == old @estate
   claim every option: Option {
