@@ -47,6 +47,10 @@ fn job_short_of_notice(plan: Plan, estate: Estate) -> Job? {
   none
 }
 
+spec fn has_time(options: [Option], estate: Estate) -> Bool {
+  any plan: Plan { plan.has_all(options) and works(plan, estate) }
+}
+
 // The first handover after this estate's that would leave time for these options. It's none if time
 // isn't all that's wrong.
 pub fn next_possible_handover(options: [Option], estate: Estate) -> PlanDate? {
@@ -57,12 +61,26 @@ pub fn next_possible_handover(options: [Option], estate: Estate) -> PlanDate? {
     }
   }
 
+  // No day between the two would do.
+  claim if result is some(offered) {
+    every handover: PlanDate {
+      if estate.handover < handover < offered {
+        not has_time(options, Estate { ..estate, handover })
+      }
+    }
+  }
+
   plans = all_plans()
     .filter(plan => plan.has_all(options) and objections_to(plan, estate.house).is_empty())
   if plans.is_empty() { return none }
   var later = Estate { ..estate, handover: max(estate.start, estate.handover) }
   loop {
     invariant later.handover >= estate.handover
+    invariant every handover: PlanDate {
+      if estate.handover < handover <= later.handover {
+        not has_time(options, Estate { ..estate, handover })
+      }
+    }
 
     later.handover = try PlanDate.of(try later.handover.plus_days(1))
     if plans.any(plan => works(plan, later)) { return later.handover }

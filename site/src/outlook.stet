@@ -18,6 +18,17 @@ pub fn outlook_for(choices: [Option], ways: Ways) -> Outlook {
     works(result.drawn, ways.estate) and result.drawn.has_all(choices)
   }
 
+  // No plan that's still possible leaves more for the estate than the one that's drawn.
+  claim every plan in ways.keeping(choices) {
+    estimate(plan, ways.estate.house).proceeds()
+      <= estimate(result.drawn, ways.estate.house).proceeds()
+  }
+
+  // The ranges cover no plan that's been ruled out.
+  claim if result.fits {
+    every plan in result.plans { works(plan, ways.estate) and plan.has_all(choices) }
+  }
+
   house = ways.estate.house
   plans = ways.keeping(choices)
   drawn = plans.max_by(plan => estimate(plan, house).proceeds()) else {
