@@ -1,0 +1,112 @@
+// The whole page against a plain model, which shares only the list of plans and `works` with it.
+import json
+import random
+import test_tabs { BrowserTab, css, open_tab }
+import ./estate { Estate }
+import ./helpers { estate_until }
+import ./plans { all_plans }
+import ./steps
+import ./work { works }
+
+with test_tabs
+
+// `picked` has a place for each topic.
+data Model { estate: Estate, picked: List<Option?> }
+
+fn Model.fits(self) -> Bool {
+  options = @picked.filter_map(it => it)
+  all_plans().any(plan => plan.has_all(options) and works(plan, @estate))
+}
+
+fn Model.allows(self, option: Option) -> Bool {
+  var tried = copy self
+  tried.picked[Int(option.topic())] = option
+  tried.fits()
+}
+
+fn Model.topics(self) -> List<Topic> {
+  Topic.all.filter(topic => @estate.house.has_piano or topic != :piano)
+}
+
+fn expect_page_to_match(tab: BrowserTab, model: Model) {
+  settled = model.topics().filter_map(topic => model.picked[Int(topic)])
+  open = model.topics().filter(topic => model.picked[Int(topic)] is none)
+  ruled_out = open.flat_map(topic => topic.options()).filter(option => not model.allows(option))
+  expect steps.chosen(tab) == settled.map(option => option.phrase())
+  expect steps.struck(tab) == ruled_out.map(option => option.phrase())
+  expect steps.marked(tab).is_empty() == (model.fits() or settled.is_empty())
+  expect tab.is_enabled("Print") == (model.fits() and open.is_empty())
+  if tab.stored(:local, "sheet") is some(text) {
+    expect json.decode<Sheet>(text).estate == model.estate
+  }
+}
+
+// If the option is struck, this agrees to the first trade that's shown, or else declines.
+fn touch_in_both(tab: BrowserTab, edit model: Model, option: Option, agrees: Bool) {
+  topic = option.topic()
+  if model.picked[Int(topic)] is some(choice) {
+    if choice == option { return }
+    tab.click(css(".settled", text: choice.phrase()))
+    struck = tab.texts(css(".alternative .struck"))
+    for other in topic.options() {
+      expect other == choice or struck.has(other.phrase()) == not model.allows(other)
+    }
+
+    tab.click(css(".alternative strong", text: option.phrase()))
+  } else {
+    tab.click(option.phrase())
+  }
+
+  if not model.allows(option) {
+    row = ".trades:not(.later) li:first-child"
+    if not agrees or tab.count(css(row)) == 0 {
+      tab.click("Leave the plan as it is")
+      return
+    }
+
+    shown = tab.texts(css("{row} ins"))
+    tab.click(css("{row} button"))
+    for other in Topic.all.flat_map(it => it.options()) {
+      if shown.has(other.phrase()) { model.picked[Int(other.topic())] = other }
+    }
+  }
+
+  model.picked[Int(topic)] = option
+}
+
+test "through a long sitting, the page changes only as it's asked, and strikes what the model does" {
+  set_time_limit(300s)
+  var rng = random.new(each(1, 2, 3))
+  var model = Model { estate: estate_until(33), picked: Topic.all.map(_ => none) }
+  tab = open_tab("/")
+  for _ in 0..40 {
+    topic = model.topics()[rng.below(model.topics().size)]
+    match rng.below(12) {
+      0 | 1 => {
+        model.estate.handover = estate_until(14 + rng.below(26)).handover
+        steps.move_handover(tab, "{model.estate.handover}")
+      }
+      2 => {
+        model.estate.start = estate_until(rng.below(8)).handover
+        steps.move_start(tab, "{model.estate.start}")
+      }
+      3 => {
+        model.estate.house.has_narrow_lane = not model.estate.house.has_narrow_lane
+        steps.toggle_fact(tab, "It’s down a narrow lane")
+      }
+      4 => {
+        model.estate.house.has_piano = not model.estate.house.has_piano
+        steps.toggle_fact(tab, "It has a piano")
+      }
+      5 => if model.picked[Int(topic)].take() is some(choice) {
+        steps.change(tab, choice.phrase(), "Leave this open")
+      }
+      else => {
+        option = topic.options()[rng.below(topic.options().size)]
+        touch_in_both(tab, edit model, option, rng.below(2) == 0)
+      }
+    }
+
+    expect_page_to_match(tab, model)
+  }
+}
