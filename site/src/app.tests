@@ -48,7 +48,7 @@ test "Undo takes back a whole trade, or starting over, as one step" {
   tab.click("Undo")
   tab.press("ctrl+z")
   expect chosen(tab) == online_phrases
-  tab.click("Redo")
+  if each(true, false) { tab.click("Redo") } else { tab.press("ctrl+shift+z") }
   expect chosen(tab) == traded
 }
 

@@ -1,6 +1,8 @@
 import test_tabs { BrowserTab, css, open_tab }
 import ./helpers { march }
-import ./steps { change, choose_online_plan, chosen, marked, move_handover, online_phrases }
+import ./steps {
+  change, choose_online_plan, chosen, marked, move_handover, move_start, online_phrases,
+}
 
 with test_tabs
 
@@ -47,6 +49,22 @@ test "only an open topic is pencilled in" {
   choose_online_plan(tab)
   change(tab, "sells with the rest", "Leave this open")
   expect tab.texts(css("li.pencilled")) == ["Piano movers Wed 31 Mar"]
+  expect tab.texts(css(".work.pencilled")) == ["7"]
+}
+
+test "the strip shades the weekends, and the days from the handover on" {
+  tab = open_tab("/")
+  expect tab.count(css(".weekend")) == 12
+  expect tab.count(css(".weekend:nth-child(6), .weekend:nth-child(7)")) == 2
+  expect tab.count(css(".afterward")) == 10 and tab.count(css(".afterward .keys")) == 1
+}
+
+test "a plan that has to begin on the first day isn't called late" {
+  tab = open_tab("/")
+  choose_online_plan(tab)
+  move_start(tab, "2027-03-05")
+  expect tab.texts(css(".deadline"))
+    == ["Give the go-ahead by Friday 5 March, with not a day to spare."]
 }
 
 test "a plan that's too slow runs back past the first day" {
@@ -77,6 +95,7 @@ test "dragging the key marks clashes on the way, and is one step to undo" {
   set_time_limit(120s)
   tab = open_tab("/")
   choose_online_plan(tab)
+  before = tab.stored(:local, "sheet") else panic("the plan wasn't saved")
   tab.point_at(css(".strip"), place_of(tab, 33), 2.0)
   tab.pointer_down()
   for day in [31, 28, 24, 26] {
@@ -85,6 +104,7 @@ test "dragging the key marks clashes on the way, and is one step to undo" {
   }
 
   tab.pointer_up()
+  expect tab.stored(:local, "sheet") == before.replace("2027-04-02", "2027-03-26")
   expect tab.texts(css(".headline .phrase")) == ["Friday 26 March"]
     and chosen(tab) == online_phrases
   expect tab.count(css(".too-soon")) == 3
