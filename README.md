@@ -26,17 +26,32 @@ These are proved of the functions behind the page, for every house and date, whe
 | Rule | Where, in site/src |
 |-|-|
 | An option is available exactly when some complete plan that works has it, along with the choices on the other topics. | `ways.stet` |
+| An option that isn't chosen is on the list to strike through exactly when it isn't available. A choice is on it exactly when it's marked. | `marks.stet` |
 | Working backward finds the last possible day for the go-ahead. No other timetable allows a later one. | `timetable.stet` |
+| Every plan's work has cataloguing, and the chosen kind of sale or the carting to it. What's sold at the house is collected or delivered afterward, and with reserves there's hauling. The jobs keep their order, and the leftovers go last, to whoever was chosen. | `emptying.stet` |
 | No plan that works brings an open sale, an open preview or all the online buyers at once down a narrow lane. A piano always gets movers, and reserves always get hauling or carting days. | `work.stet` |
+| Changing a fact changes no choice, and no other fact. Leaving a topic open removes only its choice. | `sheet.stet` |
 | Each plan that's suggested as a trade works, and gives up no choice needlessly. Any plan that would do gives up all that one of them does. | `trades.stet` |
-| Accepting a trade removes no choice that it doesn't name, and never leads to a dead end. One that's refused changes nothing. | `sheet.stet` |
-| Some choices are marked exactly when they can't all be kept. So long as any plan works, each marked choice has a part in a clash, and the unmarked ones can all be kept. | `trades.stet` |
-| A later handover that's offered does leave time. | `obstacles.stet` |
+| Accepting a trade removes and adds exactly what it names, and never leads to a dead end. One that's refused changes nothing. | `sheet.stet` |
+| The trade behind each Agree button is accepted by the sheet that it was offered for. It brings in the option that was asked about and makes the swaps that are listed, and no other change. | `offers.stet` |
+| A handover that's offered is the first later day that leaves time. Agreeing to it is accepted, and costs no choice but the one that the wanted option replaces. | `obstacles.stet`, `offers.stet` |
+| Picking an option is accepted exactly when it's available, and changes only its own topic. | `offers.stet` |
+| While the choices fit, the plan on the timeline keeps them and works, and no such plan is estimated to leave more. Settling the rest takes its options for the open topics, and keeps every choice. | `outlook.stet`, `offers.stet` |
+| So long as any plan works, some choices are marked exactly when they can't all be kept, each marked choice has a part in a clash, and the unmarked ones can all be kept. Otherwise they're all marked. A choice about a piano that isn't there never is. | `marks.stet` |
 | A plan may be printed exactly when every topic is settled and it works. | `sheet.stet` |
 
-The compiler also checks that declining a trade never touches the saved plan, and that only `sheet.stet` edits a sheet's choices.
+**Checked by the compiler:** only `sheet.stet` edits a sheet, and declining a trade never touches the saved one. The four handlers in `planner.stet` that change a fact can't save a trade, leave a topic open or start over.
 
-**Only tested:** all that the page draws, and that its controls ask those functions the right questions. That includes the trade behind each Agree button, and the refusal that the browser's own Print gets in place of a plan that isn't ready. The durations, the other objections, the money, which plan pays best, the wording of the reasons, that an offered handover is the earliest, Undo, dragging and several tabs are only tested too. The timetable and the marked choices are also compared with plain models, on generated inputs.
+**Checked as the page runs:** a saved sheet has at most one choice for each topic and dates from 2000 to 2999, or the page starts from the sample. The marks and the offers come from plans that were found for the sheet's own facts.
+
+**Only tested:**
+
+- The proofs stop at the lists and trades that the views are given. It's tested that the page draws those, that each control calls the right handler with the right values, and that the result is saved. So is the refusal that the browser's own Print gets in place of a plan that isn't ready.
+- The proofs take the invented figures as they find them. Tests give each option's days for every size of house and kind of road, each job's notice and days of the week, each option's money, and how many plans each objection rules out. If you change a figure, change its test too.
+- That a later handover is offered whenever one would help, which of two trades that give up the same choices pays better, the cost ranges, the timeline's dates, the wording of the reasons, Undo, dragging and several tabs.
+- The timetable and the marked choices are compared with plain models on generated inputs, and so is the whole page, through three sittings of 40 steps.
+
+**Not checked:** that pressing Print opens the browser's print dialog.
 
 ## What was decided
 
@@ -49,6 +64,6 @@ The compiler also checks that declining a trade never touches the saved plan, an
 
 ## The code
 
-The rules are in files with no vars or views. `planner.stet` has the state, and `app.stet` arranges the views.
+The rules are in files with no vars or views. `marks.stet` and `offers.stet` work out what the views strike, mark and offer. `planner.stet` has the state, and `app.stet` arranges the views.
 
 The page uses Stet's look, icons, data table, undo, dialog, menus, tooltips and shortcuts. It leaves out toasts, since Undo is always in the toolbar, and the range slider, which has two thumbs where the handover needs one.
