@@ -122,6 +122,14 @@ test "a drag that's interrupted doesn't leave the scale stuck" {
   expect tab.count(css(".too-soon")) == 3
 }
 
+test "a tap on the edge of the key leaves the handover alone" {
+  tab = open_tab("/")
+  tab.resize(390, 800)
+  tab.finger_down(css(".strip"), place_of(tab, 33) + 14.0, -30.0)
+  tab.finger_up()
+  expect tab.texts(css(".headline .phrase")) == ["Friday 2 April"]
+}
+
 test "the arrow keys move the handover a day at a time" {
   tab = open_tab("/")
   move_handover(tab, "2027-08-01")
