@@ -130,6 +130,51 @@ test "a tap on the edge of the key leaves the handover alone" {
   expect tab.texts(css(".headline .phrase")) == ["Friday 2 April"]
 }
 
+type Hand = mouse | finger
+
+// Presses at `x` along the strip, level with the key, and lets go after moving `across` and `down`.
+fn stroke(tab: BrowserTab, hand: Hand, x: F64, across: F64, down: F64) {
+  (target, y) = (css(".strip"), -30.0)
+  match hand {
+    :mouse => {
+      tab.point_at(target, x, y)
+      tab.pointer_down()
+      tab.point_at(target, x + across, y + down)
+      tab.pointer_up()
+    }
+    :finger => {
+      tab.finger_down(target, x, y)
+      tab.finger_move(target, x + across, y + down)
+      tab.finger_up()
+    }
+  }
+}
+
+test "wherever the key is held, the handover moves just as many days as it's dragged" {
+  set_time_limit(240s)
+  hand = each(Hand.all)
+  tab = open_tab("/")
+  tab.resize(each(340, 1280), 800)
+  day_width = place_of(tab, 2)
+
+  // Each goes across and down, and has the days that it should move. The first is a hand that
+  // shakes, and the last is someone scrolling.
+  strokes = [
+    (5.0, 2.0, 0),
+    (3.0 * day_width, 4.0, 3),
+    (-5.0 * day_width, 0.0, -5),
+    (12.0, -90.0, 0),
+  ]
+  for off_center in [-18.0, 0.0, 18.0] {
+    for (across, down, moved) in strokes {
+      stroke(tab, hand, place_of(tab, 33) + off_center, across, down)
+      expect tab.texts(css(".headline .phrase")) == [days.long_name(march(33 + moved))]
+      if moved != 0 { tab.press("ctrl+z") }
+      expect tab.is_disabled("Undo")
+    }
+  }
+}
+
 test "the arrow keys move the handover a day at a time" {
   tab = open_tab("/")
   move_handover(tab, "2027-08-01")
