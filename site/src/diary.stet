@@ -16,6 +16,8 @@ pub data Diary { start: Int, go_ahead: Int, entries: List<Entry>, handover: Int 
 // The days that the timeline shows, with both ends included.
 pub data Axis { first: Int, last: Int }
 
+pub fn Axis.size(self) -> Int { @last + 1 - @first }
+
 pub fn diary_for(plan: Plan, estate: Estate) -> Diary {
   work = work_for(plan, estate.house)
   var entries = List<Entry>()

@@ -1,5 +1,6 @@
 // A thin strip with a cell for each day, and a numbered list of what's done on them.
 import icons { Icon }
+import page
 import time
 import ./days
 import ./diary { Axis, Diary, Entry, diary_for }
@@ -9,39 +10,8 @@ import ./planner
 pub view Timeline() {
   live dates = diary_for(planner.prospects.drawn, planner.estate)
 
-  // The scale stays still while the key is being dragged along it.
-  var held_axis: Axis? = none
-  live axis = @held_axis else @dates.axis()
-
-  fn drag_key(day: Int) {
-    date = PlanDate.of(time.Date.from_day_number(day)) else return
-    if @held_axis is none {
-      @held_axis = @axis
-      planner.move_handover(date)
-    } else {
-      planner.move_handover_further(date)
-    }
-  }
-
   <section class="timeline" aria-label="Timeline">
-    <div class="strip">
-      <input
-        type="range"
-        aria-label="Handover day"
-        aria-valuetext={days.long_name(@dates.handover)}
-        min="0"
-        max={@axis.last + 1 - @axis.first}
-        value={@dates.handover - @axis.first}
-        on.input={drag_key(min(@axis.first + value, @axis.last))}
-        on.change={@held_axis = none}
-        on.pointerup={@held_axis = none}
-        on.pointercancel={@held_axis = none}
-        on.blur={@held_axis = none}
-      />
-      <div class="days" aria-hidden="true">
-        for day in @axis.first..=@axis.last { <Day day={day} dates={@dates}/> }
-      </div>
-    </div>
+    <Strip dates={@dates}/>
     <ol class="diary">
       for at, entry in @dates.entries key at {
         <li class="topic-{entry.job.topic.name}" class.pencilled={is_pencilled(entry)}>
@@ -71,6 +41,77 @@ pub view Timeline() {
 }
 
 fn is_pencilled(entry: Entry) -> Bool { planner.current.open_topics().has(entry.job.topic) }
+
+// A press that goes fewer pixels than this along the strip is a tap, and not a drag.
+const least_drag = 8.0
+
+// Where the key was pressed, and how the strip stood then.
+data Grip { pointer: Int, x: F64, y: F64, handover: Int, axis: Axis, has_moved: Bool = false }
+
+fn plan_date(day: Int) -> PlanDate? { PlanDate.of(time.Date.from_day_number(day)) }
+
+// The slider is only for the keyboard and screen readers. Its thumb would jump to wherever it was
+// touched, which on a phone can be days from the handover.
+view Strip(dates: Diary) {
+  var grip: Grip? = none
+
+  // The scale stays still while the key is being dragged along it.
+  live axis = @grip?.axis else dates.axis()
+
+  fn take_hold(press: PointerEvent) {
+    if press.button != 0 { return }
+    @grip = Grip {
+      pointer: press.id,
+      x: press.client_x,
+      y: press.client_y,
+      handover: dates.handover,
+      axis: @axis,
+    }
+  }
+
+  fn drag(move: PointerEvent) {
+    held = @grip else return
+    if move.id != held.pointer { return }
+    (across, down) = (move.client_x - held.x, move.client_y - held.y)
+    if not held.has_moved and across.abs() < max(least_drag, down.abs()) { return }
+
+    strip = page.rect(".strip") else panic("the key is on the strip")
+    size = held.axis.size()
+    shift = (across / strip.width * F64(size)).round().to_int_clamped(-size, size)
+    date = plan_date((held.handover + shift).clamp(held.axis.first, held.axis.last)) else return
+    if date == planner.estate.handover { return }
+    if held.has_moved { planner.move_handover_further(date) } else { planner.move_handover(date) }
+    @grip = Grip { ..held, has_moved: true }
+  }
+
+  <div class="strip">
+    <input
+      id="handover-day"
+      type="range"
+      aria-label="Handover day"
+      aria-valuetext={days.long_name(dates.handover)}
+      min="0"
+      max={@axis.last - @axis.first}
+      value={dates.handover - @axis.first}
+      on.input={planner.move_handover(plan_date(@axis.first + value) else return)}
+    />
+    <div
+      class="grip"
+      aria-hidden="true"
+      style.left="{100.0 * F64(dates.handover - @axis.first) / F64(@axis.size())}%"
+      on.pointerdown={take_hold(event)}
+      on.pointermove={drag(event)}
+      on.pointerup={
+        @grip = none
+        Window.focus("handover-day")
+      }
+      on.pointercancel={@grip = none}
+    ></div>
+    <div class="days" aria-hidden="true">
+      for day in @axis.first..=@axis.last { <Day day={day} dates={dates}/> }
+    </div>
+  </div>
+}
 
 view Day(day: Int, dates: Diary) {
   <div

@@ -35,11 +35,8 @@
 .deadline { margin: 0.3rem 0 0; font: 400 1.1rem / 1.4 var(--serif) }
 .hint { color: var(--pencil) }
 
-/* An unseen slider lies over the strip. Only its thumb, which is on the key, takes a press, so a
-   stray touch on the strip doesn't move the handover. */
-.strip input { position: absolute; bottom: -6px; left: -22px; z-index: 2; width: calc(100% + 44px); max-width: none; height: 72px; margin: 0; padding: 0; border: 0; opacity: 0; appearance: none; pointer-events: none; touch-action: none }
-.strip input::-webkit-slider-thumb { width: 44px; height: 72px; margin: 0; border: 0; border-radius: 0; appearance: none; cursor: ew-resize; pointer-events: auto }
-.strip input::-webkit-slider-runnable-track { height: 72px }
-.strip input::-moz-range-thumb { width: 44px; height: 72px; border: 0; border-radius: 0; cursor: ew-resize; pointer-events: auto }
-.strip:has(input:hover) .keys { box-shadow: 0 0 0 5px var(--rule) }
+/* The slider and the grip are both unseen. Only the grip, which lies over the key, takes a press. */
+.strip input { position: absolute; inset: 0; width: 100%; height: 100%; min-height: 0; margin: 0; opacity: 0; pointer-events: none }
+.grip { position: absolute; bottom: -6px; z-index: 2; width: 44px; height: 72px; margin-left: -22px; cursor: ew-resize; touch-action: pan-y; user-select: none }
+.strip:has(.grip:hover) .keys { box-shadow: 0 0 0 5px var(--rule) }
 .strip:has(input:focus-visible) .keys { outline: 2px solid var(--ink); outline-offset: 2px }
