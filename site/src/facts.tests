@@ -171,3 +171,12 @@ test "a start after the last day for the go-ahead marks the clash, and loses no 
   move_start(tab, "2027-03-06")
   expect chosen(tab) == online_phrases and marked(tab).has("online") and tab.is_disabled("Print")
 }
+
+test "renaming the house doesn't put back a size that another tab has corrected" {
+  (tab, other) = (open_tab("/"), open_tab("/"))
+  tab.click(css(".house"))
+  describe_house(other, "Size", "a large house")
+  tab.type("Name of the house", "2 Mill End")
+  tab.click("Save")
+  expect tab.texts(css(".house")) == ["It’s a large house down a narrow lane, with a piano."]
+}
