@@ -1,4 +1,4 @@
-import test_tabs { css, open_tab, wait }
+import test_tabs { BrowserTab, css, open_tab, wait }
 import ./steps {
   change, choose_online_plan, chosen, describe_house, marked, move_handover, move_start,
   online_phrases, standing, struck, toggle_fact,
@@ -179,4 +179,58 @@ test "renaming the house doesn't put back a size that another tab has corrected"
   tab.type("Name of the house", "2 Mill End")
   tab.click("Save")
   expect tab.texts(css(".house")) == ["It’s a large house down a narrow lane, with a piano."]
+}
+
+// What editing each of the house's fields does to the saved sheet.
+table Field  | was: Str                 | now: Str {
+  house_name | "Glebe House"            | "2 Mill End"
+  size       | "family"                 | "large"
+  lane       | `"has_narrow_lane":true` | `"has_narrow_lane":false`
+  piano      | `"has_piano":true`       | `"has_piano":false`
+}
+
+fn Field.edit_in(self, tab: BrowserTab) {
+  match self {
+    :house_name => tab.type("Name of the house", "2 Mill End")
+    :size => tab.type("Size", "a large house")
+    :lane => tab.click("It’s down a narrow lane")
+    :piano => tab.click("It has a piano")
+  }
+}
+
+fn Field.is_edited_in(self, tab: BrowserTab) -> Bool {
+  match self {
+    :house_name => tab.value("Name of the house") == "2 Mill End"
+    :size => tab.value("Size") == "large"
+    :lane => not tab.is_checked("It’s down a narrow lane")
+    :piano => not tab.is_checked("It has a piano")
+  }
+}
+
+type Meanwhile = other_tab | other_tab_unheard | redo
+
+test "the house's form saves just what was edited in it, whatever changes while it's open" {
+  set_time_limit(180s)
+  (ours, theirs, meanwhile) = (each(Field.all), each(Field.all), each(Meanwhile.all))
+  if ours == theirs { return }
+  tab = open_tab("/")
+  tab.click(css(".house"))
+  theirs.edit_in(tab)
+  tab.click("Save")
+  newer = tab.stored(:local, "sheet") else panic("the house wasn't saved")
+  tab.click("Undo")
+
+  tab.click(css(".house"))
+  ours.edit_in(tab)
+  match meanwhile {
+    :other_tab => tab.store(:local, "sheet", newer)
+    :other_tab_unheard => tab.store(:local, "sheet", newer, is_heard: false)
+    :redo => tab.press_in("Save", "ctrl+shift+z")
+  }
+
+  shows_theirs = theirs.is_edited_in(tab)
+  tab.click("Save")
+  expect newer.contains(theirs.now) and newer.contains(ours.was)
+  expect tab.stored(:local, "sheet") == newer.replace(ours.was, ours.now)
+  expect shows_theirs == (meanwhile != :other_tab_unheard)
 }
