@@ -4,6 +4,7 @@ import widgets/menus
 import ./days
 import ./estate { House, HouseSize, PlanDate }
 import ./planner
+import ./sheet { Fact }
 
 pub view Facts() {
   <div class="facts">
@@ -51,7 +52,7 @@ view DatePhrase(date: PlanDate, meaning: Str, on.pick: PlanDate) {
         {days.long_name(date.day_number())}
         <span class.paper-only={date.year == planner.today.year}>" {date.year}"</span>
       }
-      <DateForm date={date} meaning={meaning} on.pick={on.pick(value)}/>
+      <DateForm key={date.day_number()} date={date} meaning={meaning} on.pick={on.pick(value)}/>
     </menus.Popover>
     "."
   </span>
@@ -71,27 +72,50 @@ view DateForm(date: PlanDate, meaning: Str, on.pick: PlanDate) {
   </form>
 }
 
+// Only what's been edited here is kept and saved, since the rest may change while the form is open.
 view HouseForm() {
-  var name = planner.current.name
-  var house = planner.estate.house
+  var name: Text? = none
+  var size: HouseSize? = none
+  var has_narrow_lane: Bool? = none
+  var has_piano: Bool? = none
+  live house = planner.estate.house
+  live shown_name = @name else planner.current.name
 
   fn submit() {
-    planner.describe_house(@name.trim(), @house)
+    edits = [
+      @name.map(it => Fact.name(it.trim())),
+      @size.map(it => Fact.size(it)),
+      @has_narrow_lane.map(it => Fact.has_narrow_lane(it)),
+      @has_piano.map(it => Fact.has_piano(it)),
+    ]
+    planner.set_facts(edits.filter_map(it => it))
     menus.close_popover()
   }
 
   <form on.submit={submit()}>
-    <label>"Name of the house" <input value={edit @name}/></label>
+    <label>"Name of the house" <input value={@shown_name} on.input={@name = value}/></label>
     <label>
       "Size"
-      <select value={edit @house.size}>
-        for size in HouseSize.all { <option value={size.name}>{size.phrase}</option> }
+      <select value={@size else @house.size} on.change={@size = value}>
+        for choice in HouseSize.all { <option value={choice.name}>{choice.phrase}</option> }
       </select>
     </label>
     <label>
-      <input type="checkbox" checked={edit @house.has_narrow_lane}/>"It’s down a narrow lane"
+      <input
+        type="checkbox"
+        checked={@has_narrow_lane else @house.has_narrow_lane}
+        on.change={@has_narrow_lane = checked}
+      />
+      "It’s down a narrow lane"
     </label>
-    <label><input type="checkbox" checked={edit @house.has_piano}/>"It has a piano"</label>
-    <button class="primary" disabled={@name.is_blank()}>"Save"</button>
+    <label>
+      <input
+        type="checkbox"
+        checked={@has_piano else @house.has_piano}
+        on.change={@has_piano = checked}
+      />
+      "It has a piano"
+    </label>
+    <button class="primary" disabled={@shown_name.is_blank()}>"Save"</button>
   </form>
 }

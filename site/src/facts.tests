@@ -234,3 +234,11 @@ test "the house's form saves just what was edited in it, whatever changes while 
   expect tab.stored(:local, "sheet") == newer.replace(ours.was, ours.now)
   expect shows_theirs == (meanwhile != :other_tab_unheard)
 }
+
+test "an open date form follows another tab's change to its day" {
+  (tab, other) = (open_tab("/"), open_tab("/"))
+  tab.click("Friday 2 April")
+  move_handover(other, "2027-03-26")
+  tab.click("Set the day")
+  expect tab.texts(css(".headline")) == ["Glebe House must be empty by Friday 26 March."]
+}

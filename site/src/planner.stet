@@ -3,7 +3,7 @@ import locale
 import storage
 import time
 import extra/undo
-import ./estate { House, PlanDate }
+import ./estate { PlanDate }
 import ./marks { marks_for }
 import ./offers { Postponement, Question, picking, settling }
 import ./options { Option, Topic }
@@ -98,18 +98,20 @@ pub fn reopen_all() { change(it => it.reopen_all()) }
 
 pub fn reopen(topic: Topic) { change(it => it.reopen(topic)) }
 
-fn set_fact(fact: Fact) {
+pub fn set_facts(facts: [Fact]) {
   claim never uses Sheet.accept
   claim never uses Sheet.reopen
   claim never uses Sheet.reopen_all
 
-  change(it => it.set_fact(fact))
+  change(it => {
+    for fact in facts { it.set_fact(fact) }
+  })
 }
 
 pub fn move_handover(date: PlanDate) {
-  claim never uses Storage.set except [set_fact]
+  claim never uses Storage.set except [set_facts]
 
-  set_fact(:handover(date))
+  set_facts([:handover(date)])
 }
 
 // Goes on with a move that has begun, so that Undo takes back a whole drag.
@@ -122,13 +124,7 @@ pub fn move_handover_further(date: PlanDate) {
 }
 
 pub fn move_start(date: PlanDate) {
-  claim never uses Storage.set except [set_fact]
+  claim never uses Storage.set except [set_facts]
 
-  set_fact(:start(date))
-}
-
-pub fn describe_house(name: Str, house: House) {
-  claim never uses Storage.set except [set_fact]
-
-  set_fact(:house(name, house))
+  set_facts([:start(date)])
 }

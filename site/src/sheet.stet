@@ -2,7 +2,7 @@
 import json { Json }
 import time
 import ./days { Rota }
-import ./estate { Estate, House, PlanDate }
+import ./estate { Estate, House, HouseSize, PlanDate }
 import ./options { Option, Topic, choices_besides }
 import ./plans { Plan }
 import ./ways { can_keep }
@@ -37,7 +37,14 @@ pub spec fn Trade.leaves(self, option: Option, choices: [Option]) -> Bool {
   @takes.has(option) or (choices.has(option) and not @gives.has(option))
 }
 
-pub type Fact = start(PlanDate) | handover(PlanDate) | house(name: Text, house: House)
+// Each fact is set by itself, so that setting one can't put back an old value of another.
+pub type Fact =
+  | start(PlanDate)
+  | handover(PlanDate)
+  | name(Text)
+  | size(HouseSize)
+  | has_narrow_lane(Bool)
+  | has_piano(Bool)
 
 // The keys go on the first Friday that's at least four weeks off.
 pub fn sample_sheet(today: time.Date) -> Sheet {
@@ -49,16 +56,24 @@ pub fn sample_sheet(today: time.Date) -> Sheet {
 // Choices that no longer fit stay where they are, until someone agrees to give them up.
 pub fn Sheet.set_fact(edit self, fact: Fact) {
   claim @choices == old @choices
-  claim match fact {
-    :start(start) => @name == old @name and @estate == Estate { ..old @estate, start }
-    :handover(handover) => @name == old @name and @estate == Estate { ..old @estate, handover }
-    :house(name, house) => @name == name and @estate == Estate { ..old @estate, house }
+  claim @name == if fact is :name(name) { name } else { old @name }
+  spec was = old @estate
+  claim @estate == match fact {
+    :start(start) => Estate { ..was, start }
+    :handover(handover) => Estate { ..was, handover }
+    :name(_) => was
+    :size(size) => Estate { ..was, house: House { ..was.house, size } }
+    :has_narrow_lane(has_narrow_lane) => Estate { ..was, house: House { ..was.house, has_narrow_lane } }
+    :has_piano(has_piano) => Estate { ..was, house: House { ..was.house, has_piano } }
   }
 
   match fact {
     :start(date) => @estate.start = date
     :handover(date) => @estate.handover = date
-    :house(name, house) => (@name, @estate.house) = (name, house)
+    :name(name) => @name = name
+    :size(size) => @estate.house.size = size
+    :has_narrow_lane(is_narrow) => @estate.house.has_narrow_lane = is_narrow
+    :has_piano(has_one) => @estate.house.has_piano = has_one
   }
 }
 
