@@ -72,6 +72,18 @@ test "another tab's change withdraws an open offer, and can't be undone from her
   expect chosen(tab) == ["online", "a few reserves"]
 }
 
+test "Undo doesn't erase what another tab saved while this one was asleep" {
+  tab = open_tab("/")
+  tab.click("online")
+  saved = tab.stored(:local, "sheet") else panic("the plan wasn't saved")
+  newer = saved.replace(`{"venue":"online"}`, `{"venue":"online"},{"reserves":"few"}`)
+  tab.hide()
+  tab.store(:local, "sheet", newer, is_heard: false)
+  tab.show()
+  tab.press("ctrl+z")
+  expect chosen(tab) == ["online", "a few reserves"] and tab.is_disabled("Undo")
+}
+
 test "the page fits a phone" {
   tab = open_tab("/")
   tab.resize(340, 700)
