@@ -110,3 +110,36 @@ test "through a long sitting, the page changes only as it's asked, and strikes w
     expect_page_to_match(tab, model)
   }
 }
+
+type Control = undo | redo | pick | reopen | trade | settle | start_over | date | key | house
+
+test "no control, nor any Undo after it, loses a save that this tab hadn't heard" {
+  set_time_limit(180s)
+  tab = open_tab("/")
+  for label in ["online", "lot by lot", "Undo"] { tab.click(label) }
+  before = tab.stored(:local, "sheet") else panic("the plan wasn't saved")
+  tab.store(:local, "sheet", before.replace("Glebe House", "2 Mill End"), is_heard: false)
+  match each(Control.all) {
+    :undo => tab.click("Undo")
+    :redo => tab.click("Redo")
+    :pick => tab.click("no reserves")
+    :reopen => steps.change(tab, "online", "Leave this open")
+    :trade => {
+      tab.click("by the roomful")
+      tab.click("Agree: on site by invitation")
+    }
+    :settle => tab.click("Settle the rest for us")
+    :start_over => tab.click("Start over")
+    :date => steps.move_handover(tab, "2027-04-09")
+    :key => tab.press_in("Handover day", "right")
+    :house => steps.toggle_fact(tab, "It has a piano")
+  }
+
+  for _ in 0..3 {
+    expect tab.has_text(css(".headline"), "2 Mill End")
+    tab.press("ctrl+z")
+  }
+
+  tab.reload()
+  expect tab.has_text(css(".headline"), "2 Mill End")
+}
