@@ -84,6 +84,14 @@ test "Undo doesn't erase what another tab saved while this one was asleep" {
   expect chosen(tab) == ["online", "a few reserves"] and tab.is_disabled("Undo")
 }
 
+test "Undo takes back just one change while nothing can be saved" {
+  tab = open_tab("/")
+  tab.click("online")
+  tab.set_storage_full(true)
+  for label in ["lot by lot", "no reserves", "Undo"] { tab.click(label) }
+  expect chosen(tab) == ["online", "lot by lot"]
+}
+
 test "the page fits a phone" {
   tab = open_tab("/")
   tab.resize(340, 700)

@@ -47,15 +47,16 @@ fn change(make_change: pure fn(edit Sheet)) {
   if @current != before { @history.record(before) }
 }
 
-pub fn undo_change() {
+// A tab that was asleep may have missed another's change, and reading it clears the history.
+fn restore(step: fn(edit Sheet) -> Bool) {
+  @saved.read_again()
   var restored = copy @current
-  if @history.undo(edit restored) { @saved.set(restored) }
+  if step(edit restored) { @saved.set(restored) }
 }
 
-pub fn redo_change() {
-  var restored = copy @current
-  if @history.redo(edit restored) { @saved.set(restored) }
-}
+pub fn undo_change() { restore(it => @history.undo(edit it)) }
+
+pub fn redo_change() { restore(it => @history.redo(edit it)) }
 
 // After another tab's change, Undo would erase its work, and an open question may be out of date.
 fn catch_up() {

@@ -63,7 +63,10 @@ pub fn Sheet.set_fact(edit self, fact: Fact) {
     :handover(handover) => Estate { ..was, handover }
     :name(_) => was
     :size(size) => Estate { ..was, house: House { ..was.house, size } }
-    :has_narrow_lane(has_narrow_lane) => Estate { ..was, house: House { ..was.house, has_narrow_lane } }
+    :has_narrow_lane(has_narrow_lane) => Estate {
+      ..was,
+      house: House { ..was.house, has_narrow_lane },
+    }
     :has_piano(has_piano) => Estate { ..was, house: House { ..was.house, has_piano } }
   }
 
