@@ -1,5 +1,5 @@
 import test_tabs { css, open_tab }
-import ./steps { change, choose_online_plan, marked, move_handover }
+import ./steps { change, choose_online_plan, marked, move_handover, move_start }
 
 with test_tabs
 
@@ -28,4 +28,16 @@ test "the browser's own Print gets a refusal in place of a plan that isn't ready
   change(tab, "online", "Leave this open")
   tab.set_printing(true)
   expect tab.texts(css("body")) == ["This plan can’t be printed yet. Still to settle: sale."]
+}
+
+test "a printed plan says so if it counts from a day that has passed" {
+  tab = open_tab("/")
+  choose_online_plan(tab)
+  move_start(tab, "2027-02-01")
+  move_handover(tab, "2027-03-05")
+  tab.set_printing(true)
+
+  // It's 1 March, so these days to spare are long gone.
+  expect tab.is_visible("Give the go-ahead by Friday 5 February, with 4 days to spare.")
+  expect tab.texts(css(".stale")) == ["That day has passed, and the plan still counts from it."]
 }
