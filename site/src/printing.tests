@@ -41,3 +41,23 @@ test "a printed plan says so if it counts from a day that has passed" {
   expect tab.is_visible("Give the go-ahead by Friday 5 February, with 4 days to spare.")
   expect tab.texts(css(".stale")) == ["That day has passed, and the plan still counts from it."]
 }
+
+const screen_only = [
+  " Count from today",
+  " It’s all settled, and the house is empty in time.",
+  " Drag the key to try another handover.",
+]
+
+test "the paper has every word of the sheet on the screen, apart from its prompts" {
+  set_time_limit(120s)
+  tab = open_tab("/")
+  move_start(tab, each("2027-02-01", "2027-03-01"))
+  tab.click(each("online", "at the saleroom"))
+  tab.click("Settle the rest for us")
+  var expected = tab.texts(css(".sheet"))[0]
+  for prompt in screen_only { expected = expected.replace(prompt, "") }
+
+  // The screen leaves out this year's number.
+  tab.set_printing(true)
+  expect tab.texts(css(".sheet"))[0].replace(" 2027", "") == expected
+}
