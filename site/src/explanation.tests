@@ -1,5 +1,7 @@
 import test_tabs { css, open_tab }
-import ./steps { change, choose_online_plan, chosen, move_handover, online_phrases, toggle_fact }
+import ./steps {
+  change, choose_online_plan, chosen, move_handover, move_start, online_phrases, toggle_fact,
+}
 
 with test_tabs
 
@@ -144,4 +146,12 @@ test "an offer that another tab has just made impossible changes nothing" {
   tab.store(:local, "sheet", newer, is_heard: false)
   tab.click(each("Agree: on site by invitation", "Agree: hand over on Sunday 11 April"))
   expect tab.stored(:local, "sheet") == newer and tab.count(css("dialog")) == 0
+}
+
+test "a handover that's offered for next year says so" {
+  tab = open_tab("/")
+  choose_online_plan(tab)
+  move_start(tab, "2028-03-01")
+  tab.click("See what has to give")
+  expect tab.texts(css(".later p")) == ["Hand over on Wednesday 29 March 2028"]
 }
