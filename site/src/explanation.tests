@@ -155,3 +155,16 @@ test "a handover that's offered for next year says so" {
   tab.click("See what has to give")
   expect tab.texts(css(".later p")) == ["Hand over on Wednesday 29 March 2028"]
 }
+
+test "an offer and the slider name the handover just as the headline does, in any year" {
+  set_time_limit(120s)
+  tab = open_tab("/")
+  move_start(tab, each("2026-06-01", "2026-12-28", "2027-06-01", "2027-12-28", "2031-06-01"))
+  move_handover(tab, "2026-03-01")
+  tab.click("See what has to give")
+  offered = tab.texts(css(".later p"))
+  tab.click(css(".later button"))
+  agreed = tab.texts(css(".headline .phrase"))[0]
+  expect offered == ["Hand over on {agreed}"]
+  expect tab.attribute("Handover day", "aria-valuetext") == agreed
+}
