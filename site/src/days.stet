@@ -46,6 +46,12 @@ pub fn Rota.last_before(self, limit: Int) -> Int {
 // For example, "Friday 2 April".
 pub fn long_name(day: Int) -> Text { format("%A %-d %B", day) }
 
+// The long name, with its year unless that's this one.
+pub fn full_name(date: time.Date, today: time.Date) -> Text {
+  name = long_name(date.day_number())
+  if date.year == today.year { name } else { "{name} {date.year}" }
+}
+
 // For example, "Fri 2 Apr".
 pub fn short_name(day: Int) -> Text { format("%a %-d %b", day) }
 

@@ -65,7 +65,7 @@ view Bargain(title: Str, question: Question, children: view()) {
       }
     }
     if @later is some(offer) {
-      name = days.long_name(offer.handover.day_number())
+      name = days.full_name(offer.handover, planner.today)
       <h3>"If the keys could wait"</h3>
       <ul class="trades later">
         <OfferRow label="hand over on {name}" on.agree={planner.agree_to_wait(offer)}>

@@ -89,7 +89,7 @@ view Strip(dates: Diary) {
       id="handover-day"
       type="range"
       aria-label="Handover day"
-      aria-valuetext={days.long_name(dates.handover)}
+      aria-valuetext={days.full_name(planner.estate.handover, planner.today)}
       min="0"
       max={@axis.last - @axis.first}
       value={dates.handover - @axis.first}
