@@ -45,6 +45,12 @@ pub proof fn nothing_is_left_behind(plan: Plan, house: House) {
   claim if is_at_house and plan.pickup != :delivery { work.has(:collection) }
   claim if is_at_house and plan.reserves != :unreserved { work.has(:hauling) }
 
+  // A preview at the house has its day, and the piano waits for the movers that were chosen.
+  claim if is_at_house and plan.preview == :private { work.has(:private_previews) }
+  claim if is_at_house and plan.preview == :open { work.has(:open_preview) }
+  claim if house.has_piano and plan.piano == :specialist { work.has(:specialist_movers) }
+  claim if house.has_piano and plan.piano != :specialist { work.has(:piano_movers) }
+
   // The leftovers go last, to whoever was chosen.
   claim match plan.leftovers {
     :relatives => work.last() == some(Job.relatives)

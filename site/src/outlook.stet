@@ -29,6 +29,11 @@ pub fn outlook_for(choices: [Option], ways: Ways) -> Outlook {
     every plan in result.plans { works(plan, ways.estate) and plan.has_all(choices) }
   }
 
+  // They leave out none that's still possible, unless it's over a piano that isn't there.
+  claim every plan in ways.keeping(choices) {
+    if ways.estate.house.has_piano or plan.piano == result.drawn.piano { result.plans.has(plan) }
+  }
+
   house = ways.estate.house
   plans = ways.keeping(choices)
   drawn = plans.max_by(plan => estimate(plan, house).proceeds()) else {
