@@ -9,6 +9,12 @@ It's written in Stet, whose pages are experimental, and has only been tried in C
     stet test           # runs the tests
     stet release        # writes the site to site/dist
 
+## Questions for the owner
+
+- **Should time be counted from today, once the first day has passed?** It's counted from the day that work can begin, so a plan that's under way doesn't start to clash. But a plan that nobody began is still called in time, and can be printed, after its go-ahead has gone by. The screen and the paper both say that the first day has passed, and the screen offers to count from today.
+- **Should Start over ask first, or should old plans be kept?** There's one sheet, and Undo doesn't outlast a reload. A saved sheet that can't be read gives way to the sample without a word.
+- **Should each choice that has to give have its own reason?** The trades name every such choice. But if both an objection and time are in the way, the reason only gives the objection. And if an option is too slow by itself, the reason is about the quickest plan that has it, which may sell in another way than the one chosen.
+
 ## Using it
 
 - **Set the facts.** Touch the handover day, the description of the house or the day that work can begin. You can also drag the key along the timeline.
@@ -28,7 +34,7 @@ These are proved of the functions behind the page, for every house and date, whe
 | An option is available exactly when some complete plan that works has it, along with the choices on the other topics. | `ways.stet` |
 | An option that isn't chosen is on the list to strike through exactly when it isn't available. A choice is on it exactly when it's marked. | `marks.stet` |
 | Working backward finds the last possible day for the go-ahead. No other timetable allows a later one. | `timetable.stet` |
-| Every plan's work has cataloguing, and the chosen kind of sale or the carting to it. What's sold at the house is collected or delivered afterward, and with reserves there's hauling. The jobs keep their order, and the leftovers go last, to whoever was chosen. | `emptying.stet` |
+| Every plan's work has cataloguing, and the chosen kind of sale or the carting to it. A preview at the house gets its time. What's sold there is collected or delivered afterward, and with reserves there's hauling. A piano gets the movers that its choice needs. The jobs keep their order, and the leftovers go last, to whoever was chosen. | `emptying.stet` |
 | No plan that works brings an open sale, an open preview or all the online buyers at once down a narrow lane. A piano always gets movers, and reserves always get hauling or carting days. | `work.stet` |
 | Changing a fact changes no choice, and no other fact. Leaving a topic open removes only its choice. | `sheet.stet` |
 | Each plan that's suggested as a trade works, and gives up no choice needlessly. Any plan that would do gives up all that one of them does. | `trades.stet` |
@@ -36,11 +42,11 @@ These are proved of the functions behind the page, for every house and date, whe
 | The trade behind each Agree button is accepted by the sheet that it was offered for. It brings in the option that was asked about and makes the swaps that are listed, and no other change. | `offers.stet` |
 | A handover that's offered is the first later day that leaves time. Agreeing to it is accepted, and costs no choice but the one that the wanted option replaces. | `obstacles.stet`, `offers.stet` |
 | Picking an option is accepted exactly when it's available, and changes only its own topic. | `offers.stet` |
-| While the choices fit, the plan on the timeline keeps them and works, and no such plan is estimated to leave more. Settling the rest takes its options for the open topics, and keeps every choice. | `outlook.stet`, `offers.stet` |
+| While the choices fit, the plan on the timeline keeps them and works, and no such plan is estimated to leave more. The cost ranges are taken from just the plans that are still possible. Settling the rest takes its options for the open topics, and keeps every choice. | `outlook.stet`, `offers.stet` |
 | So long as any plan works, some choices are marked exactly when they can't all be kept, each marked choice has a part in a clash, and the unmarked ones can all be kept. Otherwise they're all marked. A choice about a piano that isn't there never is. | `marks.stet` |
 | A plan may be printed exactly when every topic is settled and it works. | `sheet.stet` |
 
-**Checked by the compiler:** only `sheet.stet` edits a sheet, and declining a trade never touches the saved one. The four handlers in `planner.stet` that change a fact can't save a trade, leave a topic open or start over.
+**Checked by the compiler:** only `sheet.stet` edits a sheet, and declining a trade never touches the saved one. The handlers in `planner.stet` that change a fact can't save a trade, leave a topic open or start over.
 
 **Checked as the page runs:** a saved sheet has at most one choice for each topic and dates from 2000 to 2999, or the page starts from the sample. The marks and the offers come from plans that were found for the sheet's own facts.
 
@@ -48,10 +54,11 @@ These are proved of the functions behind the page, for every house and date, whe
 
 - The proofs stop at the lists and trades that the views are given. It's tested that the page draws those, that each control calls the right handler with the right values, and that the result is saved. So is the refusal that the browser's own Print gets in place of a plan that isn't ready.
 - The proofs take the invented figures as they find them. Tests give each option's days for every size of house and kind of road, each job's notice and days of the week, each option's money, and how many plans each objection rules out. If you change a figure, change its test too.
-- That a later handover is offered whenever one would help, which of two trades that give up the same choices pays better, the cost ranges, the timeline's dates, the wording of the reasons, Undo, dragging and several tabs.
+- That a later handover is offered whenever one would help, which of two trades that give up the same choices pays better, the sums in the cost ranges, the timeline's dates and the wording of the reasons.
+- Undo, and that the key moves just as far as it's dragged. A form saves only what was edited in it, and no control saves an old sheet over another tab's change.
 - The timetable and the marked choices are compared with plain models on generated inputs, and so is the whole page, through three sittings of 40 steps.
 
-**Not checked:** that pressing Print opens the browser's print dialog.
+**Only tried by hand:** that pressing Print starts the browser's printing.
 
 ## What was decided
 
@@ -59,7 +66,7 @@ These are proved of the functions behind the page, for every house and date, whe
 - Jobs go in a fixed order: cataloguing, previews, the sale, pickup, hauling, the piano and the leftovers.
 - Selling on site comes in two kinds, so a narrow lane rules out the crowd and not the whole idea.
 - At the saleroom, the house is free once it's been carted out and cleared. Previews, unsold lots and pickup take no time at the house there, and the commission covers them.
-- Time is counted from the day that work can begin, so a plan that's under way doesn't start to clash. Once that day has passed, the page says so and offers to count from today.
+- Until something is changed, the sample's dates move with the calendar.
 - A plan with an open topic can't be printed either. If no plan at all is quick enough, every choice is marked.
 
 ## The code
