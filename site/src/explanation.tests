@@ -168,3 +168,17 @@ test "an offer and the slider name the handover just as the headline does, in an
   expect offered == ["Hand over on {agreed}"]
   expect tab.attribute("Handover day", "aria-valuetext") == agreed
 }
+
+test "a swap that the reason doesn't explain has a line of its own" {
+  tab = open_tab("/")
+  move_handover(tab, "2027-03-26")
+  for phrase in ["online", "lot by lot", "no preview", "reserves throughout"] { tab.click(phrase) }
+  expect tab.texts(css(".reason"))
+    == ["Nobody meets a reserve on everyday furniture that they couldn’t look over."]
+  expect tab.texts(css(".trades :is(p, small)")) == [
+    "Sale online → on site by invitation",
+    "Keeping “online” would take too long.",
+    "Preview no preview → private previews",
+    "Leaves up to £11,961 for the estate.",
+  ]
+}
