@@ -1,5 +1,8 @@
 // What the page tests share. A test's clock starts on Monday 1 March 2027.
+import json
 import test_tabs { BrowserTab, css }
+import ./estate { Estate }
+import ./options { Option }
 
 pub const online_phrases: List<Text> = [
   "online", "lot by lot", "private previews", "a few reserves", "collect in timed slots",
@@ -49,3 +52,9 @@ pub fn toggle_fact(tab: BrowserTab, fact: Str) {
 }
 
 pub fn standing(tab: BrowserTab) -> Text { tab.texts(css(".standing p")).join("") }
+
+// The text that the page saves for a sheet.
+pub fn saved_sheet(estate: Estate, choices: [Option]) -> Text {
+  listed = choices.map(choice => json.encode(choice)).join(",")
+  `{"name":"Glebe House","estate":` + json.encode(estate) + `,"choices":[` + listed + "]}"
+}

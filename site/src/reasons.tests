@@ -1,0 +1,90 @@
+// What the dialog says about random sheets, against a plain model.
+import json
+import random
+import test_tabs { BrowserTab, css, open_tab }
+import ./estate { Estate }
+import ./helpers { estate_until, houses }
+import ./objections { objections_to }
+import ./offers { Question, offers_for }
+import ./options { Option, Topic, choice_for }
+import ./plans { Plan, all_plans }
+import ./sheet { Sheet }
+import ./steps
+import ./ways { Ways, can_keep }
+import ./work { go_ahead_by }
+
+with test_tabs
+
+// Saves a random sheet, and opens the dialog on something that it rules out.
+fn ask_at_random(tab: BrowserTab, seed: u64) -> (Sheet, Question) {
+  var rng = random.new(seed)
+  loop {
+    estate =
+      estate_until(6 + rng.below(32), house: houses(has_piano: rng.below(4) > 0)[rng.below(6)])
+    topics = Topic.all.filter(topic => estate.house.has_piano or topic != :piano)
+    plan = all_plans()[rng.below(all_plans().size)]
+    choices = topics.filter(_ => rng.below(3) > 0).map(topic => plan.option(topic))
+    saved = steps.saved_sheet(estate, choices)
+    sheet = json.decode<Sheet>(saved)
+    options = topics.flat_map(topic => topic.options())
+    option = options[rng.below(options.size)]
+    question: Question = if choices.has(option) { :clash } else { :why_not(option) }
+    if can_keep(question.wanted() + question.others(sheet), estate) { continue }
+
+    tab.store(:local, "sheet", saved)
+    if question == :clash {
+      tab.click("See what has to give")
+    } else if choice_for(choices, option.topic()) is some(choice) {
+      steps.change(tab, choice.phrase(), option.phrase())
+    } else {
+      tab.click(option.phrase())
+    }
+
+    return (sheet, question)
+  }
+}
+
+fn put_back(choice: Option, trade: Plan) -> Plan {
+  rest = Topic.all.filter(topic => topic != choice.topic()).map(topic => trade.option(topic))
+  all_plans().first_where(plan => plan.has(choice) and plan.has_all(rest)) else panic("no plan")
+}
+
+// What has to be said about a plan that doesn't work, once `reasons` have been given.
+fn left_to_say(choice: Option, plan: Plan, estate: Estate, reasons: Str) -> Text? {
+  objections = objections_to(plan, estate.house).map(it => "{it.reason}")
+  is_too_slow = go_ahead_by(plan, estate) < estate.start_day()
+  expect is_too_slow or not objections.is_empty()
+  if objections.any(it => reasons.contains(it)) { return none }
+  if not is_too_slow { return objections.join(" ") }
+  if reasons.contains("before we can") { return none }
+  "Keeping “{choice.phrase()}” would take too long."
+}
+
+test "every choice that a trade gives up has a true reason, under its swap if it isn't above" {
+  set_time_limit(240s)
+  tab = open_tab("/")
+  var lines = List<Text?>()
+  for seed in 0..60 {
+    (sheet, question) = ask_at_random(tab, u64(seed))
+    if tab.count(css("dialog .link")) == 1 { tab.click(css("dialog .link")) }
+    reasons = tab.texts(css(".reason")).join(" ")
+    for at, offer in offers_for(question, sheet, Ways(sheet.estate)) {
+      var expected = List<Text>()
+      for swap in offer.swaps {
+        expected.push("{swap.from.topic().label} {swap.from.phrase()} → {swap.to.phrase()}")
+        line = left_to_say(swap.from, put_back(swap.from, offer.plan), sheet.estate, reasons)
+        if line is some(text) { expected.push(text) }
+        lines.push(line)
+      }
+
+      // The row ends with what the trade leaves.
+      row = ".trades:not(.later) li:nth-child({at + 1})"
+      expect tab.texts(css("{row} div > :not(:last-child)")) == expected
+    }
+  }
+
+  // The sheets have to reach each kind of line.
+  expect lines.has(none)
+  expect lines.any(line => line is some(text) and text.starts_with("Keeping"))
+  expect lines.any(line => line is some(text) and not text.starts_with("Keeping"))
+}
