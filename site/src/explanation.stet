@@ -3,7 +3,7 @@ import widgets/dialog
 import ./days
 import ./money { estimate, pounds }
 import ./notes { note_on }
-import ./obstacles { reasons_against }
+import ./obstacles { Reason, further_reasons, reasons_against }
 import ./offers { Offer, Question, offers_for, postponement_for }
 import ./planner
 
@@ -42,7 +42,7 @@ view Bargain(title: Str, question: Question, children: view()) {
   <dialog.AlertDialog class="bargain" aria-labelledby="bargain-title" on.close={planner.decline()}>
     <h2 id="bargain-title" tabindex="-1" autofocus>{title}</h2>
     <p class="muted">children()</p>
-    for reason in @reasons { <p class="reason">{reason}</p> }
+    for i, reason in @reasons key i { <p class="reason">{reason.words}</p> }
     if @trades.is_empty() {
       <p class="reason">"No other choice can make up for that."</p>
     } else {
@@ -55,7 +55,7 @@ view Bargain(title: Str, question: Question, children: view()) {
       </h3>
       <ul class="trades" tabindex="-1">
         for i, offer in @trades[..@shown] key i {
-          <TradeOffer offer={offer}/>
+          <TradeOffer offer={offer} reasons={@reasons}/>
         }
       </ul>
       if @shown < @trades.size {
@@ -80,7 +80,7 @@ view Bargain(title: Str, question: Question, children: view()) {
   </dialog.AlertDialog>
 }
 
-view TradeOffer(offer: Offer) {
+view TradeOffer(offer: Offer, reasons: [Reason]) {
   <OfferRow
     label={offer.swaps.map(swap => swap.to.phrase()).join(", ")}
     on.agree={planner.agree(offer.trade)}
@@ -90,6 +90,10 @@ view TradeOffer(offer: Offer) {
         <span class="topic-label">{swap.from.topic().label}</span>
         " " <del>{swap.from.phrase()}</del> " → " <ins>{swap.to.phrase()}</ins>
       </p>
+      further = further_reasons(swap.from, offer.plan, planner.estate, reasons)
+      if not further.is_empty() {
+        <small class="why">{further.map(reason => reason.words).join(" ")}</small>
+      }
     }
     <small>
       "Leaves up to {pounds(estimate(offer.plan, planner.estate.house).proceeds())} for the estate."

@@ -2,11 +2,26 @@
 import ./days
 import ./estate { Estate, PlanDate }
 import ./jobs { Job }
-import ./objections { objections_to }
+import ./objections { Objection, objections_to }
 import ./options { Option }
 import ./plans { Plan, all_plans }
 import ./timetable
 import ./work { go_ahead_by, work_for, works }
+
+pub type Obstacle = objection(Objection) | lack_of_time
+
+pub spec fn Obstacle.stops(self, plan: Plan, estate: Estate) -> Bool {
+  match self {
+    :objection(objection) => objections_to(plan, estate.house).has(objection)
+    :lack_of_time => not timetable.can_be_done(
+      work_for(plan, estate.house),
+      estate.start_day(),
+      estate.handover_day(),
+    )
+  }
+}
+
+pub data Reason { obstacle: Obstacle, words: Text }
 
 // Of the plans with these options, the quickest of those that meet the fewest objections.
 pub fn nearest_plan(options: [Option], estate: Estate) -> Plan {
@@ -16,12 +31,42 @@ pub fn nearest_plan(options: [Option], estate: Estate) -> Plan {
     else panic("two of the options have the same topic")
 }
 
-// A sentence for each obstacle. There are none if the options can all be had.
-pub fn reasons_against(options: [Option], estate: Estate) -> List<Text> {
+// There are none if the options can all be had.
+pub fn reasons_against(options: [Option], estate: Estate) -> List<Reason> {
   plan = nearest_plan(options, estate)
   if works(plan, estate) { return [] }
-  objections = objections_to(plan, estate.house)
-  if objections.is_empty() { [lateness(plan, estate)] } else { objections.map(it => "{it.reason}") }
+  objections = objections_in_words(plan, estate)
+  if not objections.is_empty() { return objections }
+  [Reason { obstacle: :lack_of_time, words: lateness(plan, estate) }]
+}
+
+// Why a trade's plan can't keep a choice, unless one of the reasons already `given` says so.
+pub fn further_reasons(
+  choice: Option,
+  trade: Plan,
+  estate: Estate,
+  given: [Reason],
+) -> List<Reason> {
+  spec put_back = trade.taking(choice)
+  spec is_explained = any reason in given { reason.obstacle.stops(put_back, estate) }
+  claim result.is_empty() == (is_explained or works(put_back, estate))
+  claim every reason in result { reason.obstacle.stops(put_back, estate) }
+
+  // If time is short, that's all that it says.
+  claim every reason in result {
+    (reason.obstacle == :lack_of_time) == Obstacle.lack_of_time.stops(put_back, estate)
+  }
+
+  plan = trade.taking(choice)
+  objections = objections_in_words(plan, estate)
+  if given.any(reason => objections.any(it => it.obstacle == reason.obstacle)) { return [] }
+  if estate.start_day() <= go_ahead_by(plan, estate) { return objections }
+  if given.any(reason => reason.obstacle == :lack_of_time) { return [] }
+  [Reason { obstacle: :lack_of_time, words: "Keeping “{choice.phrase()}” would take too long." }]
+}
+
+fn objections_in_words(plan: Plan, estate: Estate) -> List<Reason> {
+  objections_to(plan, estate.house).map(it => Reason { obstacle: :objection(it), words: it.reason })
 }
 
 fn lateness(plan: Plan, estate: Estate) -> Text {

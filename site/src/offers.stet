@@ -1,10 +1,10 @@
 // What the page offers to change, each with the trade that agreeing to it makes.
 import ./estate { Estate, PlanDate }
-import ./obstacles { next_possible_handover }
+import ./obstacles { Reason, further_reasons, next_possible_handover }
 import ./options { Option, choice_for, choices_besides }
 import ./plans { Plan }
 import ./sheet { Sheet, Trade }
-import ./trades { given_up, trades_for }
+import ./trades { given_up, keeps_as_much, trades_for }
 import ./ways { Ways }
 import ./work { works }
 
@@ -106,6 +106,48 @@ fn offer_of(plan: Plan, question: Question, sheet: Sheet) -> Offer {
   prove every option: Option { swaps.any(swap => swap.from == option) == lost.has(option) }
   takes = question.wanted() + swaps.map(swap => swap.to)
   Offer { plan, swaps, trade: Trade { gives: given_up(plan, sheet.choices), takes } }
+}
+
+// No trade takes a choice away without a true reason, whichever reasons head the dialog.
+pub proof fn every_swap_has_a_reason(
+  question: Question,
+  sheet: Sheet,
+  ways: Ways,
+  given: [Reason],
+) {
+  require ways.estate == sheet.estate
+  claim every offer in offers_for(question, sheet, ways) {
+    every swap in offer.swaps {
+      if further_reasons(swap.from, offer.plan, sheet.estate, given) returns further {
+        any reason in given + further {
+          reason.obstacle.stops(offer.plan.taking(swap.from), sheet.estate)
+        }
+      }
+    }
+  } by {
+    prove trades_for(question.wanted(), question.others(sheet), ways).has(offer.plan)
+    cannot_be_put_back(swap.from, offer.plan, question, sheet, ways)
+  }
+}
+
+// If the plan worked with the choice put back, the trade would be asking for more than it needs.
+proof fn cannot_be_put_back(
+  choice: Option,
+  trade: Plan,
+  question: Question,
+  sheet: Sheet,
+  ways: Ways,
+) {
+  require trades_for(question.wanted(), question.others(sheet), ways).has(trade)
+  require question.others(sheet).has(choice) and not trade.has(choice)
+  claim not works(trade.taking(choice), ways.estate)
+
+  prove sheet.choices.has(choice) and question.replaced(sheet) != some(choice)
+  prove every option in question.wanted() { option.topic() != choice.topic() }
+  prove trade.has_all(question.wanted())
+  prove trade.taking(choice).has_all(question.wanted())
+  prove keeps_as_much(trade.taking(choice), trade, question.others(sheet))
+  prove not keeps_as_much(trade, trade.taking(choice), question.others(sheet))
 }
 
 // Picking an option is agreeing to give up the one on its own topic, and no other.

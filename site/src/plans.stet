@@ -29,6 +29,23 @@ pub fn Plan.has(self, option: Option) -> Bool { @option(option.topic()) == optio
 
 pub fn Plan.has_all(self, options: [Option]) -> Bool { options.all(option => @has(option)) }
 
+// The same plan, but for this option on its topic.
+pub fn Plan.taking(self, option: Option) -> Plan {
+  claim every other: Option {
+    result.has(other) == (other == option or (other.topic() != option.topic() and @has(other)))
+  }
+
+  match option {
+    :venue(venue) => Plan { ..self, venue }
+    :catalogue(catalogue) => Plan { ..self, catalogue }
+    :preview(preview) => Plan { ..self, preview }
+    :reserves(reserves) => Plan { ..self, reserves }
+    :pickup(pickup) => Plan { ..self, pickup }
+    :piano(piano) => Plan { ..self, piano }
+    :leftovers(leftovers) => Plan { ..self, leftovers }
+  }
+}
+
 pub fn all_plans() -> List<Plan> {
   claim every plan: Plan { result.has(plan) }
 

@@ -11,6 +11,7 @@ dialog footer { background: var(--paper) }
 .trades .topic-label { margin-right: 0.4rem }
 .trades del, .trades small { color: var(--pencil); background: none }
 .trades ins { color: var(--topic); background: none; text-decoration: none; white-space: nowrap }
+.trades .why { display: block; margin-bottom: 0.3rem; font: italic 400 0.95rem / 1.35 var(--serif) }
 .trades button { flex: none }
 
 @media (max-width: 34rem) {
