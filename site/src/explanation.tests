@@ -182,3 +182,30 @@ test "a swap that the reason doesn't explain has a line of its own" {
     "Leaves up to £11,961 for the estate.",
   ]
 }
+
+test "a reason about another way of selling says that it's the quickest" {
+  tab = open_tab("/")
+  move_handover(tab, "2027-03-17")
+  tab.click("on site by invitation")
+  tab.click("an open preview")
+  expect tab.texts(css(".reason")) == [
+    "Even the quickest way, selling at the saleroom, is too slow.",
+    "We need 7 days’ notice for the carting to the saleroom. Counting back from the handover, we’d have to begin by Friday 26 February, 3 days before we can.",
+    "No other choice can make up for that.",
+  ]
+}
+
+test "if nothing is quick enough, the dialog explains the quickest plan, and the timeline theirs" {
+  tab = open_tab("/")
+  tab.click("online")
+  tab.click("lot by lot")
+  move_handover(tab, "2027-03-10")
+  tab.click("See what has to give")
+  reasons = tab.texts(css(".reason"))
+  expect reasons[0] == "Even the quickest way, selling on site by invitation, is too slow."
+  expect reasons[1].ends_with("begin by Friday 26 February, 3 days before we can.")
+  expect tab.texts(css(".trades p")) == ["Hand over on Saturday 20 March"]
+  tab.click("Leave the plan as it is")
+  expect tab.texts(css(".deadline"))
+    == ["We’d have to begin by Tuesday 16 February, 13 days before we can."]
+}
