@@ -2,6 +2,7 @@
 import json
 import random
 import test_tabs { BrowserTab, css, open_tab }
+import ./days
 import ./estate { Estate }
 import ./helpers { estate_until, houses }
 import ./objections { objections_to }
@@ -87,4 +88,29 @@ test "every choice that a trade gives up has a true reason, under its swap if it
   expect lines.has(none)
   expect lines.any(line => line is some(text) and text.starts_with("Keeping"))
   expect lines.any(line => line is some(text) and not text.starts_with("Keeping"))
+}
+
+test "a reason of time is about their own choices, or else first says which plan it's about" {
+  set_time_limit(240s)
+  tab = open_tab("/")
+  var seen = Set<Bool>()
+  for seed in 0..60 {
+    (sheet, question) = ask_at_random(tab, u64(seed))
+    has_trades = tab.count(css(".trades del")) > 0
+    kept = if has_trades { question.wanted() + question.others(sheet) } else { question.wanted() }
+    plans = all_plans()
+      .filter(plan => plan.has_all(kept) and objections_to(plan, sheet.estate.house).is_empty())
+    reasons = tab.texts(css(".reason")).join(" ")
+    expect reasons.contains("quickest") == (not has_trades and not plans.is_empty())
+    latest = plans.map(plan => go_ahead_by(plan, sheet.estate)).max() else continue
+    expect reasons.contains("begin by {days.long_name(latest)}")
+    expect has_trades or plans.any(plan => {
+      go_ahead_by(plan, sheet.estate) == latest
+        and reasons.starts_with("Even the quickest way, selling {plan.venue.phrase}, is too slow.")
+    })
+
+    seen.add(has_trades)
+  }
+
+  expect seen.size == 2
 }
