@@ -13,7 +13,6 @@ It's written in Stet, whose pages are experimental, and has only been tried in C
 
 - **Should time be counted from today, once the first day has passed?** It's counted from the day that work can begin, so a plan that's under way doesn't start to clash. But a plan that nobody began is still called in time, and can be printed, after its go-ahead has gone by. The screen and the paper both say that the first day has passed, and the screen offers to count from today.
 - **Should Start over ask first, or should old plans be kept?** There's one sheet, and Undo doesn't outlast a reload. A saved sheet that can't be read gives way to the sample without a word.
-- **Should each choice that has to give have its own reason?** The trades name every such choice. But if an option is too slow by itself, the reason is about the quickest plan that has it, which may sell in another way than the one chosen.
 
 ## Using it
 
@@ -39,6 +38,7 @@ These are proved of the functions behind the page, for every house and date, whe
 | Changing a fact changes no choice, and no other fact. Leaving a topic open removes only its choice. | `sheet.stet` |
 | Each plan that's suggested as a trade works, and gives up no choice needlessly. Any plan that would do gives up all that one of them does. | `trades.stet` |
 | Every choice that a trade swaps has a reason in the dialog, which really stops that trade's plan with the choice put back. The swap gets a line of its own exactly when none of the reasons above it does. | `obstacles.stet`, `offers.stet` |
+| The plan that's called the quickest has the option that was asked about, and no plan that has it and meets no objection could begin later. | `obstacles.stet` |
 | Accepting a trade removes and adds exactly what it names, and never leads to a dead end. One that's refused changes nothing. | `sheet.stet` |
 | The trade behind each Agree button is accepted by the sheet that it was offered for. It brings in the option that was asked about and makes the swaps that are listed, and no other change. | `offers.stet` |
 | A handover that's offered is the first later day that leaves time. Agreeing to it is accepted, and costs no choice but the one that the wanted option replaces. | `obstacles.stet`, `offers.stet` |
@@ -68,6 +68,7 @@ These are proved of the functions behind the page, for every house and date, whe
 - Selling on site comes in two kinds, so a narrow lane rules out the crowd and not the whole idea.
 - At the saleroom, the house is free once it's been carted out and cleared. Previews, unsold lots and pickup take no time at the house there, and the commission covers them.
 - Each choice that has to give has a reason. If the dialog's reasons name nothing that goes wrong when just that choice is put back in the trade's plan, a line under the swap does. It says that keeping the choice would take too long, if that's so, and otherwise gives the objections.
+- If no trade helps and time is the obstacle, the dialog explains the quickest plan that has what was asked for, which may not be theirs. So it first says that it's the quickest, and how it sells.
 - Until something is changed, the sample's dates move with the calendar.
 - A plan with an open topic can't be printed either. If no plan at all is quick enough, every choice is marked.
 

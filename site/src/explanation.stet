@@ -3,7 +3,7 @@ import widgets/dialog
 import ./days
 import ./money { estimate, pounds }
 import ./notes { note_on }
-import ./obstacles { Reason, further_reasons, reasons_against }
+import ./obstacles { Reason, further_reasons, nearest_plan, reasons_against }
 import ./offers { Offer, Question, offers_for, postponement_for }
 import ./planner
 
@@ -42,6 +42,10 @@ view Bargain(title: Str, question: Question, children: view()) {
   <dialog.AlertDialog class="bargain" aria-labelledby="bargain-title" on.close={planner.decline()}>
     <h2 id="bargain-title" tabindex="-1" autofocus>{title}</h2>
     <p class="muted">children()</p>
+    if @trades.is_empty() and @reasons.any(reason => reason.obstacle == :lack_of_time) {
+      quickest = nearest_plan(@wanted, planner.estate)
+      <p class="reason">"Even the quickest way, selling {quickest.venue.phrase}, is too slow."</p>
+    }
     for i, reason in @reasons key i { <p class="reason">{reason.words}</p> }
     if @trades.is_empty() {
       <p class="reason">"No other choice can make up for that."</p>

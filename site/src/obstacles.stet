@@ -25,6 +25,13 @@ pub data Reason { obstacle: Obstacle, words: Text }
 
 // Of the plans with these options, the quickest of those that meet the fewest objections.
 pub fn nearest_plan(options: [Option], estate: Estate) -> Plan {
+  claim result.has_all(options)
+  claim every plan: Plan {
+    if plan.has_all(options) and objections_to(plan, estate.house).is_empty() {
+      objections_to(result, estate.house).is_empty() and go_ahead_by(plan, estate) <= go_ahead_by(result, estate)
+    }
+  }
+
   all_plans()
       .filter(plan => plan.has_all(options))
       .min_by(plan => (objections_to(plan, estate.house).size, -go_ahead_by(plan, estate)))
