@@ -1,4 +1,4 @@
-import test_tabs { BrowserTab, css, open_tab }
+import test_tabs { BrowserTab, css, open_tab, wait }
 import ./helpers { march }
 import ./steps {
   change, choose_online_plan, chosen, marked, move_handover, move_start, online_phrases,
@@ -187,5 +187,26 @@ test "the saleroom needs a full week after the last load" {
     entries: List<Entry> = [Entry { job: :carting, days: [march(last_load)] }]
     dates = Diary { start: march(1), go_ahead: march(1), entries, handover: march(5) }
     expect dates.saleroom_day() == march(sale)
+  }
+}
+
+test "the days to spare run down, and then the go-ahead is overdue" {
+  var tab = open_tab("/")
+  tab.click("Settle the rest for us")
+  move_handover(tab, "2027-04-09")
+  for (days_later, deadline) in [
+    (0, "Give the go-ahead by Monday 8 March, with 7 days to spare."),
+    (3, "Give the go-ahead by Monday 8 March, with 4 days to spare."),
+    (4, "Give the go-ahead by Monday 8 March, with not a day to spare."),
+    (1, "The go-ahead was due by Monday 8 March. This plan only holds if it was given by then."),
+  ] {
+    tab.close()
+    wait(24h * days_later)
+    tab = open_tab("/")
+    expect tab.texts(css(".deadline")) == [deadline]
+    expect marked(tab).is_empty() and tab.is_enabled("Print")
+    tab.set_printing(true)
+    expect tab.texts(css(".deadline")) == [deadline]
+    tab.set_printing(false)
   }
 }
