@@ -1,0 +1,69 @@
+// The deadline under the timeline, as the calendar moves against the plan.
+import clock { FakeClock }
+import test_tabs { BrowserTab, css, open_tab, wait }
+import time
+import ./days
+import ./estate { Estate }
+import ./helpers { estate_until, march, online_plan }
+import ./options { Topic }
+import ./plans { Plan }
+import ./steps { choose_online_plan, saved_sheet }
+import ./work { go_ahead_by }
+
+with test_tabs
+
+fn deadline(tab: BrowserTab) -> Text { tab.texts(css(".deadline")).join("") }
+
+test "a day is spare only if it hasn't passed, work can begin on it, and the go-ahead is later" {
+  set_time_limit(120s)
+  tab = open_tab("/")
+  today = march(1)
+  for start in [-20, -1, 0, 1, 2, 5].map(march) {
+    for handover in [-2, 26, 33, 40] {
+      for plan in [online_plan, Plan { ..online_plan, catalogue: :researched }] {
+        estate = Estate { ..estate_until(handover), start: time.Date.from_day_number(start) }
+        tab.store(:local, "sheet", saved_sheet(estate, Topic.all.map(topic => plan.option(topic))))
+        go_ahead = go_ahead_by(plan, estate)
+        day = days.long_name(go_ahead)
+        var spare = 0
+        for idle in start..go_ahead {
+          if idle >= today { spare += 1 }
+        }
+
+        expect tab.is_enabled("Print") == (start <= go_ahead)
+        expect deadline(tab)
+          == if go_ahead < start {
+            "We’d have to begin by {day}, {(start - go_ahead).with_noun("day", "days")} before we can."
+          } else if go_ahead < today {
+            "The go-ahead was due by {day}. This plan only holds if it was given by then."
+          } else if spare == 0 {
+            "Give the go-ahead by {day}, with not a day to spare."
+          } else {
+            "Give the go-ahead by {day}, with {spare.with_noun("day", "days")} to spare."
+          }
+      }
+    }
+  }
+}
+
+test "a page that's left open loses a day to spare on the stroke of midnight" {
+  wait(30s)
+  tab = open_tab("/")
+  choose_online_plan(tab)
+  wait(15h - 35s)
+  expect deadline(tab).ends_with("with 4 days to spare.")
+  wait(6s)
+  expect deadline(tab).ends_with("with 3 days to spare.")
+}
+
+test "a page on a device that has slept counts from today as soon as it's seen"
+    with Clock = FakeClock() {
+  tab = open_tab("/")
+  choose_online_plan(tab)
+  expect deadline(tab).ends_with("with 4 days to spare.")
+  tab.hide()
+  Clock.jump_after(10s, 48h)
+  wait(20s)
+  tab.show()
+  expect deadline(tab).ends_with("with 2 days to spare.")
+}
