@@ -11,7 +11,6 @@ It's written in Stet, whose pages are experimental, and has only been tried in C
 
 ## Questions for the owner
 
-- **Should time be counted from today, once the first day has passed?** It's counted from the day that work can begin, so a plan that's under way doesn't start to clash. But a plan that nobody began is still called in time, and can be printed, after its go-ahead has gone by. The screen and the paper both say that the first day has passed, and the screen offers to count from today.
 - **Should Start over ask first, or should old plans be kept?** There's one sheet, and Undo doesn't outlast a reload. A saved sheet that can't be read gives way to the sample without a word.
 
 ## Using it
@@ -33,6 +32,7 @@ These are proved of the functions behind the page, for every house and date, whe
 | An option is available exactly when some complete plan that works has it, along with the choices on the other topics. | `ways.stet` |
 | An option that isn't chosen is on the list to strike through exactly when it isn't available. A choice is on it exactly when it's marked. | `marks.stet` |
 | Working backward finds the last possible day for the go-ahead. No other timetable allows a later one. | `timetable.stet` |
+| The days to spare count from today or the day that work can begin, whichever is later, so none of them has passed. | `diary.stet` |
 | Every plan's work has cataloguing, and the chosen kind of sale or the carting to it. A preview at the house gets its time. What's sold there is collected or delivered afterward, and with reserves there's hauling. A piano gets the movers that its choice needs. The jobs keep their order, and the leftovers go last, to whoever was chosen. | `emptying.stet` |
 | No plan that works brings an open sale, an open preview or all the online buyers at once down a narrow lane. A piano always gets movers, and reserves always get hauling or carting days. | `work.stet` |
 | Changing a fact changes no choice, and no other fact. Leaving a topic open removes only its choice. | `sheet.stet` |
@@ -69,6 +69,7 @@ These are proved of the functions behind the page, for every house and date, whe
 - At the saleroom, the house is free once it's been carted out and cleared. Previews, unsold lots and pickup take no time at the house there, and the commission covers them.
 - Each choice that has to give has a reason. If the dialog's reasons name nothing that goes wrong when just that choice is put back in the trade's plan, a line under the swap does. It says that keeping the choice would take too long, if that's so, and otherwise gives the objections.
 - If no trade helps and time is the obstacle, the dialog explains the quickest plan that has what was asked for, which may not be theirs. So it first says that it's the quickest, and how it sells.
+- **The page can't know whether work began.** So options, clashes and printing count from the day that work can begin, even once it has passed. A plan that nobody began is therefore still called in time, and can be printed, after its go-ahead has gone by. The screen and the paper then say that the go-ahead was due, and that the plan only holds if it was given by then. Only the days to spare count from today, when that's later.
 - Until something is changed, the sample's dates move with the calendar.
 - A plan with an open topic can't be printed either. If no plan at all is quick enough, every choice is marked.
 

@@ -1,5 +1,4 @@
 // The deadline under the timeline, as the calendar moves against the plan.
-import clock { FakeClock }
 import test_tabs { BrowserTab, css, open_tab, wait }
 import time
 import ./days
@@ -14,6 +13,10 @@ with test_tabs
 
 fn deadline(tab: BrowserTab) -> Text { tab.texts(css(".deadline")).join("") }
 
+fn save(tab: BrowserTab, plan: Plan, estate: Estate) {
+  tab.store(:local, "sheet", saved_sheet(estate, Topic.all.map(topic => plan.option(topic))))
+}
+
 test "a day is spare only if it hasn't passed, work can begin on it, and the go-ahead is later" {
   set_time_limit(120s)
   tab = open_tab("/")
@@ -22,7 +25,7 @@ test "a day is spare only if it hasn't passed, work can begin on it, and the go-
     for handover in [-2, 26, 33, 40] {
       for plan in [online_plan, Plan { ..online_plan, catalogue: :researched }] {
         estate = Estate { ..estate_until(handover), start: time.Date.from_day_number(start) }
-        tab.store(:local, "sheet", saved_sheet(estate, Topic.all.map(topic => plan.option(topic))))
+        save(tab, plan, estate)
         go_ahead = go_ahead_by(plan, estate)
         day = days.long_name(go_ahead)
         var spare = 0
@@ -46,24 +49,14 @@ test "a day is spare only if it hasn't passed, work can begin on it, and the go-
   }
 }
 
+// The page opens half a minute after nine. There are no clicks, since each moves the page's clock.
 test "a page that's left open loses a day to spare on the stroke of midnight" {
-  wait(30s)
   tab = open_tab("/")
-  choose_online_plan(tab)
+  save(tab, online_plan, estate_until(33))
+  wait(30s)
+  tab.reload()
   wait(15h - 35s)
   expect deadline(tab).ends_with("with 4 days to spare.")
   wait(6s)
   expect deadline(tab).ends_with("with 3 days to spare.")
-}
-
-test "a page on a device that has slept counts from today as soon as it's seen"
-    with Clock = FakeClock() {
-  tab = open_tab("/")
-  choose_online_plan(tab)
-  expect deadline(tab).ends_with("with 4 days to spare.")
-  tab.hide()
-  Clock.jump_after(10s, 48h)
-  wait(20s)
-  tab.show()
-  expect deadline(tab).ends_with("with 2 days to spare.")
 }

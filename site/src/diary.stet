@@ -1,4 +1,5 @@
 // A plan's dates, arranged for drawing.
+import time
 import ./days { Rota }
 import ./estate { Estate }
 import ./jobs { Job }
@@ -48,13 +49,31 @@ pub fn Diary.axis(self) -> Axis {
   }
 }
 
-pub fn Diary.deadline(self) -> Text {
+// It's none once the go-ahead can no longer be given in time.
+fn Diary.days_to_spare(self, today: Int) -> Int? {
+  claim (result is none) == (@go_ahead < @start or @go_ahead < today)
+  claim if result is some(spare) { @go_ahead - spare == @start or @go_ahead - spare == today }
+
+  // No day to spare has passed, or comes before work can begin.
+  claim if result is some(spare) {
+    spare >= 0 and every day in @go_ahead - spare..=@go_ahead { today <= day and @start <= day }
+  }
+
+  first = max(@start, today)
+  if first <= @go_ahead { @go_ahead - first } else { none }
+}
+
+pub fn Diary.deadline(self, today: time.Date) -> Text {
   day = days.long_name(@go_ahead)
-  gap = (@go_ahead - @start).abs().with_noun("day", "days")
   if @go_ahead < @start {
-    "We’d have to begin by {day}, {gap} before we can."
-  } else {
-    "Give the go-ahead by {day}, with {if @go_ahead == @start { "not a day" } else { gap }} to spare."
+    short = (@start - @go_ahead).with_noun("day", "days")
+    return "We’d have to begin by {day}, {short} before we can."
+  }
+
+  match @days_to_spare(today.day_number()) {
+    none => "The go-ahead was due by {day}. This plan only holds if it was given by then."
+    some(0) => "Give the go-ahead by {day}, with not a day to spare."
+    some(spare) => "Give the go-ahead by {day}, with {spare.with_noun("day", "days")} to spare."
   }
 }
 

@@ -28,10 +28,18 @@ pub live marked = marks_for(@current, @possible)
 
 fn local_today() -> time.Date { locale.local_date(Clock.now()) else time.date(Clock.now()) }
 
-// A page may be left open overnight.
+// A page may be left open overnight. It looks on the minute, so as not to be late for midnight.
 task follow_the_date {
   loop {
-    await sleep(1m)
+    await sleep(1m - Duration.from_ms(Clock.now().ms().floor_mod(1m.ms())))
+    @today = local_today()
+  }
+}
+
+// Timers stand still while a device sleeps.
+task follow_the_date_on_waking {
+  loop {
+    await Window.wait_for(["visibilitychange", "focus"])
     @today = local_today()
   }
 }

@@ -36,9 +36,8 @@ test "a printed plan says so if it counts from a day that has passed" {
   move_start(tab, "2027-02-01")
   move_handover(tab, "2027-03-05")
   tab.set_printing(true)
-
-  // It's 1 March, so these days to spare are long gone.
-  expect tab.is_visible("Give the go-ahead by Friday 5 February, with 4 days to spare.")
+  expect tab.texts(css(".deadline"))
+    == ["The go-ahead was due by Friday 5 February. This plan only holds if it was given by then."]
   expect tab.texts(css(".stale")) == ["That day has passed, and the plan still counts from it."]
 }
 

@@ -22,7 +22,7 @@ pub view Timeline() {
     <p class="deadline">
       <span class.late={not planner.prospects.fits}>
         if planner.prospects.fits or @dates.go_ahead < @dates.start {
-          {@dates.deadline()}
+          {@dates.deadline(planner.today)}
         } else {
           "There’s time for this, but it can’t go ahead while the choices clash."
         }
