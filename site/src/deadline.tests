@@ -6,7 +6,7 @@ import ./estate { Estate }
 import ./helpers { estate_until, march, online_plan }
 import ./options { Topic }
 import ./plans { Plan }
-import ./steps { choose_online_plan, saved_sheet }
+import ./steps { move_handover, saved_sheet }
 import ./work { go_ahead_by }
 
 with test_tabs
@@ -59,4 +59,11 @@ test "a page that's left open loses a day to spare on the stroke of midnight" {
   expect deadline(tab).ends_with("with 4 days to spare.")
   wait(6s)
   expect deadline(tab).ends_with("with 3 days to spare.")
+}
+
+test "a go-ahead in another year says so" {
+  tab = open_tab("/")
+  tab.click("Settle the rest for us")
+  move_handover(tab, "2028-03-31")
+  expect deadline(tab) == "Give the go-ahead by Monday 28 February 2028, with 364 days to spare."
 }
