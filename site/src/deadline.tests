@@ -67,3 +67,44 @@ test "a go-ahead in another year says so" {
   move_handover(tab, "2028-03-31")
   expect deadline(tab) == "Give the go-ahead by Monday 28 February 2028, with 364 days to spare."
 }
+
+// The dates such as "Friday 2 April" in a text, as a reader would take them in 2027.
+fn dates_in(text: Str) -> List<(Text, time.Date)> {
+  weekdays = [1, 2, 3, 4, 5, 6, 7].map(day => days.format("%A", day))
+  months = List.filled_by(12, month => days.format("%B", month * 31))
+  bare = text.replace(",", "").replace(".", "") + " end"
+  words = bare.words().list()
+  var found = List<(Text, time.Date)>()
+  for at, word in words {
+    if not weekdays.has(word) { continue }
+    day = words[at + 1].to_int() else continue
+    month = months.find(words[at + 2]) else continue
+    year = words[at + 3].to_int()
+    name = words[at..at + if year is none { 3 } else { 4 }].join(" ")
+    found.push((name, time.Date { year: year else 2027, month: month + 1, day }))
+  }
+
+  found
+}
+
+test "every date that's written out has its year, unless that's this year" {
+  set_time_limit(120s)
+  tab = open_tab("/")
+  plan = Plan { ..online_plan, venue: :saleroom }
+
+  // These plans are in last year, across each New Year, in this year and in the next.
+  for handover in [-200, -57, 33, 306, 320, 500] {
+    // With 10 days, the plan clashes, and the dialog has two more dates.
+    for (length, count) in [(40, 4), (10, 6)] {
+      start = time.Date.from_day_number(march(handover - length))
+      save(tab, plan, Estate { ..estate_until(handover), start })
+      if tab.is_disabled("Print") { tab.click("See what has to give") }
+      dates = dates_in(tab.texts(css(".sheet, dialog")).join(" "))
+      expect dates.size == count
+      for (name, date) in dates {
+        expect (date.day_number() - march(handover)).abs() <= 40
+        expect name == days.format("%A %-d %B %Y", date.day_number()).replace(" 2027", "")
+      }
+    }
+  }
+}
