@@ -47,9 +47,9 @@ pub fn Rota.last_before(self, limit: Int) -> Int {
 pub fn long_name(day: Int) -> Text { format("%A %-d %B", day) }
 
 // The long name, with its year unless that's this one.
-pub fn full_name(date: time.Date, today: time.Date) -> Text {
-  name = long_name(date.day_number())
-  if date.year == today.year { name } else { "{name} {date.year}" }
+pub fn full_name(day: Int, today: time.Date) -> Text {
+  year = time.Date.from_day_number(day).year
+  if year == today.year { long_name(day) } else { "{long_name(day)} {year}" }
 }
 
 // For example, "Fri 2 Apr".

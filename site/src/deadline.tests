@@ -72,8 +72,8 @@ test "a go-ahead in another year says so" {
 fn dates_in(text: Str) -> List<(Text, time.Date)> {
   weekdays = [1, 2, 3, 4, 5, 6, 7].map(day => days.format("%A", day))
   months = List.filled_by(12, month => days.format("%B", month * 31))
-  bare = text.replace(",", "").replace(".", "") + " end"
-  words = bare.words().list()
+  spaced = text.replace(",", " ,").replace(".", " .") + " ."
+  words = spaced.words().list()
   var found = List<(Text, time.Date)>()
   for at, word in words {
     if not weekdays.has(word) { continue }

@@ -64,7 +64,7 @@ fn Diary.days_to_spare(self, today: Int) -> Int? {
 }
 
 pub fn Diary.deadline(self, today: time.Date) -> Text {
-  day = days.long_name(@go_ahead)
+  day = days.full_name(@go_ahead, today)
   if @go_ahead < @start {
     short = (@start - @go_ahead).with_noun("day", "days")
     return "We’d have to begin by {day}, {short} before we can."

@@ -36,8 +36,11 @@ view Bargain(title: Str, question: Question, children: view()) {
   live later = postponement_for(question, planner.current)
 
   // If no trade helps, the other choices aren't to blame.
-  live reasons =
-    reasons_against(if @trades.is_empty() { @wanted } else { @wanted + @others }, planner.estate)
+  live reasons = reasons_against(
+    if @trades.is_empty() { @wanted } else { @wanted + @others },
+    planner.estate,
+    planner.today,
+  )
 
   <dialog.AlertDialog class="bargain" aria-labelledby="bargain-title" on.close={planner.decline()}>
     <h2 id="bargain-title" tabindex="-1" autofocus>{title}</h2>
@@ -69,7 +72,7 @@ view Bargain(title: Str, question: Question, children: view()) {
       }
     }
     if @later is some(offer) {
-      name = days.full_name(offer.handover, planner.today)
+      name = days.full_name(offer.handover.day_number(), planner.today)
       <h3>"If the keys could wait"</h3>
       <ul class="trades later">
         <OfferRow label="hand over on {name}" on.agree={planner.agree_to_wait(offer)}>

@@ -1,4 +1,5 @@
 // Why some options can't all be had, and when they could be.
+import time
 import ./days
 import ./estate { Estate, PlanDate }
 import ./jobs { Job }
@@ -28,7 +29,8 @@ pub fn nearest_plan(options: [Option], estate: Estate) -> Plan {
   claim result.has_all(options)
   claim every plan: Plan {
     if plan.has_all(options) and objections_to(plan, estate.house).is_empty() {
-      objections_to(result, estate.house).is_empty() and go_ahead_by(plan, estate) <= go_ahead_by(result, estate)
+      objections_to(result, estate.house).is_empty()
+        and go_ahead_by(plan, estate) <= go_ahead_by(result, estate)
     }
   }
 
@@ -39,12 +41,12 @@ pub fn nearest_plan(options: [Option], estate: Estate) -> Plan {
 }
 
 // There are none if the options can all be had.
-pub fn reasons_against(options: [Option], estate: Estate) -> List<Reason> {
+pub fn reasons_against(options: [Option], estate: Estate, today: time.Date) -> List<Reason> {
   plan = nearest_plan(options, estate)
   if works(plan, estate) { return [] }
   objections = objections_in_words(plan, estate)
   if not objections.is_empty() { return objections }
-  [Reason { obstacle: :lack_of_time, words: lateness(plan, estate) }]
+  [Reason { obstacle: :lack_of_time, words: lateness(plan, estate, today) }]
 }
 
 // Why a trade's plan can't keep a choice, unless one of the reasons already `given` says so.
@@ -76,7 +78,7 @@ fn objections_in_words(plan: Plan, estate: Estate) -> List<Reason> {
   objections_to(plan, estate.house).map(it => Reason { obstacle: :objection(it), words: it.reason })
 }
 
-fn lateness(plan: Plan, estate: Estate) -> Text {
+fn lateness(plan: Plan, estate: Estate, today: time.Date) -> Text {
   go_ahead = go_ahead_by(plan, estate)
   short = (estate.start_day() - go_ahead).with_noun("day", "days")
   cause = if job_short_of_notice(plan, estate) is some(job) {
@@ -85,7 +87,7 @@ fn lateness(plan: Plan, estate: Estate) -> Text {
     "There’s more work than time."
   }
 
-  "{cause} Counting back from the handover, we’d have to begin by {days.long_name(go_ahead)}, {short} before we can."
+  "{cause} Counting back from the handover, we’d have to begin by {days.full_name(go_ahead, today)}, {short} before we can."
 }
 
 // The job whose notice sets the go-ahead, if one does.

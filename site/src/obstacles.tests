@@ -13,7 +13,7 @@ test "options that can't be had have a reason, and the day that's offered is the
   options = topics.map(topic => plan.option(topic))
   handover = Int(length % 40)
   estate = estate_until(handover, house: house)
-  expect reasons_against(options, estate).is_empty() == can_keep(options, estate)
+  expect reasons_against(options, estate, estate.start).is_empty() == can_keep(options, estate)
   if next_possible_handover(options, estate) is some(date) {
     offered = date.day_number() - march(0)
     expect can_keep(options, estate_until(offered, house: house))

@@ -28,7 +28,7 @@ pub view Timeline() {
         }
       </span>
       if @dates.saleroom_day() is some(day) {
-        " The saleroom’s auction is on {days.long_name(day)}."
+        " The saleroom’s auction is on {days.full_name(day, planner.today)}."
       }
     </p>
     <small class="hint">
@@ -89,7 +89,7 @@ view Strip(dates: Diary) {
       id="handover-day"
       type="range"
       aria-label="Handover day"
-      aria-valuetext={days.full_name(planner.estate.handover, planner.today)}
+      aria-valuetext={days.full_name(dates.handover, planner.today)}
       min="0"
       max={@axis.last - @axis.first}
       value={dates.handover - @axis.first}
