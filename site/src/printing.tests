@@ -60,3 +60,15 @@ test "the paper has every word of the sheet on the screen, apart from its prompt
   tab.set_printing(true)
   expect tab.texts(css(".sheet"))[0].replace(" 2027", "") == expected
 }
+
+test "with a dialog open, the browser's Print still gives the sheet to sign" {
+  tab = open_tab("/")
+  tab.click("Settle the rest for us")
+  move_handover(tab, "2028-03-31")
+  change(tab, "online", "on site to all comers")
+  tab.set_printing(true)
+  expect [".paragraph", ".timeline", ".costs", ".signatures"].all(part => tab.is_visible(css(part)))
+  expect not tab.is_visible(css("dialog"))
+  tab.set_printing(false)
+  expect tab.is_visible("Why not “on site to all comers”?")
+}
