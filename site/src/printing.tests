@@ -1,4 +1,4 @@
-import test_tabs { css, open_tab }
+import test_tabs { BoundingBox, BrowserTab, becomes_true, css, open_tab }
 import ./steps { change, choose_online_plan, marked, move_handover, move_start }
 
 with test_tabs
@@ -71,4 +71,40 @@ test "with a dialog open, the browser's Print still gives the sheet to sign" {
   expect not tab.is_visible(css("dialog"))
   tab.set_printing(false)
   expect tab.is_visible("Why not “on site to all comers”?")
+}
+
+// The letters on the paper, and where its parts are. Spaces are left out, since an open list's
+// unseen backdrop is read as one.
+fn paper(tab: BrowserTab) -> (Text, List<BoundingBox>) {
+  tab.set_printing(true)
+  letters = tab.texts(css("body"))[0].replace(" ", "")
+  boxes = tab.bounding_boxes(css(".sheet, .phrase, .paper-only"))
+  tab.set_printing(false)
+  (letters, boxes)
+}
+
+type Overlay = dialog | list | date_form | house_form | note
+
+test "whatever is open on the screen, the paper is the same, and it's still open afterward" {
+  set_time_limit(240s)
+  tab = open_tab("/")
+  tab.click("Settle the rest for us")
+  move_handover(tab, each("2027-04-09", "2027-03-26"))
+  expected = paper(tab)
+  for overlay in Overlay.all {
+    match overlay {
+      :dialog => change(tab, "online", "on site to all comers")
+      :list => tab.click("online")
+      :date_form => tab.click(css(".headline .phrase"))
+      :house_form => tab.click(css(".house"))
+      :note => tab.hover(css(".work.topic-piano"))
+    }
+
+    open = css("dialog, .floating-panel")
+    expect becomes_true(2s, () => tab.is_visible(open))
+    shown = tab.texts(open)
+    expect paper(tab) == expected
+    expect tab.texts(open) == shown
+    tab.reload()
+  }
 }
