@@ -19,7 +19,7 @@ It's written in Stet, whose pages are experimental, and has only been tried in C
 - **Touch a phrase to choose it.** The paragraph closes up, whatever has become impossible is struck through, and the costs narrow. Touch a choice to change it or leave it open.
 - **Touch a struck phrase to ask why not.** The page gives the reason, the choices that would have to give, and the later handover that would keep them all, if there is one.
 - **Settle the rest for us** takes the remaining plan that leaves most for the estate. That's the one that is hatched on the timeline.
-- **Print** gives a sheet to sign. Undo takes back any change since the page was opened, unless another tab has changed the plan.
+- **Print** gives a sheet to sign. The browser's own Print leaves out any dialog that's open. Undo takes back any change since the page was opened, unless another tab has changed the plan.
 
 ## The rules, and what's proved
 

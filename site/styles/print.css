@@ -6,6 +6,8 @@
   html:root { --paper: white; --wash: #f1eee7; font-size: 13px }
   body .page { padding: 0 }
   .page :is(.unprintable, .toolbar, .standing, .hint, .stale button) { display: none }
+  /* Stet's look would print an open dialog in the page's place. */
+  .page dialog { display: none }
   .page .sheet { grid-template-columns: minmax(0, 1fr) 15rem; column-gap: 2rem }
   .page .paragraph { font-size: 1.45rem }
   .page .phrase { text-decoration: none }
