@@ -181,6 +181,8 @@ test "a swap that the reason doesn't explain has a line of its own" {
     "Preview no preview → private previews",
     "Leaves up to £11,961 for the estate.",
   ]
+  tab.click("Agree: on site by invitation, private previews")
+  expect tab.is_focused(css(".settled", text: "reserves throughout"))
 }
 
 test "a reason about another way of selling says that it's the quickest" {
@@ -208,4 +210,19 @@ test "if nothing is quick enough, the dialog explains the quickest plan, and the
   tab.click("Leave the plan as it is")
   expect tab.texts(css(".deadline"))
     == ["We’d have to begin by Tuesday 16 February, 13 days before we can."]
+}
+
+test "a clash of time needs no more reasons, and waiting puts the focus on how the plan stands" {
+  tab = open_tab("/")
+  tab.click("Settle the rest for us")
+  move_handover(tab, "2027-03-26")
+  tab.click("See what has to give")
+  tab.click("Show 2 more")
+  expect tab.has_text(css(".reason"), "before we can.")
+  expect tab.count(css(".trades:not(.later) li")) == 5 and tab.count(css(".why")) == 0
+  tab.set_printing(true)
+  expect tab.texts(css("body")) == ["This plan can’t be printed until its clashes are resolved."]
+  tab.set_printing(false)
+  tab.click("Agree: hand over on Wednesday 31 March")
+  expect tab.is_focused(css("p", text: "It’s all settled, and the house is empty in time."))
 }
