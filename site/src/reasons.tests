@@ -1,49 +1,16 @@
 // What the dialog says about random sheets, against a plain model.
-import json
-import random
-import test_tabs { BrowserTab, css, open_tab }
+import test_tabs { css, open_tab }
 import ./days
 import ./estate { Estate }
-import ./helpers { estate_until, houses }
 import ./objections { objections_to }
-import ./offers { Question, offers_for }
-import ./options { Option, Topic, choice_for }
+import ./offers { offers_for }
+import ./options { Option, Topic }
 import ./plans { Plan, all_plans }
-import ./sheet { Sheet }
-import ./steps
-import ./ways { Ways, can_keep }
+import ./steps { ask_at_random }
+import ./ways { Ways }
 import ./work { go_ahead_by }
 
 with test_tabs
-
-// Saves a random sheet, and opens the dialog on something that it rules out.
-fn ask_at_random(tab: BrowserTab, seed: u64) -> (Sheet, Question) {
-  var rng = random.new(seed)
-  loop {
-    estate =
-      estate_until(6 + rng.below(32), house: houses(has_piano: rng.below(4) > 0)[rng.below(6)])
-    topics = Topic.all.filter(topic => estate.house.has_piano or topic != :piano)
-    plan = all_plans()[rng.below(all_plans().size)]
-    choices = topics.filter(_ => rng.below(3) > 0).map(topic => plan.option(topic))
-    saved = steps.saved_sheet(estate, choices)
-    sheet = json.decode<Sheet>(saved)
-    options = topics.flat_map(topic => topic.options())
-    option = options[rng.below(options.size)]
-    question: Question = if choices.has(option) { :clash } else { :why_not(option) }
-    if can_keep(question.wanted() + question.others(sheet), estate) { continue }
-
-    tab.store(:local, "sheet", saved)
-    if question == :clash {
-      tab.click("See what has to give")
-    } else if choice_for(choices, option.topic()) is some(choice) {
-      steps.change(tab, choice.phrase(), option.phrase())
-    } else {
-      tab.click(option.phrase())
-    }
-
-    return (sheet, question)
-  }
-}
 
 fn put_back(choice: Option, trade: Plan) -> Plan {
   rest = Topic.all.filter(topic => topic != choice.topic()).map(topic => trade.option(topic))

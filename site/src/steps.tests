@@ -1,8 +1,14 @@
 // What the page tests share. A test's clock starts on Monday 1 March 2027.
 import json
+import random
 import test_tabs { BrowserTab, css }
 import ./estate { Estate }
-import ./options { Option }
+import ./helpers { estate_until, houses }
+import ./offers { Question }
+import ./options { Option, Topic, choice_for }
+import ./plans { all_plans }
+import ./sheet { Sheet }
+import ./ways { can_keep }
 
 pub const online_phrases: List<Text> = [
   "online", "lot by lot", "private previews", "a few reserves", "collect in timed slots",
@@ -57,4 +63,33 @@ pub fn standing(tab: BrowserTab) -> Text { tab.texts(css(".standing p")).join(""
 pub fn saved_sheet(estate: Estate, choices: [Option]) -> Text {
   listed = choices.map(choice => json.encode(choice)).join(",")
   `{"name":"Glebe House","estate":` + json.encode(estate) + `,"choices":[` + listed + "]}"
+}
+
+// Saves a random sheet, and opens the dialog on something that it rules out.
+pub fn ask_at_random(tab: BrowserTab, seed: u64) -> (Sheet, Question) {
+  var rng = random.new(seed)
+  loop {
+    estate =
+      estate_until(6 + rng.below(32), house: houses(has_piano: rng.below(4) > 0)[rng.below(6)])
+    topics = Topic.all.filter(topic => estate.house.has_piano or topic != :piano)
+    plan = all_plans()[rng.below(all_plans().size)]
+    choices = topics.filter(_ => rng.below(3) > 0).map(topic => plan.option(topic))
+    saved = saved_sheet(estate, choices)
+    sheet = json.decode<Sheet>(saved)
+    options = topics.flat_map(topic => topic.options())
+    option = options[rng.below(options.size)]
+    question: Question = if choices.has(option) { :clash } else { :why_not(option) }
+    if can_keep(question.wanted() + question.others(sheet), estate) { continue }
+
+    tab.store(:local, "sheet", saved)
+    if question == :clash {
+      tab.click("See what has to give")
+    } else if choice_for(choices, option.topic()) is some(choice) {
+      change(tab, choice.phrase(), option.phrase())
+    } else {
+      tab.click(option.phrase())
+    }
+
+    return (sheet, question)
+  }
 }
