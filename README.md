@@ -17,7 +17,7 @@ It's written in Stet, whose pages are experimental, and has only been tried in C
 
 - **Set the facts.** Touch the handover day, the description of the house or the day that work can begin. You can also drag the key along the timeline.
 - **Touch a phrase to choose it.** The paragraph closes up, whatever has become impossible is struck through, and the costs narrow. Touch a choice to change it or leave it open.
-- **Touch a struck phrase to ask why not.** The page gives the reason, the choices that would have to give, and the later handover that would keep them all, if there is one.
+- **Touch a struck phrase to ask why not.** The page gives the reason, the choices that would have to give, and the later handover that would keep them all, if there is one. After Agree, the keyboard's focus is on that phrase, or after a clash on the line that says how the plan stands.
 - **Settle the rest for us** takes the remaining plan that leaves most for the estate. That's the one that is hatched on the timeline.
 - **Print** gives a sheet to sign. The browser's own Print leaves out any dialog that's open. Undo takes back any change since the page was opened, unless another tab has changed the plan.
 

@@ -5,6 +5,7 @@ import ./money { estimate, pounds }
 import ./notes { note_on }
 import ./obstacles { Reason, further_reasons, nearest_plan, reasons_against }
 import ./offers { Offer, Question, offers_for, postponement_for }
+import ./paragraph { focus_if_chosen }
 import ./planner
 
 const trades_at_first = 3
@@ -62,7 +63,14 @@ view Bargain(title: Str, question: Question, children: view()) {
       </h3>
       <ul class="trades" tabindex="-1">
         for i, offer in @trades[..@shown] key i {
-          <TradeOffer offer={offer} reasons={@reasons}/>
+          <TradeOffer
+            offer={offer}
+            reasons={@reasons}
+            on.agree={
+              planner.agree(offer.trade)
+              focus_outcome(question)
+            }
+          />
         }
       </ul>
       if @shown < @trades.size {
@@ -75,7 +83,13 @@ view Bargain(title: Str, question: Question, children: view()) {
       name = days.full_name(offer.handover.day_number(), planner.today)
       <h3>"If the keys could wait"</h3>
       <ul class="trades later">
-        <OfferRow label="hand over on {name}" on.agree={planner.agree_to_wait(offer)}>
+        <OfferRow
+          label="hand over on {name}"
+          on.agree={
+            planner.agree_to_wait(offer)
+            focus_outcome(question)
+          }
+        >
           <p>"Hand over on {name}"</p>
           <small>"Nothing else has to give."</small>
         </OfferRow>
@@ -87,11 +101,16 @@ view Bargain(title: Str, question: Question, children: view()) {
   </dialog.AlertDialog>
 }
 
-view TradeOffer(offer: Offer, reasons: [Reason]) {
-  <OfferRow
-    label={offer.swaps.map(swap => swap.to.phrase()).join(", ")}
-    on.agree={planner.agree(offer.trade)}
-  >
+// A dialog hands the focus back to what opened it, which agreeing may have removed.
+fn focus_outcome(question: Question) {
+  match question {
+    :why_not(option) => focus_if_chosen(option)
+    :clash => Window.focus("standing")
+  }
+}
+
+view TradeOffer(offer: Offer, reasons: [Reason], on.agree) {
+  <OfferRow label={offer.swaps.map(swap => swap.to.phrase()).join(", ")} on.agree={on.agree()}>
     for i, swap in offer.swaps key i {
       <p class="topic-{swap.from.topic().name}">
         <span class="topic-label">{swap.from.topic().label}</span>

@@ -31,12 +31,17 @@ pub view Facts() {
     if planner.estate.start < planner.today {
       <p class="stale">
         "That day has passed, and the plan still counts from it. "
-        <button class="link" on.click={planner.move_start(planner.today)}>
+        <button class="link" on.click={count_from_today()}>
           "Count from today"
         </button>
       </p>
     }
   </div>
+}
+
+fn count_from_today() {
+  planner.move_start(planner.today)
+  Window.focus_match(".particulars .unbroken .phrase", 0)
 }
 
 fn describe(house: House) -> Text {

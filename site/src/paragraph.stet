@@ -51,11 +51,15 @@ view Offered(option: Option) {
     data-tip-side="top"
     on.click={
       planner.touch(option)
-      if planner.choices.has(option) { Window.focus("choice-{option.topic().name}") }
+      focus_if_chosen(option)
     }
   >
     {option.phrase()}
   </button>
+}
+
+pub fn focus_if_chosen(option: Option) {
+  if planner.choices.has(option) { Window.focus("choice-{option.topic().name}") }
 }
 
 view Settled(choice: Option) {

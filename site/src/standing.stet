@@ -4,7 +4,7 @@ import ./planner
 pub view Standing() {
   <div tabindex="-1" class="standing" class.alarming={not planner.prospects.fits}>
     <div>
-      <p role="status">{summary()}</p>
+      <p id="standing" role="status" tabindex="-1">{summary()}</p>
       if planner.prospects.fits and not planner.current.open_topics().is_empty() {
         <small class="hint">"Touch a phrase to choose it, or a struck one to ask why not."</small>
       }
