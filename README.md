@@ -71,6 +71,7 @@ These are proved of the functions behind the page, for every house and date, whe
 - If no trade helps and time is the obstacle, the dialog explains the quickest plan that has what was asked for, which may not be theirs. So it first says that it's the quickest, and how it sells.
 - **The page can't know whether work began.** So options, clashes and printing count from the day that work can begin, even once it has passed. A plan that nobody began is therefore still called in time, and can be printed, after its go-ahead has gone by. The screen and the paper then say that the go-ahead was due, and that the plan only holds if it was given by then. Only the days to spare count from today, when that's later.
 - A date that's written out has its year, unless that's this year. The timeline's short dates have none.
+- Where the timeline is short of room, it labels every other week, and crowded job numbers slide to the left of their days, in their own order and colours. No number is left out.
 - Until something is changed, the sample's dates move with the calendar.
 - A plan with an open topic can't be printed either. If no plan at all is quick enough, every choice is marked.
 

@@ -49,6 +49,16 @@ pub fn Diary.axis(self) -> Axis {
   }
 }
 
+// On the narrowest strip, a job's number needs the width of three days, and the key's stem two.
+// This is how many days early the number has to stand there, to leave room for all that come after
+// it.
+pub fn Diary.crowding(self, at: Int) -> Int {
+  var place = @handover + 1
+  for entry in reverse @entries[at..] { place = min(entry.days[0], place - 3) }
+
+  @entries[at].days[0] - place
+}
+
 // It's none once the go-ahead can no longer be given in time.
 fn Diary.days_to_spare(self, today: Int) -> Int? {
   claim (result is none) == (@go_ahead < @start or @go_ahead < today)

@@ -17,3 +17,19 @@ test "the diary has all of a plan's work, each job on a day of its own that the 
 
   expect diary.axis().first <= diary.go_ahead and estate.handover_day() < diary.axis().last
 }
+
+test "the narrowest strip has room for any plan's numbers" (
+  plan: Plan,
+  house: House,
+  handover: i8,
+) {
+  diary = diary_for(plan, estate_until(handover, house: house))
+
+  // The styles count on a day being 4 pixels wide, of the 288 that a small phone has.
+  expect diary.axis().size() <= 72
+  places = List.filled_by(diary.entries.size, at => diary.entries[at].days[0] - diary.crowding(at))
+  for at, place in places {
+    room = (places.get(at + 1) else (diary.handover + 1)) - place
+    expect room == 3 or (room > 3 and diary.crowding(at) == 0)
+  }
+}

@@ -108,12 +108,12 @@ view Strip(dates: Diary) {
       on.pointercancel={@grip = none}
     ></div>
     <div class="days" aria-hidden="true">
-      for day in @axis.first..=@axis.last { <Day day={day} dates={dates}/> }
+      for day in @axis.first..=@axis.last { <Day day={day} dates={dates} axis={@axis}/> }
     </div>
   </div>
 }
 
-view Day(day: Int, dates: Diary) {
+view Day(day: Int, dates: Diary, axis: Axis) {
   <div
     class="day"
     class.weekend={days.weekday(day) >= 6}
@@ -127,11 +127,20 @@ view Day(day: Int, dates: Diary) {
         class.pencilled={is_pencilled(entry)}
         data-tip="{days.short_name(day)}: {entry.job.label}"
       >
-        if day == entry.days[0] { <b>"{at + 1}"</b> }
+        if day == entry.days[0] { <b style.--crowding={dates.crowding(at)}>"{at + 1}"</b> }
       </div>
     }
-    if day == dates.go_ahead { <span class="go-ahead">"Go-ahead"</span> }
+    if day == dates.go_ahead {
+      <div class="run-up" style.width="{100 * (dates.handover - day)}%">
+        <span class="go-ahead">"Go-ahead"</span>
+      </div>
+    }
     if day == dates.handover { <span class="keys"><Icon name={icons.key_round}/></span> }
-    if days.weekday(day) == 1 { <span class="monday">{days.format("%-d %b", day)}</span> }
+    if days.weekday(day) == 1 {
+      // Weeks are counted from the end, so that the last label has as much room as the others.
+      <div class="week" class.optional={((axis.last - day) / 7) % 2 == 0}>
+        <span class="monday">{days.format("%-d %b", day)}</span>
+      </div>
+    }
   </div>
 }

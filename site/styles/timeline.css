@@ -9,12 +9,39 @@
 
 .work { position: absolute; inset: 0 1px 0 0; background: var(--topic) }
 .work.pencilled { background: repeating-linear-gradient(135deg, var(--topic) 0 1.5px, var(--paper) 1.5px 4px) }
-.work b { position: absolute; bottom: 100%; left: 0; right: 0; color: var(--topic); font-size: 0.72rem; line-height: 1.7; text-align: center }
+
+/* A number stands over its job's first day. As days get narrower than 1.2em, crowded numbers slide
+   back, by up to a day for each of their --crowding. */
+.work b {
+  --day: calc(100% + 1px);
+  --slide: clamp(0px, (1.2em - var(--day)) / 2, var(--day));
+  position: absolute;
+  bottom: calc(100% + 0.3em);
+  left: calc(50% - var(--crowding) * var(--slide));
+  z-index: 1;
+  translate: -50%;
+  background: var(--paper);
+  color: var(--topic);
+  font-size: 0.72rem;
+  line-height: 1.1;
+}
 
 .monday, .go-ahead { position: absolute; left: 0; padding-left: 4px; border-left: 1px solid; color: var(--pencil); font-size: 0.7rem; line-height: 1; white-space: nowrap }
 .monday { top: 100%; padding-top: 8px; border-color: var(--rule) }
 .go-ahead { bottom: 100%; height: 2.1rem }
 .too-soon .go-ahead, .late { color: var(--red) }
+
+/* Each of these is as wide as the room that its label has. */
+.week, .run-up { position: absolute; inset-block: 0; container-type: inline-size; pointer-events: none }
+.week { width: 700% }
+
+@container (width < 3.4rem) {
+  .optional .monday { display: none }
+}
+
+@container (width < 5.2rem) {
+  .go-ahead { left: auto; right: calc(100% - 1px); padding: 0 4px 0 0; border-left: 0; border-right: 1px solid }
+}
 
 /* The key hangs above the start of its day, on a stem that crosses the strip. */
 .keys { position: absolute; bottom: 32px; left: -15px; z-index: 1; display: grid; place-items: center; width: 30px; height: 30px; border-radius: 50%; background: var(--ink); color: var(--paper) }
