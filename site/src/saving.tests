@@ -1,6 +1,7 @@
 // What the page makes of what it finds saved.
 import test_tabs { BrowserTab, open_blank_tab }
-import ./steps { chosen }
+import ./helpers { estate_until }
+import ./steps { chosen, describe_house, move_handover, saved_sheet }
 
 with test_tabs
 
@@ -21,4 +22,64 @@ test "a saved plan that can't be read is reported, until something is chosen" {
   expect not tab.is_visible(notice)
   tab.reload()
   expect not tab.is_visible(notice) and chosen(tab) == ["online"]
+}
+
+test "the notice shows exactly when something was saved and the sample has taken its place" {
+  set_time_limit(120s)
+  good = saved_sheet(estate_until(40), [:venue(:online)])
+  tab = open_on(none)
+  expect not tab.is_visible(notice)
+  for saved in [
+    "",
+    "null",
+    `{}`,
+    good[..good.size - 1],
+    good.replace("online", "by_post"),
+    good.replace("2027-04", "1999-04"),
+    saved_sheet(estate_until(40), [:venue(:online), :venue(:saleroom)]),
+    good,
+  ] {
+    tab.store(:local, "sheet", saved)
+    expect tab.is_visible(notice) == (saved != good)
+    tab.reload()
+    expect tab.is_visible(notice) == (saved != good)
+    expect chosen(tab).is_empty() == (saved != good)
+  }
+}
+
+table Step   | is_change: Bool {
+  reload     | false
+  decline    | false
+  same_day   | false
+  same_house | false
+  pick       | true
+  settle     | true
+  new_day    | true
+  new_house  | true
+}
+
+test "the notice lasts until something is changed, whether or not that can be saved" {
+  set_time_limit(120s)
+  is_full = each(false, true)
+  tab = open_on(none)
+  for step in Step.all {
+    tab.set_storage_full(false)
+    tab.store(:local, "sheet", "broken")
+    tab.reload()
+    tab.set_storage_full(is_full)
+    match step {
+      :reload => tab.reload()
+      :decline => for label in ["on site to all comers", "Leave the plan as it is"] {
+        tab.click(label)
+      }
+      :same_day => move_handover(tab, "2027-04-02")
+      :same_house => describe_house(tab, "Name of the house", "Glebe House")
+      :pick => tab.click("online")
+      :settle => tab.click("Settle the rest for us")
+      :new_day => move_handover(tab, "2027-04-09")
+      :new_house => describe_house(tab, "Name of the house", "2 Mill End")
+    }
+
+    expect "{step.name}: {tab.is_visible(notice)}" == "{step.name}: {not step.is_change}"
+  }
 }
