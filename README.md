@@ -9,10 +9,6 @@ It's written in Stet, whose pages are experimental, and has only been tried in C
     stet test           # runs the tests
     stet release        # writes the site to site/dist
 
-## Questions for the owner
-
-- **Should Start over ask first, or should old plans be kept?** There's one sheet, and Undo doesn't outlast a reload. A saved sheet that can't be read gives way to the sample without a word.
-
 ## Using it
 
 - **Set the facts.** Touch the handover day, the description of the house or the day that work can begin. You can also drag the key along the timeline.
@@ -72,6 +68,8 @@ These are proved of the functions behind the page, for every house and date, whe
 - **The page can't know whether work began.** So options, clashes and printing count from the day that work can begin, even once it has passed. A plan that nobody began is therefore still called in time, and can be printed, after its go-ahead has gone by. The screen and the paper then say that the go-ahead was due, and that the plan only holds if it was given by then. Only the days to spare count from today, when that's later.
 - A date that's written out has its year, unless that's this year. The timeline's short dates have none.
 - Where the timeline is short of room, it labels every other week, and crowded job numbers slide to the left of their days, in their own order and colours. No number is left out.
+- Start over doesn't ask first, since it only reopens the choices, and Undo is beside it. There's one sheet, and Undo doesn't outlast a reload.
+- A saved plan that can't be read gives way to the sample, and the screen says so until something is changed. A first visit has no such notice.
 - Until something is changed, the sample's dates move with the calendar.
 - A plan with an open topic can't be printed either. If no plan at all is quick enough, every choice is marked.
 

@@ -48,3 +48,4 @@ html, body { background: var(--paper); color: var(--ink) }
 .toolbar { display: flex; align-items: center; gap: 0.25rem; margin-bottom: 1.4rem; padding: 0.7rem 0; border-bottom: 1px solid var(--ink) }
 .toolbar button { flex: none }
 .wordmark { margin-right: auto; font: 400 clamp(0.62rem, 2vw, 0.85rem) / 1.25 var(--serif); letter-spacing: 0.16em; text-transform: uppercase }
+.unreadable { margin-bottom: 1.4rem }

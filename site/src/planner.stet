@@ -26,6 +26,9 @@ pub live possible = Ways(@estate)
 pub live prospects = outlook_for(@choices, @possible)
 pub live marked = marks_for(@current, @possible)
 
+// If the storage is full, the unreadable text is still there after the sample has been changed.
+pub live is_stand_in = @saved.is_unreadable and @current == sample_sheet(@today)
+
 fn local_today() -> time.Date { locale.local_date(Clock.now()) else time.date(Clock.now()) }
 
 // A page may be left open overnight. It looks on the minute, so as not to be late for midnight.

@@ -1,5 +1,5 @@
 // What the page makes of what it finds saved.
-import test_tabs { BrowserTab, open_blank_tab }
+import test_tabs { BrowserTab, css, open_blank_tab }
 import ./helpers { estate_until }
 import ./steps { chosen, describe_house, move_handover, saved_sheet }
 
@@ -82,4 +82,10 @@ test "the notice lasts until something is changed, whether or not that can be sa
 
     expect "{step.name}: {tab.is_visible(notice)}" == "{step.name}: {not step.is_change}"
   }
+}
+
+test "the notice isn't printed" {
+  tab = open_on("broken")
+  tab.set_printing(true)
+  expect tab.texts(css("body")) == tab.texts(css(".refusal"))
 }

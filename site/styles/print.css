@@ -5,7 +5,7 @@
 @media print {
   html:root { --paper: white; --wash: #f1eee7; font-size: 13px }
   body .page { padding: 0 }
-  .page :is(.unprintable, .toolbar, .standing, .hint, .stale button) { display: none }
+  .page :is(.unprintable, .toolbar, .unreadable, .standing, .hint, .stale button) { display: none }
   /* Stet's look would print an open dialog in the page's place. */
   .page dialog { display: none }
   .page .sheet { grid-template-columns: minmax(0, 1fr) 15rem; column-gap: 2rem }
