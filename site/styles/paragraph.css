@@ -55,7 +55,7 @@
 
 /* It keeps its height, so that the timeline stays under the finger that's dragging it. */
 .standing { display: flex; align-items: center; justify-content: space-between; gap: 1rem; min-height: 4rem; border-block: 1px solid var(--rule); outline: none }
-.standing p { margin: 0; font: italic 400 1.1rem / 1.25 var(--serif) }
+.standing p { margin: 0; font: italic 400 1.1rem / 1.25 var(--serif); outline-offset: 0 }
 .standing button { flex: none }
 .standing.alarming { border-color: var(--red); color: var(--red) }
 .standing small { display: block; margin-top: 0.15rem; line-height: 1.3 }
