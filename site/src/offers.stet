@@ -143,9 +143,7 @@ proof fn cannot_be_put_back(
   claim not works(trade.taking(choice), ways.estate)
 
   prove sheet.choices.has(choice) and question.replaced(sheet) != some(choice)
-  prove every option in question.wanted() { option.topic() != choice.topic() }
   prove trade.has_all(question.wanted())
-  prove trade.taking(choice).has_all(question.wanted())
   prove keeps_as_much(trade.taking(choice), trade, question.others(sheet))
   prove not keeps_as_much(trade, trade.taking(choice), question.others(sheet))
 }
