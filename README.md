@@ -28,12 +28,12 @@ These are proved of the functions behind the page, for every house and date, whe
 | An option is available exactly when some complete plan that works has it, along with the choices on the other topics. | `ways.stet` |
 | An option that isn't chosen is on the list to strike through exactly when it isn't available. A choice is on it exactly when it's marked. | `marks.stet` |
 | Working backward finds the last possible day for the go-ahead. No other timetable allows a later one. | `timetable.stet` |
-| The days to spare count from today or the day that work can begin, whichever is later, so none of them has passed. | `diary.stet` |
+| The days to spare count from today or the day that work can begin, whichever is later, so none of them has passed. Reading today's date is only tested. | `diary.stet` |
 | Every plan's work has cataloguing, and the chosen kind of sale or the carting to it. A preview at the house gets its time. What's sold there is collected or delivered afterward, and with reserves there's hauling. A piano gets the movers that its choice needs. The jobs keep their order, and the leftovers go last, to whoever was chosen. | `emptying.stet` |
 | No plan that works brings an open sale, an open preview or all the online buyers at once down a narrow lane. A piano always gets movers, and reserves always get hauling or carting days. | `work.stet` |
 | Changing a fact changes no choice, and no other fact. Leaving a topic open removes only its choice. | `sheet.stet` |
 | Each plan that's suggested as a trade works, and gives up no choice needlessly. Any plan that would do gives up all that one of them does. | `trades.stet` |
-| Every choice that a trade swaps has a reason in the dialog, which really stops that trade's plan with the choice put back. The swap gets a line of its own exactly when none of the reasons above it does. | `obstacles.stet`, `offers.stet` |
+| Every choice that a trade swaps has a reason, whose objection or lack of time really stops that trade's plan with the choice put back. The swap gets one of its own exactly when none of the dialog's other reasons does that. Putting the reasons into words is only tested. | `obstacles.stet`, `offers.stet` |
 | The plan that's called the quickest has the option that was asked about, and no plan that has it and meets no objection could begin later. | `obstacles.stet` |
 | Accepting a trade removes and adds exactly what it names, and never leads to a dead end. One that's refused changes nothing. | `sheet.stet` |
 | The trade behind each Agree button is accepted by the sheet that it was offered for. It brings in the option that was asked about and makes the swaps that are listed, and no other change. | `offers.stet` |
@@ -52,10 +52,12 @@ These are proved of the functions behind the page, for every house and date, whe
 - The proofs stop at the lists and trades that the views are given. It's tested that the page draws those, that each control calls the right handler with the right values, and that the result is saved. So is the refusal that the browser's own Print gets in place of a plan that isn't ready.
 - The proofs take the invented figures as they find them. Tests give each option's days for every size of house and kind of road, each job's notice and days of the week, each option's money, and how many plans each objection rules out. If you change a figure, change its test too.
 - That a later handover is offered whenever one would help, which of two trades that give up the same choices pays better, the sums in the cost ranges, the timeline's dates and the wording of the reasons.
+- When the dialog speaks of the quickest way, and that a swap's line gives all of its objections. What the dialog says is compared with a plain model on 60 random sheets.
+- The dates' years, where the focus goes, what's printed while something is open, and the notice about a plan that couldn't be read. The timeline's labels are measured in Chromium, at six widths from 320 pixels.
 - Undo, and that the key moves just as far as it's dragged. A form saves only what was edited in it, and no control saves an old sheet over another tab's change.
 - The timetable and the marked choices are compared with plain models on generated inputs, and so is the whole page, through three sittings of 40 steps.
 
-**Only tried by hand:** that pressing Print starts the browser's printing.
+**Only tried by hand:** that pressing Print starts the browser's printing, and that the page reads the date again when it comes back into view.
 
 ## What was decided
 

@@ -32,7 +32,9 @@ view Page() {
   <div class="page" on.keydown={press(event)}>
     <Toolbar/>
     if planner.is_stand_in {
-      <p class="alert warning unreadable" role="alert">"The saved plan couldn’t be read, so this is the sample."</p>
+      <p class="alert warning unreadable" role="alert">
+        "The saved plan couldn’t be read, so this is the sample."
+      </p>
     }
     <main class="sheet" class.unprintable={not printing.is_allowed}>
       <Facts/>

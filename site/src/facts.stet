@@ -31,9 +31,7 @@ pub view Facts() {
     if planner.estate.start < planner.today {
       <p class="stale">
         "That day has passed, and the plan still counts from it. "
-        <button class="link" on.click={count_from_today()}>
-          "Count from today"
-        </button>
+        <button class="link" on.click={count_from_today()}>"Count from today"</button>
       </p>
     }
   </div>
