@@ -12,14 +12,21 @@ It's written in Stet, whose pages are experimental, and has only been tried in C
 ## Using it
 
 - **Set the facts.** Touch the handover day, the description of the house or the day that work can begin. You can also drag the key along the timeline.
+- **Enter the days off.** Touch the phrase that sums them up, to add, change or remove an entry, or to shut on bank holidays. The bank holidays are those of England and Wales.
 - **Touch a phrase to choose it.** The paragraph closes up, whatever has become impossible is struck through, and the costs narrow. Touch a choice to change it or leave it open.
-- **Touch a struck phrase to ask why not.** The page gives the reason, the choices that would have to give, and the later handover that would keep them all, if there is one. After Agree, the keyboard's focus is on that phrase, or after a clash on the line that says how the plan stands.
+- **Touch a struck phrase to ask why not.** The page gives the reason, the choices that would have to give, any day off that could go instead, and the later handover that would keep them all, if there is one. After Agree, the keyboard's focus is on that phrase, or after a clash on the line that says how the plan stands.
 - **Settle the rest for us** takes the remaining plan that leaves most for the estate. That's the one that is hatched on the timeline.
 - **Print** gives a sheet to sign. The browser's own Print leaves out any dialog that's open. Undo takes back any change since the page was opened, unless another tab has changed the plan.
 
 ## The rules, and what's proved
 
-A plan *works* if it meets none of the objections in `objections.stet`, and some timetable does its jobs in order, one a day, on their days of the week, with their notice, and before the day of the handover.
+A plan *works* if it meets none of the objections in `objections.stet`, and some timetable does its jobs in order, one a day, on their days of the week, on no day off that stops them, with their notice, and before the day of the handover.
+
+- A shut house stops every job but online bidding and its close. With the switch on, a bank holiday shuts the house.
+- The auctioneer's being away stops cataloguing, previews, auctions at the house, carting to the saleroom and buyers' collecting.
+- Notice counts every day, and days off change no cost. The saleroom's auction ignores entries, but with the switch on it waits for a Wednesday that isn't a bank holiday.
+- There may be 20 entries, each with a name of 1 to 40 characters, and covering 1 to 31 days.
+- An entry only changes or goes by editing, Undo, Redo, or agreeing to an offer that names it. One is offered only if it's ticked, and its going is enough by itself.
 
 These are proved of the functions behind the page, for every house and date, whenever a call returns.
 
@@ -61,7 +68,9 @@ These are proved of the functions behind the page, for every house and date, whe
 
 ## What was decided
 
-- The sample house, the durations and the fees are invented. They're in `estate.stet`, `jobs.stet`, `options.stet` and `work.stet`. The page doesn't know about public holidays or tax.
+- The sample house, the durations and the fees are invented. They're in `estate.stet`, `jobs.stet`, `options.stet` and `work.stet`. The page doesn't know about tax.
+- The bank holidays are the eight regular ones of England and Wales, with their substitute days. One that's added or moved for a single year has to be entered by hand.
+- An entry's dates are from 2000 to 2999, like the page's others. Its name is counted in characters as they're seen, so an accented letter or an emoji is one.
 - Jobs go in a fixed order: cataloguing, previews, the sale, pickup, hauling, the piano and the leftovers.
 - Selling on site comes in two kinds, so a narrow lane rules out the crowd and not the whole idea.
 - At the saleroom, the house is free once it's been carted out and cleared. Previews, unsold lots and pickup take no time at the house there, and the commission covers them.
