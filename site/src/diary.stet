@@ -22,7 +22,7 @@ pub fn Axis.size(self) -> Int { @last + 1 - @first }
 pub fn diary_for(plan: Plan, estate: Estate) -> Diary {
   work = work_for(plan, estate.house)
   var entries = List<Entry>()
-  for at, day in timetable.latest_days(work, estate.handover_day()) {
+  for at, day in timetable.latest_days(work, estate.handover_day(), estate.days_off) {
     if at == 0 or work[at] != work[at - 1] { entries.push(Entry { job: work[at], days: [] }) }
     entries[entries.size - 1].days.push(day)
   }

@@ -1,17 +1,20 @@
+import ./days_off { DaysOff }
 import ./estate { House }
-import ./helpers { estate_until }
+import ./helpers { estate_until, is_stopped, random_days_off }
 
 test "the diary has all of a plan's work, each job on a day of its own that the strip shows" (
   plan: Plan,
   house: House,
   handover: i8,
+  seed: u64,
 ) {
-  estate = estate_until(handover, house: house)
+  estate = estate_until(handover, house: house, days_off: each(DaysOff {}, random_days_off(seed)))
   diary = diary_for(plan, estate)
   booked = diary.entries.flat_map(entry => entry.days.map(day => (entry.job, day)))
   expect booked.map(it => it.0) == work_for(plan, house)
   for at, (job, day) in booked {
     expect job.rota.allows(day) and diary.go_ahead + job.notice <= day < estate.handover_day()
+    expect not is_stopped(job, day, estate.days_off)
     expect at == 0 or booked[at - 1].1 < day
   }
 

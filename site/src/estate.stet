@@ -1,6 +1,7 @@
 // The facts, which no plan can change.
 import json { Json }
 import time
+import ./days_off { DaysOff }
 
 // `loads` is how many lorries the contents would fill, and `value` is their worth in pounds.
 pub table HouseSize | phrase: Str      | loads: Size | value: Int {
@@ -15,7 +16,13 @@ pub data House { size: HouseSize, has_narrow_lane: Bool, has_piano: Bool }
 pub type PlanDate = time.Date where 2000 <= it.year <= 2999, "Give a year from 2000 to 2999."
 
 // `start` is the first day on which anything can be booked or done.
-pub data Estate { house: House, start: PlanDate, handover: PlanDate }
+pub data Estate {
+  house: House,
+  start: PlanDate,
+  handover: PlanDate,
+  days_off: DaysOff = DaysOff {},
+}
+
 pub Estate is Json
 
 pub fn Estate.start_day(self) -> Int { @start.day_number() }

@@ -1,5 +1,9 @@
+import random
 import time
+import ./days_off { DayOff, DaysOff, Kind }
 import ./estate { Estate, House, HouseSize }
+import ./holidays { holiday_on }
+import ./jobs { Job }
 import ./plans { Plan }
 
 // A day of March 2027, which begins on a Monday. 32 is 1 April, and 0 is 28 February.
@@ -17,12 +21,62 @@ pub fn houses(has_piano: Bool = true) -> List<House> {
 }
 
 // Work can start on 1 March, and `handover` is a day of March.
-pub fn estate_until(handover: Int, house: House = lane_house) -> Estate {
+pub fn estate_until(
+  handover: Int,
+  house: House = lane_house,
+  days_off: DaysOff = DaysOff {},
+) -> Estate {
   Estate {
     house,
+    days_off,
     start: time.Date.from_day_number(march(1)),
     handover: time.Date.from_day_number(march(handover)),
   }
+}
+
+// `first` and `last` are days of March.
+pub fn day_off(
+  first: Int,
+  last: Int,
+  kind: Kind = :shut,
+  name: Str = "Funeral",
+  is_ticked: Bool = false,
+) -> DayOff {
+  DayOff { name, first: march(first), last: march(last), kind, can_be_given_up: is_ticked }
+}
+
+// A few entries in the weeks around March, which are mostly short, and often overlap.
+pub fn random_days_off(seed: u64) -> DaysOff {
+  var rng = random.new(seed)
+  var days_off = DaysOff { is_shut_on_holidays: rng.below(2) == 0 }
+  for at in 0..rng.below(6) {
+    first = rng.below(50) - 5
+    last = first + rng.below(if rng.below(5) == 0 { 31 } else { 3 })
+    days_off.entries.push(
+      day_off(
+        first,
+        last,
+        kind: Kind.all[rng.below(2)],
+        name: "Entry {at}",
+        is_ticked: rng.below(4) > 0,
+      )
+    )
+  }
+
+  days_off
+}
+
+// A plain model of what days off stop, in the ticket's words.
+pub fn is_stopped(job: Job, day: Int, days_off: DaysOff) -> Bool {
+  kinds =
+    days_off.entries.filter(entry => entry.first <= day <= entry.last).map(entry => entry.kind)
+  if kinds.has(:shut) or (days_off.is_shut_on_holidays and holiday_on(day) is not none) {
+    return job is not :bidding | :bidding_closes
+  }
+
+  kinds.has(:away)
+    and (job.topic is :catalogue | :preview
+      or job is :public_auction | :invited_auction | :carting | :collection)
 }
 
 pub const online_plan = Plan {

@@ -18,6 +18,7 @@ pub spec fn Obstacle.stops(self, plan: Plan, estate: Estate) -> Bool {
       work_for(plan, estate.house),
       estate.start_day(),
       estate.handover_day(),
+      estate.days_off,
     )
   }
 }
@@ -94,7 +95,7 @@ fn lateness(plan: Plan, estate: Estate, today: time.Date) -> Text {
 fn job_short_of_notice(plan: Plan, estate: Estate) -> Job? {
   work = work_for(plan, estate.house)
   go_ahead = go_ahead_by(plan, estate)
-  for at, day in timetable.latest_days(work, estate.handover_day()) {
+  for at, day in timetable.latest_days(work, estate.handover_day(), estate.days_off) {
     if work[at].notice > 0 and day - work[at].notice == go_ahead { return work[at] }
   }
 

@@ -1,5 +1,6 @@
 import json
-import ./helpers { estate_until }
+import ./days_off { DaysOff }
+import ./helpers { day_off, estate_until, march }
 
 fn online_sheet() -> Sheet {
   Sheet { name: "Glebe House", estate: estate_until(33), choices: [:venue(:online)] }
@@ -33,4 +34,24 @@ test "the sample can be sold at the house, online or at the saleroom, whichever 
   estate = sample_sheet(estate_until(each(1..=7)).handover).estate
   venues: List<Option> = [:venue(:invited), :venue(:online), :venue(:saleroom)]
   expect venues.all(venue => can_keep([venue], estate))
+}
+
+test "days off read back, unless they break a limit" {
+  entries = List.filled(20, day_off(1, 31, name: "x".repeat(40)))
+  sheet = Sheet { name: "Glebe House", estate: estate_until(33, days_off: DaysOff { entries }) }
+  saved = json.encode(sheet)
+  expect json.try_decode<Sheet>(saved) == sheet
+  another = `{"name":"Survey","first":20900,"last":20900,"kind":"away","can_be_given_up":true}`
+  expect json.try_decode<Sheet>(
+    json.encode(online_sheet()).replace(`"entries":[`, `"entries":[` + another)
+  ) is not none
+  for (was, now) in [
+    (`"entries":[`, `"entries":[` + another + ","),
+    (entries[0].name, ""),
+    (entries[0].name, "x".repeat(41)),
+    ("{march(31)}", "{march(32)}"),
+    ("{march(31)}", "{march(0)}"),
+  ] {
+    expect json.try_decode<Sheet>(saved.replace(was, now)) is none
+  }
 }

@@ -1,4 +1,5 @@
-import ./helpers { estate_until }
+import ./days_off { DaysOff }
+import ./helpers { day_off, estate_until }
 import ./options { Topic }
 
 fn struck(handover: Int, choices: [Option]) -> List<Text> {
@@ -26,4 +27,14 @@ test "the specialist goes when there's no Thursday left after three weeks' notic
 
 test "with no time, there's no way at all" {
   expect Ways(estate_until(each(-30, 1, 5))).plans.is_empty()
+}
+
+fn count_ways(days_off: DaysOff) -> Int { Ways(estate_until(33, days_off: days_off)).plans.size }
+
+test count_ways {
+  DaysOff {}                             => 647
+  DaysOff { is_shut_on_holidays: true }  => 525
+  DaysOff { entries: [day_off(25, 32)] } => 235
+  DaysOff { entries: [day_off(25, 32, kind: :away)] } => 647
+  DaysOff { entries: [day_off(1, 31)] }  => 0
 }

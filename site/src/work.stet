@@ -14,6 +14,7 @@ pub fn works(plan: Plan, estate: Estate) -> Bool {
         work_for(plan, estate.house),
         estate.start_day(),
         estate.handover_day(),
+        estate.days_off,
       ))
 
   // No crowd is ever invited down a narrow lane.
@@ -27,7 +28,7 @@ pub fn works(plan: Plan, estate: Estate) -> Bool {
 }
 
 pub fn go_ahead_by(plan: Plan, estate: Estate) -> Int {
-  timetable.latest_start(work_for(plan, estate.house), estate.handover_day())
+  timetable.latest_start(work_for(plan, estate.house), estate.handover_day(), estate.days_off)
 }
 
 // Each day's job, in order.

@@ -1,10 +1,11 @@
+import ./days_off { DaysOff }
 import ./helpers { estate_until, houses, lane_house, march, online_plan }
 import ./objections { Objection }
 import ./options { Option }
 import ./plans { all_plans }
 
 test "an online sale, worked back by hand from Friday 2 April" {
-  days = timetable.latest_days(work_for(online_plan, lane_house), march(33))
+  days = timetable.latest_days(work_for(online_plan, lane_house), march(33), DaysOff {})
   (listing, viewing, bidding) = ([5, 8, 9, 10], [11, 12, 13], [15, 16, 17, 18, 19, 20, 21])
   expect days[..4] == listing.map(march) and days[4..7] == viewing.map(march)
   expect days[7..14] == bidding.map(march)

@@ -1,0 +1,67 @@
+// The days on which some jobs can't be done.
+import unicode
+import ./holidays { holiday_on }
+import ./jobs { Job }
+
+pub const most_entries = 20
+pub const most_characters = 40
+pub const most_days = 31
+
+pub table Kind | phrase: Str {
+  shut         | "the house is shut"
+  away         | "the auctioneer is away"
+}
+
+pub fn Kind.stops(self, job: Job) -> Bool {
+  match self {
+    :shut => job.needs != :neither
+    :away => job.needs == :both
+  }
+}
+
+pub type Name = Text where 1 <= unicode.grapheme_count(it) <= most_characters
+
+// A day from 2000 to 2999. It's a number and not a date, since each plan's timetable looks through
+// all the entries for each of its days.
+pub type PlanDay = Int where 10_957 <= it <= 376_199
+
+// An entry, which includes both its first day and its last.
+pub data DayOff { name: Name, first: PlanDay, last: PlanDay, kind: Kind, can_be_given_up: Bool }
+  where 0 <= last - first < most_days
+
+pub fn DayOff.covers(self, day: Int) -> Bool { @first <= day <= @last }
+
+pub type Entries = List<DayOff> where it.size <= most_entries
+
+// The entries are in the order that they were entered.
+pub data DaysOff { entries: Entries = [], is_shut_on_holidays: Bool = false }
+
+pub fn DaysOff.is_holiday(self, day: Int) -> Bool {
+  @is_shut_on_holidays and holiday_on(day) is not none
+}
+
+pub spec fn DaysOff.stops(self, job: Job, day: Int) -> Bool {
+  (Kind.shut.stops(job) and @is_holiday(day))
+    or any entry in @entries { entry.kind.stops(job) and entry.covers(day) }
+}
+
+// The last day before the limit that's on the job's rota, and that nothing stops it on.
+pub fn DaysOff.last_day_for(self, job: Job, limit: Int) -> Int {
+  claim result < limit and job.rota.allows(result) and not @stops(job, result)
+  claim every day in result + 1..limit { not job.rota.allows(day) or @stops(job, day) }
+
+  var before = limit
+  loop {
+    invariant before <= limit
+    invariant every day in before..limit { not job.rota.allows(day) or @stops(job, day) }
+
+    day = job.rota.last_before(before)
+    if @entries.first_where(entry => entry.kind.stops(job) and entry.covers(day)) is some(entry) {
+      before = entry.first
+    } else if Kind.shut.stops(job) and @is_holiday(day) {
+      before = day
+    } else {
+      return day
+    }
+  }
+}
