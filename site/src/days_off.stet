@@ -3,6 +3,10 @@ import unicode
 import ./holidays { holiday_on }
 import ./jobs { Job }
 
+// 1 January 2000, and 31 December 2999.
+const first_plan_day = 10_957
+pub const last_plan_day = 376_199
+
 pub const most_entries = 20
 pub const most_characters = 40
 pub const most_days = 31
@@ -21,9 +25,9 @@ pub fn Kind.stops(self, job: Job) -> Bool {
 
 pub type Name = Text where 1 <= unicode.grapheme_count(it) <= most_characters
 
-// A day from 2000 to 2999. It's a number and not a date, since each plan's timetable looks through
-// all the entries for each of its days.
-pub type PlanDay = Int where 10_957 <= it <= 376_199
+// An entry keeps numbers and not dates, since each plan's timetable looks through all the entries
+// for each of its days.
+pub type PlanDay = Int where first_plan_day <= it <= last_plan_day
 
 // An entry, which includes both its first day and its last.
 pub data DayOff { name: Name, first: PlanDay, last: PlanDay, kind: Kind, can_be_given_up: Bool }

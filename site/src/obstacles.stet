@@ -1,6 +1,7 @@
 // Why some options can't all be had, and when they could be.
 import time
 import ./days
+import ./days_off { PlanDay, last_plan_day }
 import ./estate { Estate, PlanDate }
 import ./jobs { Job }
 import ./objections { Objection, objections_to }
@@ -127,17 +128,19 @@ pub fn next_possible_handover(options: [Option], estate: Estate) -> PlanDate? {
 
   plans = all_plans()
     .filter(plan => plan.has_all(options) and objections_to(plan, estate.house).is_empty())
-  if plans.is_empty() { return none }
-  var later = Estate { ..estate, handover: max(estate.start, estate.handover) }
-  loop {
-    invariant later.handover >= estate.handover
-    invariant every handover: PlanDate {
-      if estate.handover < handover <= later.handover {
-        not has_time(options, Estate { ..estate, handover })
-      }
-    }
 
-    later.handover = try PlanDate.of(try later.handover.plus_days(1))
-    if plans.any(plan => works(plan, later)) { return later.handover }
+  // Days off can put the answer most of two years away, so this halves the gap that it's in.
+  var too_soon = estate.handover_day(), enough = last_plan_day
+  if too_soon == enough or not leaves_time(plans, estate, enough) { return none }
+  while enough - too_soon > 1 {
+    middle = (too_soon + enough) / 2
+    if leaves_time(plans, estate, middle) { enough = middle } else { too_soon = middle }
   }
+
+  time.Date.from_day_number(enough)
+}
+
+fn leaves_time(plans: [Plan], estate: Estate, handover: PlanDay) -> Bool {
+  later = Estate { ..estate, handover: time.Date.from_day_number(handover) }
+  plans.any(plan => works(plan, later))
 }

@@ -1,5 +1,6 @@
+import ./days_off { DaysOff }
 import ./estate { House }
-import ./helpers { estate_until, march }
+import ./helpers { day_off, estate_until, march, random_days_off }
 import ./options { Topic }
 import ./ways { can_keep }
 
@@ -8,17 +9,38 @@ test "options that can't be had have a reason, and the day that's offered is the
   topics: List<Topic>,
   house: House,
   length: u8,
+  seed: u64?,
 ) {
   set_time_limit(120s)
   options = topics.map(topic => plan.option(topic))
+  days_off = seed.map(random_days_off) else DaysOff {}
   handover = Int(length % 40)
-  estate = estate_until(handover, house: house)
+  estate = estate_until(handover, house: house, days_off: days_off)
   expect reasons_against(options, estate, estate.start).is_empty() == can_keep(options, estate)
   if next_possible_handover(options, estate) is some(date) {
     offered = date.day_number() - march(0)
-    expect can_keep(options, estate_until(offered, house: house))
-    expect offered == handover + 1 or not can_keep(options, estate_until(offered - 1, house: house))
+    expect can_keep(options, estate_until(offered, house: house, days_off: days_off))
+    expect offered == handover + 1
+      or not can_keep(options, estate_until(offered - 1, house: house, days_off: days_off))
   } else {
-    expect not can_keep(options, estate_until(365, house: house))
+    expect not can_keep(options, estate_until(365, house: house, days_off: days_off))
   }
+}
+
+test "a later handover is found beyond twenty months of days off" {
+  entries = List.filled_by(20, at => day_off(1 + 31 * at, 31 + 31 * at))
+  estate = estate_until(33, days_off: DaysOff { entries })
+  offered = next_possible_handover([], estate) else panic("the house does open again")
+  expect offered.day_number() > march(620) and can_keep([], Estate { ..estate, handover: offered })
+  day_before = time.Date.from_day_number(offered.day_number() - 1)
+  expect not can_keep([], Estate { ..estate, handover: day_before })
+}
+
+test "no handover is offered after the last day that a plan can have" {
+  last = time.Date { year: 2999, month: 12, day: 31 }
+  estate = Estate { ..estate_until(33), start: time.Date { ..last, day: 30 } }
+  expect next_possible_handover([], estate) is none
+  expect next_possible_handover([], Estate { ..estate_until(33), handover: last }) is none
+  eve = Estate { ..estate_until(33), handover: estate.start }
+  expect next_possible_handover([], eve) == last
 }
