@@ -40,6 +40,37 @@ pub type Entries = List<DayOff> where it.size <= most_entries
 // The entries are in the order that they were entered.
 pub data DaysOff { entries: Entries = [], is_shut_on_holidays: Bool = false }
 
+// Why an entry can't be saved.
+pub table Refusal | reason: Str {
+  no_name         | "Give it a name."
+  long_name       | "Keep the name to 40 characters."
+  no_first_day    | "Give the first day."
+  far_year        | "Give a year from 2000 to 2999."
+  backward        | "The last day can’t come before the first."
+  too_long        | "An entry can cover at most 31 days."
+  full            | "There may be 20 entries. Remove one to add another."
+  gone            | "Another tab has changed or removed this entry."
+}
+
+// An entry as the page showed it, with its place, which tells it from any that's just like it.
+pub data Listed { at: Int, entry: DayOff }
+
+// Entries that begin on the same day stay in the order that they were entered.
+pub fn DaysOff.by_first_day(self) -> List<Listed> {
+  List
+    .filled_by(@entries.size, at => Listed { at, entry: @entries[at] })
+    .sorted_by(it => it.entry.first)
+}
+
+// Another tab may have moved the entry since it was shown, or changed it.
+pub fn DaysOff.place_of(self, listed: Listed) -> Int? {
+  claim (result is none) == not @entries.has(listed.entry)
+  claim if result is some(at) { @entries.get(at) == listed.entry }
+  claim if @entries.get(listed.at) == listed.entry { result == listed.at }
+
+  if @entries.get(listed.at) == listed.entry { listed.at } else { @entries.find(listed.entry) }
+}
+
 pub fn DaysOff.is_holiday(self, day: Int) -> Bool {
   @is_shut_on_holidays and holiday_on(day) is not none
 }

@@ -2,6 +2,7 @@
 import json { Json }
 import time
 import ./days { Rota }
+import ./days_off { DayOff, DaysOff, Listed, Refusal, most_entries }
 import ./estate { Estate, House, HouseSize, PlanDate }
 import ./options { Option, Topic, choices_besides }
 import ./plans { Plan }
@@ -45,6 +46,7 @@ pub type Fact =
   | size(HouseSize)
   | has_narrow_lane(Bool)
   | has_piano(Bool)
+  | is_shut_on_holidays(Bool)
 
 // The keys go on the first Friday that's at least four weeks off.
 pub fn sample_sheet(today: time.Date) -> Sheet {
@@ -68,6 +70,10 @@ pub fn Sheet.set_fact(edit self, fact: Fact) {
       house: House { ..was.house, has_narrow_lane },
     }
     :has_piano(has_piano) => Estate { ..was, house: House { ..was.house, has_piano } }
+    :is_shut_on_holidays(is_shut_on_holidays) => Estate {
+      ..was,
+      days_off: DaysOff { ..was.days_off, is_shut_on_holidays },
+    }
   }
 
   match fact {
@@ -77,7 +83,55 @@ pub fn Sheet.set_fact(edit self, fact: Fact) {
     :size(size) => @estate.house.size = size
     :has_narrow_lane(is_narrow) => @estate.house.has_narrow_lane = is_narrow
     :has_piano(has_one) => @estate.house.has_piano = has_one
+    :is_shut_on_holidays(is_shut) => @estate.days_off.is_shut_on_holidays = is_shut
   }
+}
+
+pub fn Sheet.entries(self) -> read List<DayOff> { @estate.days_off.entries }
+
+spec fn differ_only_in_entries(was: Sheet, now: Sheet) -> Bool {
+  now.name == was.name
+    and now.choices == was.choices
+    and now.estate == Estate {
+      ..was.estate,
+      days_off: DaysOff { ..was.estate.days_off, entries: now.estate.days_off.entries },
+    }
+}
+
+pub fn Sheet.add_entry(edit self, entry: DayOff) {
+  claim fails == (old @entries().size == 20)
+  claim if fails { identical(self, old self) } else { @entries() == old @entries() + [entry] }
+  claim differ_only_in_entries(old self, self)
+
+  if @entries().size == most_entries { fail Refusal.full }
+  @estate.days_off.entries.push(entry)
+}
+
+pub fn Sheet.change_entry(edit self, listed: Listed, entry: DayOff) {
+  spec was = old @entries()
+  claim match old @estate.days_off.place_of(listed) {
+    none => fails and identical(self, old self)
+    some(at) => succeeds and @entries() == was[..at] + [entry] + was[at + 1..]
+  }
+
+  claim differ_only_in_entries(old self, self)
+
+  at = @estate.days_off.place_of(listed) else fail Refusal.gone
+  @estate.days_off.entries[at] = entry
+}
+
+// It does nothing if the entry has already gone, or changed.
+pub fn Sheet.remove_entry(edit self, listed: Listed) {
+  spec was = old @entries()
+  claim match old @estate.days_off.place_of(listed) {
+    none => identical(self, old self)
+    some(at) => @entries() == was[..at] + was[at + 1..]
+  }
+
+  claim differ_only_in_entries(old self, self)
+
+  at = @estate.days_off.place_of(listed) else return
+  _ = @estate.days_off.entries.remove(at)
 }
 
 // Returns false, and changes nothing, if no plan would be left that empties the house in time.

@@ -1,5 +1,5 @@
 import json
-import ./days_off { DaysOff }
+import ./days_off { DaysOff, Listed, Refusal }
 import ./helpers { day_off, estate_until, march }
 
 fn online_sheet() -> Sheet {
@@ -54,4 +54,36 @@ test "days off read back, unless they break a limit" {
   ] {
     expect json.try_decode<Sheet>(saved.replace(was, now)) is none
   }
+}
+
+fn sheet_with(entries: List<DayOff>) -> Sheet {
+  Sheet { ..online_sheet(), estate: estate_until(33, days_off: DaysOff { entries }) }
+}
+
+test "of two entries that are alike, the one that was touched is changed or removed" {
+  (funeral, survey) = (day_off(9, 9), day_off(9, 9, name: "Survey"))
+  var sheet = sheet_with([funeral, survey, funeral])
+  sheet.remove_entry(Listed { at: 2, entry: funeral })
+  expect sheet == sheet_with([funeral, survey])
+  sheet.add_entry(funeral)
+  sheet.change_entry(Listed { at: 2, entry: funeral }, survey)
+  expect sheet == sheet_with([funeral, survey, survey])
+}
+
+test "an entry that has moved is followed, and another that has taken its place is left alone" {
+  (funeral, survey) = (day_off(9, 9), day_off(12, 12, name: "Survey"))
+  var sheet = sheet_with([survey])
+  sheet.remove_entry(Listed { at: 0, entry: funeral })
+  expect sheet.change_entry(Listed { at: 0, entry: funeral }, day_off(1, 1)) fails Refusal.gone
+  expect sheet == sheet_with([survey])
+  sheet.change_entry(Listed { at: 1, entry: survey }, funeral)
+  expect sheet == sheet_with([funeral])
+}
+
+test "a full list takes no more, but its entries can be changed" {
+  var sheet = sheet_with(List.filled(19, day_off(9, 9)))
+  sheet.add_entry(day_off(1, 1))
+  expect sheet.add_entry(day_off(2, 2)) fails Refusal.full
+  sheet.change_entry(Listed { at: 19, entry: day_off(1, 1) }, day_off(9, 9))
+  expect sheet == sheet_with(List.filled(20, day_off(9, 9)))
 }

@@ -1,0 +1,36 @@
+// An entry as it's typed, which may break any of the limits.
+import time
+import unicode
+import ./days_off { DayOff, Kind, PlanDay, Refusal, most_characters, most_days }
+
+// With no last day, it's for one day.
+pub data Draft {
+  name: Text = "",
+  first: time.Date? = none,
+  last: time.Date? = none,
+  kind: Kind = :shut,
+  can_be_given_up: Bool = false,
+}
+
+pub fn draft_of(entry: DayOff) -> Draft {
+  Draft {
+    name: entry.name,
+    first: time.Date.from_day_number(entry.first),
+    last: if entry.last == entry.first { none } else { time.Date.from_day_number(entry.last) },
+    kind: entry.kind,
+    can_be_given_up: entry.can_be_given_up,
+  }
+}
+
+pub fn Draft.entry(self) -> DayOff {
+  name = unicode.trim(@name)
+  length = unicode.grapheme_count(name)
+  if length == 0 { fail Refusal.no_name }
+  if length > most_characters { fail Refusal.long_name }
+  date = @first else fail Refusal.no_first_day
+  first = PlanDay.of(date.day_number()) else fail Refusal.far_year
+  last = PlanDay.of((@last else date).day_number()) else fail Refusal.far_year
+  if last < first { fail Refusal.backward }
+  if last - first >= most_days { fail Refusal.too_long }
+  DayOff { name, first, last, kind: @kind, can_be_given_up: @can_be_given_up }
+}
