@@ -3,6 +3,7 @@ import icons { Icon }
 import widgets/shortcuts
 import widgets/tooltips
 import ./costs { Costs }
+import ./days_off_editor { DaysOffEditor }
 import ./explanation { Explanation }
 import ./facts { Facts }
 import ./paragraph { Paragraph }
@@ -47,6 +48,7 @@ view Page() {
     </main>
     <printing.PaperOnly/>
     if planner.question is some(question) { <Explanation question={question}/> }
+    <DaysOffEditor/>
     <tooltips.Tooltips/>
   </div>
 }

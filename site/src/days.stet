@@ -52,6 +52,12 @@ pub fn full_name(day: Int, today: time.Date) -> Text {
   if year == today.year { long_name(day) } else { "{long_name(day)} {year}" }
 }
 
+// For example, "Thursday 25 March – Thursday 1 April", or just the one name for a single day.
+pub fn span_name(first: Int, last: Int, today: time.Date) -> Text {
+  if first == last { return full_name(first, today) }
+  "{full_name(first, today)} – {full_name(last, today)}"
+}
+
 // For example, "Fri 2 Apr".
 pub fn short_name(day: Int) -> Text { format("%a %-d %b", day) }
 

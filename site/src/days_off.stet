@@ -100,3 +100,19 @@ pub fn DaysOff.last_day_for(self, job: Job, limit: Int) -> Int {
     }
   }
 }
+
+// A day that several entries cover counts once.
+pub fn DaysOff.summary(self) -> Text {
+  var covered = Set<Int>()
+  for entry in @entries {
+    for day in entry.first..=entry.last { covered.add(day) }
+  }
+
+  besides = if @is_shut_on_holidays { ", as well as bank holidays" } else { "" }
+  match covered.size {
+    0 if @is_shut_on_holidays => "The only days off are bank holidays."
+    0 => "There are no days off."
+    1 => "There’s 1 day off{besides}."
+    else => "There are {covered.size} days off{besides}."
+  }
+}

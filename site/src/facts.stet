@@ -2,6 +2,7 @@
 // typed reaches the plan.
 import widgets/menus
 import ./days
+import ./days_off_editor { DaysOffPhrase }
 import ./estate { House, HouseSize, PlanDate }
 import ./planner
 import ./sheet { Fact }
@@ -27,6 +28,7 @@ pub view Facts() {
         meaning="Work can begin on"
         on.pick={planner.move_start(value)}
       />
+      " " <DaysOffPhrase/>
     </div>
     if planner.estate.start < planner.today {
       <p class="stale">

@@ -78,8 +78,9 @@ test "once the first day has passed, the page offers to count from today" {
   expect not tab.is_visible("Count from today")
   wait(16h)
   tab.click("Count from today")
-  expect tab.texts(css(".particulars"))
-    == ["It’s a family house down a narrow lane, with a piano. We can begin on Tuesday 2 March."]
+  expect tab.texts(css(".particulars")) == [
+    "It’s a family house down a narrow lane, with a piano. We can begin on Tuesday 2 March. There are no days off.",
+  ]
 }
 
 test "a house can be renamed and resized, but needs a name" {

@@ -3,6 +3,7 @@ import locale
 import storage
 import time
 import extra/undo
+import ./days_off { DayOff, Listed }
 import ./estate { PlanDate }
 import ./marks { marks_for }
 import ./offers { Postponement, Question, picking, settling }
@@ -47,8 +48,8 @@ task follow_the_date_on_waking {
   }
 }
 
-// Makes a change that Undo can take back.
-fn change(make_change: pure fn(edit Sheet)) {
+// Makes a change that Undo can take back. One that fails saves nothing.
+fn change<E>(make_change: pure fn(edit Sheet) fails E) fails E {
   before = @saved.change(it => {
     newest = copy it
     make_change(edit it)
@@ -139,4 +140,21 @@ pub fn move_start(date: PlanDate) {
   claim never uses Storage.set except [set_facts]
 
   set_facts([:start(date)])
+}
+
+// Adds the entry, or puts it in the place of the one that's listed.
+pub fn save_entry(listed: Listed?, entry: DayOff) {
+  claim never uses Sheet.accept
+  claim never uses Sheet.reopen
+  claim never uses Sheet.reopen_all
+
+  change(it => if listed is some(was) { it.change_entry(was, entry) } else { it.add_entry(entry) })
+}
+
+pub fn remove_entry(listed: Listed) {
+  claim never uses Sheet.accept
+  claim never uses Sheet.reopen
+  claim never uses Sheet.reopen_all
+
+  change(it => it.remove_entry(listed))
 }

@@ -111,7 +111,19 @@ test "through a long sitting, the page changes only as it's asked, and strikes w
   }
 }
 
-type Control = undo | redo | pick | reopen | trade | settle | start_over | date | key | house
+type Control =
+  | undo
+  | redo
+  | pick
+  | reopen
+  | trade
+  | settle
+  | start_over
+  | date
+  | key
+  | house
+  | holidays
+  | entry
 
 test "no control, nor any Undo after it, loses a save that this tab hadn't heard" {
   set_time_limit(180s)
@@ -133,6 +145,8 @@ test "no control, nor any Undo after it, loses a save that this tab hadn't heard
     :date => steps.move_handover(tab, "2027-04-09")
     :key => tab.press_in("Handover day", "right")
     :house => steps.toggle_fact(tab, "It has a piano")
+    :holidays => steps.toggle_holidays(tab)
+    :entry => steps.add_entry(tab, "Funeral", "2027-03-09")
   }
 
   for _ in 0..3 {

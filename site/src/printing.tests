@@ -83,7 +83,7 @@ fn paper(tab: BrowserTab) -> (Text, List<BoundingBox>) {
   (letters, boxes)
 }
 
-type Overlay = dialog | list | date_form | house_form | note
+type Overlay = dialog | list | date_form | house_form | days_off | note
 
 test "whatever is open on the screen, the paper is the same, and it's still open afterward" {
   set_time_limit(240s)
@@ -97,6 +97,7 @@ test "whatever is open on the screen, the paper is the same, and it's still open
       :list => tab.click("online")
       :date_form => tab.click(css(".headline .phrase"))
       :house_form => tab.click(css(".house"))
+      :days_off => tab.click(css(".days-off"))
       :note => tab.hover(css(".work.topic-piano"))
     }
 

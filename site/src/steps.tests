@@ -2,6 +2,7 @@
 import json
 import random
 import test_tabs { BrowserTab, css }
+import ./days_off { Kind }
 import ./estate { Estate }
 import ./helpers { estate_until, houses }
 import ./offers { Question }
@@ -92,4 +93,60 @@ pub fn ask_at_random(tab: BrowserTab, seed: u64) -> (Sheet, Question) {
 
     return (sheet, question)
   }
+}
+
+pub fn toggle_holidays(tab: BrowserTab) {
+  tab.click(css(".days-off"))
+  tab.click("Shut on bank holidays")
+  tab.click("Done")
+}
+
+pub const last_day_field = "Last day, if it’s more than one"
+
+// Fills in the form for a new entry and presses Save, which leaves the dialog open.
+pub fn submit_entry(
+  tab: BrowserTab,
+  name: Str,
+  first: Str,
+  last: Str = "",
+  kind: Kind = :shut,
+  is_ticked: Bool = false,
+) {
+  tab.click("Add a day off")
+  tab.type("Name", name)
+  tab.type("First day", first)
+  if not last.is_empty() { tab.type(last_day_field, last) }
+  if kind != :shut { tab.type("Kind", kind.phrase) }
+  if is_ticked { tab.click("Could be given up") }
+  tab.click("Save")
+}
+
+pub fn add_entry(
+  tab: BrowserTab,
+  name: Str,
+  first: Str,
+  last: Str = "",
+  kind: Kind = :shut,
+  is_ticked: Bool = false,
+) {
+  tab.click(css(".days-off"))
+  submit_entry(tab, name, first, last: last, kind: kind, is_ticked: is_ticked)
+  tab.click("Done")
+}
+
+// Types in one of an entry's fields.
+pub fn change_entry(tab: BrowserTab, name: Str, field: Str, text: Str) {
+  tab.click(css(".days-off"))
+  tab.click("Change {name}")
+  tab.type(field, text)
+  tab.click("Save")
+  tab.click("Done")
+}
+
+// The rows of the dialog that lists the days off.
+pub fn entries(tab: BrowserTab) -> List<Text> {
+  tab.click(css(".days-off"))
+  rows = tab.texts(css(".entries div"))
+  tab.click("Done")
+  rows
 }

@@ -14,6 +14,17 @@ dialog footer { background: var(--paper) }
 .trades .why { display: block; margin-bottom: 0.3rem; font: italic 400 0.95rem / 1.35 var(--serif) }
 .trades button { flex: none }
 
+.entries { margin-bottom: 0; padding: 0; border-bottom: 1px solid var(--rule); list-style: none }
+.entries li { display: flex; flex-wrap: wrap; align-items: center; justify-content: end; gap: 0 0.25rem; margin: 0; padding: 0.5rem 0; border-top: 1px solid var(--rule) }
+.entries div { flex: 1 1 15rem; min-width: 0 }
+.entries p { margin: 0; font: 400 1.1rem / 1.3 var(--serif); overflow-wrap: anywhere }
+.entries small { color: var(--pencil) }
+.editor .columns { --column-width: 12rem; --gap: 1rem }
+
+/* A refusal is in the footer, so that it comes into sight along with Save. */
+.editor footer { flex-wrap: wrap }
+.editor footer .alert { flex: 1 0 100%; margin: 0 }
+
 @media (max-width: 34rem) {
   .trades li { flex-direction: column; align-items: start; gap: 0.5rem }
   .trades .topic-label { display: block; margin-top: 0.3rem }

@@ -50,7 +50,7 @@
 }
 
 .particulars { margin-top: 0.4rem; color: var(--pencil); font: 400 clamp(1rem, 3vw, 1.15rem) / 1.5 var(--serif) }
-.house { white-space: normal; text-align: start }
+.house, .days-off { white-space: normal; text-align: start }
 .stale { margin-top: 0.4rem; color: var(--red) }
 
 /* It keeps its height, so that the timeline stays under the finger that's dragging it. */
