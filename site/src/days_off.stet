@@ -75,6 +75,10 @@ pub fn DaysOff.is_holiday(self, day: Int) -> Bool {
   @is_shut_on_holidays and holiday_on(day) is not none
 }
 
+pub fn DaysOff.covers(self, day: Int) -> Bool {
+  @is_holiday(day) or @entries.any(entry => entry.covers(day))
+}
+
 pub spec fn DaysOff.stops(self, job: Job, day: Int) -> Bool {
   (Kind.shut.stops(job) and @is_holiday(day))
     or any entry in @entries { entry.kind.stops(job) and entry.covers(day) }
@@ -99,6 +103,29 @@ pub fn DaysOff.last_day_for(self, job: Job, limit: Int) -> Int {
       return day
     }
   }
+}
+
+// An entry or a bank holiday, as it's listed under the timeline.
+pub data Absence { name: Text, first: Int, last: Int, kind: Kind }
+
+// Those that have any day from `first` to `last`, in date order.
+pub fn DaysOff.between(self, first: Int, last: Int) -> List<Absence> {
+  var found = @entries
+    .filter(entry => entry.first <= last and first <= entry.last)
+    .map(entry => Absence {
+      name: entry.name,
+      first: entry.first,
+      last: entry.last,
+      kind: entry.kind,
+    })
+
+  for day in first..=last {
+    if @is_shut_on_holidays and holiday_on(day) is some(holiday) {
+      found.push(Absence { name: holiday.label, first: day, last: day, kind: :shut })
+    }
+  }
+
+  found.sorted_by(absence => absence.first)
 }
 
 // A day that several entries cover counts once.

@@ -1,6 +1,7 @@
 // A plan's dates, arranged for drawing.
 import time
 import ./days { Rota }
+import ./days_off { Absence, DaysOff }
 import ./estate { Estate }
 import ./jobs { Job }
 import ./plans { Plan }
@@ -12,7 +13,7 @@ const most_idle_days = 56
 
 pub data Entry { job: Job, days: List<Int> }
 
-pub data Diary { start: Int, go_ahead: Int, entries: List<Entry>, handover: Int }
+pub data Diary { start: Int, go_ahead: Int, entries: List<Entry>, handover: Int, days_off: DaysOff }
 
 // The days that the timeline shows, with both ends included.
 pub data Axis { first: Int, last: Int }
@@ -32,13 +33,18 @@ pub fn diary_for(plan: Plan, estate: Estate) -> Diary {
     go_ahead: go_ahead_by(plan, estate),
     entries,
     handover: estate.handover_day(),
+    days_off: estate.days_off,
   }
 }
 
-// The saleroom sells on the first Wednesday that's at least a week after the last load arrives.
+// The saleroom sells on the first Wednesday that's at least a week after the last load arrives. It
+// takes no notice of entries, but with the switch on it waits out a bank holiday.
 pub fn Diary.saleroom_day(self) -> Int? {
   carting = try @entries.first_where(entry => entry.job == :carting)
-  Rota.wednesdays.last_before((try carting.days.last()) + 14)
+  var day = Rota.wednesdays.last_before((try carting.days.last()) + 14)
+  while @days_off.is_holiday(day) { day += 7 }
+
+  day
 }
 
 // It runs on past the handover to a Sunday, so that there's room to drag the handover later.
@@ -48,6 +54,9 @@ pub fn Diary.axis(self) -> Axis {
     last: Rota.sundays.last_before(@handover + 12),
   }
 }
+
+// The days off that the timeline reaches.
+pub fn Diary.absences(self) -> List<Absence> { @days_off.between(@axis().first, @axis().last) }
 
 // On the narrowest strip, a job's number needs the width of three days, and the key's stem two.
 // This is how many days early the number has to stand there, to leave room for all that come after

@@ -37,7 +37,27 @@ pub view Timeline() {
         " Hatched days are pencilled in, from the plan that leaves most for the estate."
       }
     </small>
+    <Absences dates={@dates}/>
   </section>
+}
+
+view Absences(dates: Diary) {
+  live absences = dates.absences()
+
+  if not @absences.is_empty() {
+    <ul class="absences" aria-label="Days off">
+      for at, absence in @absences key at {
+        <li>
+          <span>
+            {absence.name} " "
+            <small>
+              "{days.span_name(absence.first, absence.last, planner.today)}, {absence.kind.phrase}"
+            </small>
+          </span>
+        </li>
+      }
+    </ul>
+  }
 }
 
 fn is_pencilled(entry: Entry) -> Bool { planner.current.open_topics().has(entry.job.topic) }
@@ -117,6 +137,7 @@ view Day(day: Int, dates: Diary, axis: Axis) {
   <div
     class="day"
     class.weekend={days.weekday(day) >= 6}
+    class.off={dates.days_off.covers(day)}
     class.too-soon={day < dates.start and day < dates.handover}
     class.afterward={day >= dates.handover}
   >

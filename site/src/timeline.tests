@@ -1,7 +1,9 @@
 import test_tabs { BrowserTab, css, open_tab, wait }
-import ./helpers { march }
+import ./days_off { DaysOff }
+import ./helpers { day_off, estate_until, march }
 import ./steps {
-  change, choose_online_plan, chosen, marked, move_handover, move_start, online_phrases,
+  change, choose_online_plan, chosen, marked, move_handover, move_start, online_phrases, add_entry,
+  saved_sheet, toggle_holidays,
 }
 
 with test_tabs
@@ -185,7 +187,14 @@ test "the arrow keys move the handover a day at a time" {
 test "the saleroom needs a full week after the last load" {
   for (last_load, sale) in [(3, 10), (4, 17)] {
     entries: List<Entry> = [Entry { job: :carting, days: [march(last_load)] }]
-    dates = Diary { start: march(1), go_ahead: march(1), entries, handover: march(5) }
+    dates = Diary {
+      start: march(1),
+      go_ahead: march(1),
+      entries,
+      handover: march(5),
+      days_off: DaysOff {},
+    }
+
     expect dates.saleroom_day() == march(sale)
   }
 }
@@ -209,4 +218,64 @@ test "the days to spare run down, and then the go-ahead is overdue" {
     expect tab.texts(css(".deadline")) == [deadline]
     tab.set_printing(false)
   }
+}
+
+// The days of March that are marked as off, while the strip begins on the 1st.
+fn days_marked_off(tab: BrowserTab) -> List<Int> {
+  List
+    .filled_by(tab.count(css(".day")), at => at + 1)
+    .filter(n => tab.count(css(".day.off:nth-child({n})")) == 1)
+}
+
+test "the days off that the timeline reaches are marked on it, and listed in date order" {
+  tab = open_tab("/")
+  expect tab.count(css(".absences, .off")) == 0
+  entries = [
+    day_off(43, 43, name: "Too late"),
+    day_off(42, 45, name: "Last"),
+    day_off(27, 27, kind: :away, name: "Farm sale"),
+    day_off(17, 17),
+    day_off(-3, 1, kind: :away, name: "First"),
+    day_off(0, 0, name: "Too early"),
+  ]
+  days_off = DaysOff { entries, is_shut_on_holidays: true }
+  tab.store(:local, "sheet", saved_sheet(estate_until(33, days_off: days_off), []))
+  expect days_marked_off(tab) == [1, 17, 26, 27, 29, 42]
+  expect tab.texts(css(".absences li")) == [
+    "First Thursday 25 February – Monday 1 March, the auctioneer is away",
+    "Funeral Wednesday 17 March, the house is shut",
+    "Good Friday Friday 26 March, the house is shut",
+    "Farm sale Saturday 27 March, the auctioneer is away",
+    "Easter Monday Monday 29 March, the house is shut",
+    "Last Sunday 11 April – Wednesday 14 April, the house is shut",
+  ]
+}
+
+test "the saleroom's auction ignores entries, and waits for a Wednesday that isn't a bank holiday" {
+  tab = open_tab("/")
+  for phrase in [
+    "at the saleroom",
+    "lot by lot",
+    "private previews",
+    "no reserves",
+    "collect in timed slots",
+    "sells with the rest",
+    "to a clearance firm",
+  ] {
+    tab.click(phrase)
+  }
+
+  toggle_holidays(tab)
+  move_handover(tab, "2027-12-29")
+  expect tab.texts(css(".diary li"))[2..]
+    == ["Piano movers Thu 23 Dec", "Clearance firm Fri 24 Dec"]
+  expect tab.has_text(css(".deadline"), "Give the go-ahead by Wednesday 8 December,")
+  expect tab.texts(css(".absences small"))[..4].map(text => text.cut(',').0)
+    == ["Saturday 25 December", "Sunday 26 December", "Monday 27 December", "Tuesday 28 December"]
+
+  move_handover(tab, "2030-12-20")
+  add_entry(tab, "Stocktaking", "2030-12-25", last: "2031-01-20")
+  expect tab.has_text(css(".deadline"), "The saleroom’s auction is on Wednesday 8 January 2031.")
+  toggle_holidays(tab)
+  expect tab.has_text(css(".deadline"), "The saleroom’s auction is on Wednesday 25 December 2030.")
 }

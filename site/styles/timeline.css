@@ -7,6 +7,24 @@
 .day.afterward { background: linear-gradient(var(--rule), var(--rule)) center / 100% 1px no-repeat }
 .day.too-soon::after { content: ""; position: absolute; inset: -3px 0; border-block: 2px solid var(--red); background: color-mix(in srgb, var(--paper) 55%, transparent) }
 
+/* A day off has a cross on it and a bar under it. The bar still shows on a day that's too narrow
+   for the cross. */
+.day.off::before, .absences li::before {
+  --stroke: transparent calc(50% - 0.8px), var(--cross, var(--ink)) 0 calc(50% + 0.8px), transparent 0;
+  content: "";
+  box-sizing: content-box;
+  height: 14px;
+  padding-bottom: 3px;
+  border-bottom: 3px solid var(--ink);
+  background: linear-gradient(45deg, var(--stroke)), linear-gradient(-45deg, var(--stroke));
+  background-position: center 3px;
+  background-size: min(8px, 100%) 8px;
+  background-repeat: no-repeat;
+}
+
+.day.off::before { position: absolute; inset: 0 0 auto; z-index: 1; pointer-events: none }
+.day.off:not(.too-soon):has(.work:not(.pencilled)) { --cross: var(--paper) }
+
 .work { position: absolute; inset: 0 1px 0 0; background: var(--topic) }
 .work.pencilled { background: repeating-linear-gradient(135deg, var(--topic) 0 1.5px, var(--paper) 1.5px 4px) }
 
@@ -52,12 +70,16 @@
 .diary li::before { content: counter(job); flex: none; display: grid; place-items: center; width: 1.2rem; height: 1.2rem; border: 1px solid var(--topic); border-radius: 50%; background: var(--topic); color: var(--paper); font: 700 0.7rem var(--font-sans) }
 .diary li.pencilled { font-style: italic }
 .diary li.pencilled::before { background: none; color: var(--topic) }
-.diary small { display: block; color: var(--pencil); font: 400 0.74rem / 1.5 var(--font-sans) }
+.diary small, .absences small { display: block; color: var(--pencil); font: 400 0.74rem / 1.5 var(--font-sans) }
 
 @media screen and (max-width: 34rem) {
   .diary { grid-template-columns: 1fr }
   .diary span { display: flex; flex: 1; flex-wrap: wrap; align-items: baseline; justify-content: space-between; column-gap: 0.5rem }
 }
+
+.absences { display: grid; grid-template-columns: repeat(auto-fill, minmax(min(100%, 18rem), 1fr)); gap: 0.4rem 0.6rem; margin: 0; padding: 0.7rem 0 0; border-top: 1px solid var(--rule); list-style: none }
+.absences li { display: flex; gap: 0.45rem; margin: 0; font: 400 1rem / 1.25 var(--serif); overflow-wrap: anywhere; break-inside: avoid }
+.absences li::before { flex: none; width: 1.2rem }
 
 .deadline { margin: 0.3rem 0 0; font: 400 1.1rem / 1.4 var(--serif) }
 .hint { color: var(--pencil) }
