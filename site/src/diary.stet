@@ -20,6 +20,10 @@ pub data Axis { first: Int, last: Int }
 
 pub fn Axis.size(self) -> Int { @last + 1 - @first }
 
+// The labels are spaced for a strip of up to 72 days, each of which has 4 pixels on a small phone.
+// Days off can stretch it much further, and then it takes this many days to fill that room.
+pub fn Axis.scale(self) -> Int { @size().ceil_div(72) }
+
 pub fn diary_for(plan: Plan, estate: Estate) -> Diary {
   work = work_for(plan, estate.house)
   var entries = List<Entry>()
@@ -58,12 +62,12 @@ pub fn Diary.axis(self) -> Axis {
 // The days off that the timeline reaches.
 pub fn Diary.absences(self) -> List<Absence> { @days_off.between(@axis().first, @axis().last) }
 
-// On the narrowest strip, a job's number needs the width of three days, and the key's stem two.
-// This is how many days early the number has to stand there, to leave room for all that come after
-// it.
-pub fn Diary.crowding(self, at: Int) -> Int {
-  var place = @handover + 1
-  for entry in reverse @entries[at..] { place = min(entry.days[0], place - 3) }
+// On the narrowest strip, a job's number needs the width of three days, and the key's stem two,
+// each times the strip's scale. This is how many days early the number has to stand there, to leave
+// room for all that come after it.
+pub fn Diary.crowding(self, at: Int, scale: Int) -> Int {
+  var place = @handover + scale
+  for entry in reverse @entries[at..] { place = min(entry.days[0], place - 3 * scale) }
 
   @entries[at].days[0] - place
 }
@@ -100,9 +104,10 @@ pub fn Diary.deadline(self, today: time.Date) -> Text {
 pub fn Entry.dates(self) -> Text {
   (first, last) = (@days[0], @days[@days.size - 1])
   if first == last { return days.short_name(first) }
-  is_one_month = days.format("%b", first) == days.format("%b", last)
+  is_one_month = days.format("%b %Y", first) == days.format("%b %Y", last)
   from = if is_one_month { days.format("%a %-d", first) } else { days.short_name(first) }
   "{from} – {days.short_name(last)}, {@days.size} days"
 }
 
 expect Entry { job: :bidding, days: [30, 31] }.dates() == "Sat 31 Jan – Sun 1 Feb, 2 days"
+expect Entry { job: :carting, days: [30, 370] }.dates() == "Sat 31 Jan – Wed 6 Jan, 2 days"

@@ -30,9 +30,10 @@ test "the narrowest strip has room for any plan's numbers" (
 
   // The styles count on a day being 4 pixels wide, of the 288 that a small phone has.
   expect diary.axis().size() <= 72
-  places = List.filled_by(diary.entries.size, at => diary.entries[at].days[0] - diary.crowding(at))
+  places =
+    List.filled_by(diary.entries.size, at => diary.entries[at].days[0] - diary.crowding(at, 1))
   for at, place in places {
     room = (places.get(at + 1) else (diary.handover + 1)) - place
-    expect room == 3 or (room > 3 and diary.crowding(at) == 0)
+    expect room == 3 or (room > 3 and diary.crowding(at, 1) == 0)
   }
 }

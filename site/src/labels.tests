@@ -1,6 +1,7 @@
 // The strip's labels, as Chromium lays them out.
 import test_tabs { BrowserTab, css, open_tab }
-import ./helpers { estate_until, houses, lane_house, online_plan }
+import ./days_off { DaysOff }
+import ./helpers { day_off, estate_until, houses, lane_house, online_plan }
 import ./options { Topic }
 import ./plans { Plan }
 import ./steps { move_handover, saved_sheet }
@@ -44,6 +45,18 @@ const slowest_plan = Plan {
   leftovers: :relatives,
 }
 
+fn expect_clear_labels(tab: BrowserTab) {
+  expect tab.texts(css(".work b")).size == tab.count(css(".diary li"))
+  for labels in [".monday", ".work b", ".go-ahead, .keys"] {
+    expect least_gap(tab, labels) >= clear_gap
+  }
+
+  strip = tab.bounding_box(css(".strip"))
+  for label in tab.bounding_boxes(css(".monday, .work b, .go-ahead")) {
+    expect strip.x - clear_gap <= label.x and label.x + label.width <= strip.x + strip.width
+  }
+}
+
 test "at any width, every job has its number, and the labels are apart and on the strip" {
   set_time_limit(240s)
   (plan, house) =
@@ -54,16 +67,35 @@ test "at any width, every job has its number, and the labels are apart and on th
     tab.store(:local, "sheet", saved_sheet(estate_until(handover, house: house), choices))
     for width in [320, 390, 560, 768, 930, 1280] {
       tab.resize(width, 800)
-      expect tab.texts(css(".work b")).size == tab.count(css(".diary li"))
       expect tab.texts(css(".monday")).size >= tab.count(css(".day")) / 14
-      for labels in [".monday", ".work b", ".go-ahead, .keys"] {
-        expect least_gap(tab, labels) >= clear_gap
-      }
+      expect_clear_labels(tab)
+    }
+  }
+}
 
-      strip = tab.bounding_box(css(".strip"))
-      for label in tab.bounding_boxes(css(".monday, .work b, .go-ahead")) {
-        expect strip.x - clear_gap <= label.x and label.x + label.width <= strip.x + strip.width
-      }
+test "however far days off stretch the strip, its labels are apart and the key is under its grip" {
+  set_time_limit(240s)
+  months = each(1, 3, 20)
+  days_off = DaysOff { entries: List.filled_by(months, at => day_off(41 + 31 * at, 71 + 31 * at)) }
+  tab = open_tab("/")
+
+  // The jobs come before the days off, on both sides of them, or mostly after them.
+  for (plan, days_after) in [
+    (hurried_plan, 1),
+    (online_plan, 4),
+    (slowest_plan, 33),
+    (hurried_plan, 9),
+  ] {
+    estate = estate_until(40 + 31 * months + days_after, house: houses()[1], days_off: days_off)
+    tab.store(:local, "sheet", saved_sheet(estate, Topic.all.map(topic => plan.option(topic))))
+    for width in [320, 560, 1280] {
+      tab.resize(width, 800)
+      expect_clear_labels(tab)
+      expect tab.texts(css(".monday")).size >= 2
+      expect tab.bounding_boxes(css(".work")).all(box => box.width > 0.0)
+      (key, grip) = (tab.bounding_box(css(".keys")), tab.bounding_box(css(".grip")))
+      expect grip.x <= key.x and key.x + key.width <= grip.x + grip.width
+      expect not tab.overflows_horizontally(css("html"))
     }
   }
 }

@@ -127,7 +127,12 @@ view Strip(dates: Diary) {
       }
       on.pointercancel={@grip = none}
     ></div>
-    <div class="days" aria-hidden="true">
+    <div
+      class="days"
+      class.long={@axis.scale() > 1}
+      style.--scale={@axis.scale()}
+      aria-hidden="true"
+    >
       for day in @axis.first..=@axis.last { <Day day={day} dates={dates} axis={@axis}/> }
     </div>
   </div>
@@ -148,7 +153,15 @@ view Day(day: Int, dates: Diary, axis: Axis) {
         class.pencilled={is_pencilled(entry)}
         data-tip="{days.short_name(day)}: {entry.job.label}"
       >
-        if day == entry.days[0] { <b style.--crowding={dates.crowding(at)}>"{at + 1}"</b> }
+        if day == entry.days[0] {
+          <b
+            style.--crowding={dates.crowding(at, axis.scale())}
+            style.--jobs-before={at}
+            style.--days-before={day - axis.first}
+          >
+            "{at + 1}"
+          </b>
+        }
       </div>
     }
     if day == dates.go_ahead {
@@ -157,9 +170,11 @@ view Day(day: Int, dates: Diary, axis: Axis) {
       </div>
     }
     if day == dates.handover { <span class="keys"><Icon name={icons.key_round}/></span> }
-    if days.weekday(day) == 1 {
-      // Weeks are counted from the end, so that the last label has as much room as the others.
-      <div class="week" class.optional={((axis.last - day) / 7) % 2 == 0}>
+
+    // Weeks are counted from the end, so that the last label has as much room as the others.
+    weeks = (axis.last - day) / 7 + 1
+    if days.weekday(day) == 1 and weeks % axis.scale() == 0 {
+      <div class="week" class.optional={(weeks / axis.scale()) % 2 == 1}>
         <span class="monday">{days.format("%-d %b", day)}</span>
       </div>
     }

@@ -1,8 +1,11 @@
 .timeline { display: grid; grid-template-columns: minmax(0, 1fr); gap: 0.7rem; print-color-adjust: exact }
 .strip { position: relative; margin: 42px 0 26px }
-.days { display: flex; height: 14px }
+.days { --gap: 1px; display: flex; height: 14px }
 
-.day { position: relative; flex: 1; min-width: 0; background: var(--wash); box-shadow: inset -1px 0 var(--paper) }
+/* On a long strip, a day may be narrower than the gap between two. */
+.days.long { --gap: 0px }
+
+.day { position: relative; flex: 1; min-width: 0; background: var(--wash); box-shadow: inset calc(-1 * var(--gap)) 0 var(--paper) }
 .day.weekend { background: color-mix(in srgb, var(--rule) 70%, var(--wash)) }
 .day.afterward { background: linear-gradient(var(--rule), var(--rule)) center / 100% 1px no-repeat }
 .day.too-soon::after { content: ""; position: absolute; inset: -3px 0; border-block: 2px solid var(--red); background: color-mix(in srgb, var(--paper) 55%, transparent) }
@@ -25,17 +28,17 @@
 .day.off::before { position: absolute; inset: 0 0 auto; z-index: 1; pointer-events: none }
 .day.off:not(.too-soon):has(.work:not(.pencilled)) { --cross: var(--paper) }
 
-.work { position: absolute; inset: 0 1px 0 0; background: var(--topic) }
+.work { position: absolute; inset: 0 var(--gap) 0 0; background: var(--topic) }
 .work.pencilled { background: repeating-linear-gradient(135deg, var(--topic) 0 1.5px, var(--paper) 1.5px 4px) }
 
 /* A number stands over its job's first day. As days get narrower than 1.2em, crowded numbers slide
-   back, by up to a day for each of their --crowding. */
+   back, by up to a day for each of their --crowding, but stay on the strip. */
 .work b {
-  --day: calc(100% + 1px);
-  --slide: clamp(0px, (1.2em - var(--day)) / 2, var(--day));
+  --day: calc(100% + var(--gap));
+  --slide: clamp(0px, (1.2em - var(--day)) / (3 * var(--scale) - 1), var(--day));
   position: absolute;
   bottom: calc(100% + 0.3em);
-  left: calc(50% - var(--crowding) * var(--slide));
+  left: max(50% - var(--crowding) * var(--slide), var(--jobs-before) * 1.05em - var(--days-before) * var(--day));
   z-index: 1;
   translate: -50%;
   background: var(--paper);
@@ -51,7 +54,7 @@
 
 /* Each of these is as wide as the room that its label has. */
 .week, .run-up { position: absolute; inset-block: 0; container-type: inline-size; pointer-events: none }
-.week { width: 700% }
+.week { width: calc(700% * var(--scale)) }
 
 @container (width < 3.4rem) {
   .optional .monday { display: none }
