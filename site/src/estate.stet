@@ -29,6 +29,16 @@ pub fn Estate.start_day(self) -> Int { @start.day_number() }
 
 pub fn Estate.handover_day(self) -> Int { @handover.day_number() }
 
+// The same estate, but for the entry in this place among its days off.
+pub fn Estate.without_entry(self, at: Int) -> Estate {
+  require 0 <= at < @days_off.entries.size
+  claim result.days_off.entries == @days_off.entries[..at] + @days_off.entries[at + 1..]
+
+  var freed = copy self
+  _ = freed.days_off.entries.remove(at)
+  freed
+}
+
 // A lorry can't get down a narrow lane, and a van holds half as much.
 pub fn House.days_to_haul(self, loads: Size) -> Size {
   if @has_narrow_lane { loads * 2 } else { loads }

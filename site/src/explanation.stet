@@ -4,7 +4,7 @@ import ./days
 import ./money { estimate, pounds }
 import ./notes { note_on }
 import ./obstacles { Reason, further_reasons, nearest_plan, reasons_against }
-import ./offers { Offer, Question, offers_for, postponement_for }
+import ./offers { Offer, Question, entries_to_give_up, offers_for, postponement_for }
 import ./paragraph { focus_if_chosen }
 import ./planner
 
@@ -34,6 +34,7 @@ view Bargain(title: Str, question: Question, children: view()) {
   live others = question.others(planner.current)
   live trades = offers_for(question, planner.current, planner.possible)
   live shown = if @shows_all { @trades.size } else { min(@trades.size, trades_at_first) }
+  live spare_entries = entries_to_give_up(question, planner.current)
   live later = postponement_for(question, planner.current)
 
   // If no trade helps, the other choices aren't to blame.
@@ -78,6 +79,26 @@ view Bargain(title: Str, question: Question, children: view()) {
           "Show {@trades.size - @shown} more"
         </button>
       }
+    }
+    if not @spare_entries.is_empty() {
+      <h3>"If a day off could go"</h3>
+      <ul class="trades freed">
+        for listed in @spare_entries key listed.at {
+          entry = listed.entry
+          <OfferRow
+            label="give up {entry.name}"
+            on.agree={
+              planner.agree_to_give_up(listed, question.granting(planner.current))
+              focus_outcome(question)
+            }
+          >
+            <p>"Give up “{entry.name}”"</p>
+            <small>
+              "{days.span_name(entry.first, entry.last, planner.today)}. Nothing else has to give."
+            </small>
+          </OfferRow>
+        }
+      </ul>
     }
     if @later is some(offer) {
       name = days.full_name(offer.handover.day_number(), planner.today)

@@ -1,6 +1,7 @@
 import test_tabs { css, open_tab }
 import ./steps {
-  change, choose_online_plan, chosen, move_handover, move_start, online_phrases, toggle_fact,
+  add_entry, change, choose_online_plan, chosen, entries, move_handover, move_start, online_phrases,
+  toggle_fact,
 }
 
 with test_tabs
@@ -225,4 +226,51 @@ test "a clash of time needs no more reasons, and waiting puts the focus on how t
   tab.set_printing(false)
   tab.click("Agree: hand over on Wednesday 31 March")
   expect tab.is_focused(css("p", text: "It’s all settled, and the house is empty in time."))
+}
+
+test "the days off that could go are listed by first day, and each goes by itself" {
+  tab = open_tab("/")
+  tab.click("Settle the rest for us")
+  move_handover(tab, "2027-04-09")
+
+  // Cataloguing has five days to spare, and these take six. The first isn't ticked.
+  add_entry(tab, "Funeral", "2027-03-02")
+  add_entry(tab, "Survey", "2027-03-10", is_ticked: true)
+  add_entry(tab, "Wedding", "2027-03-05", last: "2027-03-08", is_ticked: true)
+  add_entry(tab, "Farm sale", "2027-03-03", last: "2027-03-04", kind: :away, is_ticked: true)
+  add_entry(tab, "Dentist", "2027-03-03", kind: :away, is_ticked: true)
+  all = entries(tab)
+  for name in ["Farm sale", "Wedding", "Survey"] {
+    tab.click("See what has to give")
+    expect tab.texts(css("dialog h3"))[1..] == ["If a day off could go", "If the keys could wait"]
+    expect tab.texts(css(".freed p"))
+      == ["Give up “Farm sale”", "Give up “Wedding”", "Give up “Survey”"]
+    tab.click("Agree: give up {name}")
+    expect tab.is_focused(css(".standing p")) and tab.is_enabled("Print")
+    expect entries(tab) == all.filter(row => not row.starts_with(name))
+    tab.click("Undo")
+  }
+}
+
+test "an entry isn't given up if another tab has just changed it, or made its going useless" {
+  tab = open_tab("/")
+  add_entry(tab, "Family staying", "2027-03-25", last: "2027-04-01", is_ticked: true)
+  tab.click("goes to a specialist")
+  saved = tab.stored(:local, "sheet") else panic("the entry wasn't saved")
+  (was, now) = each(
+    (`given_up":true`, `given_up":false`),
+    ("Family staying", "Wedding"),
+    ("2027-03-01", "2027-03-15"),
+  )
+  tab.store(:local, "sheet", saved.replace(was, now), is_heard: false)
+  tab.click("Agree: give up Family staying")
+  expect tab.stored(:local, "sheet") == saved.replace(was, now) and tab.count(css("dialog")) == 0
+}
+
+test "the days off aren't blamed for what would be too slow without them" {
+  tab = open_tab("/")
+  choose_online_plan(tab)
+  add_entry(tab, "Funeral", "2027-03-09", is_ticked: true)
+  change(tab, "to a clearance firm", "to relatives")
+  expect tab.texts(css(".reason"))[0].ends_with("before we can.") and tab.count(css(".freed")) == 0
 }

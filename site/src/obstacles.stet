@@ -1,13 +1,14 @@
 // Why some options can't all be had, and when they could be.
 import time
 import ./days
-import ./days_off { PlanDay, last_plan_day }
+import ./days_off { DaysOff, PlanDay, last_plan_day }
 import ./estate { Estate, PlanDate }
 import ./jobs { Job }
 import ./objections { Objection, objections_to }
 import ./options { Option }
 import ./plans { Plan, all_plans }
 import ./timetable
+import ./ways { can_keep }
 import ./work { go_ahead_by, work_for, works }
 
 pub type Obstacle = objection(Objection) | lack_of_time
@@ -48,7 +49,12 @@ pub fn reasons_against(options: [Option], estate: Estate, today: time.Date) -> L
   if works(plan, estate) { return [] }
   objections = objections_in_words(plan, estate)
   if not objections.is_empty() { return objections }
-  [Reason { obstacle: :lack_of_time, words: lateness(plan, estate, today) }]
+  var words = lateness(plan, estate, today)
+  if can_keep(options, Estate { ..estate, days_off: DaysOff {} }) {
+    words.add(" It would fit but for the days off.")
+  }
+
+  [Reason { obstacle: :lack_of_time, words }]
 }
 
 // Why a trade's plan can't keep a choice, unless one of the reasons already `given` says so.

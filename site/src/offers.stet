@@ -1,11 +1,12 @@
 // What the page offers to change, each with the trade that agreeing to it makes.
+import ./days_off { Listed }
 import ./estate { Estate, PlanDate }
 import ./obstacles { Reason, further_reasons, next_possible_handover }
 import ./options { Option, choice_for, choices_besides }
 import ./plans { Plan }
 import ./sheet { Sheet, Trade }
 import ./trades { given_up, keeps_as_much, trades_for }
-import ./ways { Ways }
+import ./ways { Ways, can_keep }
 import ./work { works }
 
 pub type Question = why_not(Option) | clash
@@ -165,6 +166,18 @@ pub fn picking(option: Option, sheet: Sheet) -> Trade {
   Trade { gives: sheet.choices.filter(choice => choice.topic() == option.topic()), takes: [option] }
 }
 
+// The trade that goes with more time, which takes what's wanted and gives up nothing else.
+pub fn Question.granting(self, sheet: Sheet) -> Trade {
+  claim every option: Option {
+    result.leaves(option, sheet.choices) == (self == :why_not(option) or @others(sheet).has(option))
+  }
+
+  match self {
+    :why_not(option) => picking(option, sheet)
+    :clash => Trade { gives: [], takes: [] }
+  }
+}
+
 pub data Postponement { handover: PlanDate, trade: Trade }
 
 // The offer to wait for what's wanted, if time is all that's in the way.
@@ -185,12 +198,16 @@ pub fn postponement_for(question: Question, sheet: Sheet) -> Postponement? {
   }
 
   handover = try next_possible_handover(question.wanted() + question.others(sheet), sheet.estate)
-  trade = match question {
-    :why_not(option) => picking(option, sheet)
-    :clash => Trade { gives: [], takes: [] }
-  }
+  Postponement { handover, trade: question.granting(sheet) }
+}
 
-  Postponement { handover, trade }
+// The entries that could go so that nothing else has to give, by first day and then as entered.
+pub fn entries_to_give_up(question: Question, sheet: Sheet) -> List<Listed> {
+  options = question.wanted() + question.others(sheet)
+  sheet.estate.days_off.by_first_day().filter(
+    listed => listed.entry.can_be_given_up
+      and can_keep(options, sheet.estate.without_entry(listed.at))
+  )
 }
 
 // Takes the plan's option for each topic that's still open.

@@ -104,6 +104,11 @@ pub fn agree_to_wait(offer: Postponement) {
   @question = none
 }
 
+pub fn agree_to_give_up(listed: Listed, trade: Trade) {
+  change(it => _ = it.accept_without(listed, trade))
+  @question = none
+}
+
 // Takes the options that are pencilled in on the timeline.
 pub fn settle_the_rest() { agree(settling(@prospects.drawn, @current)) }
 

@@ -131,7 +131,7 @@ pub fn Sheet.remove_entry(edit self, listed: Listed) {
   claim differ_only_in_entries(old self, self)
 
   at = @estate.days_off.place_of(listed) else return
-  _ = @estate.days_off.entries.remove(at)
+  @estate = @estate.without_entry(at)
 }
 
 // Returns false, and changes nothing, if no plan would be left that empties the house in time.
@@ -171,6 +171,28 @@ pub fn Sheet.accept_later(edit self, handover: PlanDate, trade: Trade) -> Bool {
   later.set_fact(:handover(handover))
   if not later.accept(trade) { return false }
   self = later
+  true
+}
+
+// Gives up the entry and makes the trade, or does neither.
+pub fn Sheet.accept_without(edit self, listed: Listed, trade: Trade) -> Bool {
+  spec was = old @estate
+  claim match was.days_off.place_of(listed) {
+    none => not result
+    some(at) => result == trade.is_possible(old @choices, was.without_entry(at))
+      and (not result or @estate == was.without_entry(at))
+  }
+
+  claim if not result { identical(self, old self) }
+  claim @name == old @name
+  claim if result {
+    every option: Option { @choices.has(option) == trade.leaves(option, old @choices) }
+  }
+
+  at = @estate.days_off.place_of(listed) else return false
+  var freed = Sheet { ..self, estate: @estate.without_entry(at) }
+  if not freed.accept(trade) { return false }
+  self = freed
   true
 }
 

@@ -13,6 +13,7 @@ dialog footer { background: var(--paper) }
 .trades ins { color: var(--topic); background: none; text-decoration: none; white-space: nowrap }
 .trades .why { display: block; margin-bottom: 0.3rem; font: italic 400 0.95rem / 1.35 var(--serif) }
 .trades button { flex: none }
+.freed p { overflow-wrap: anywhere }
 
 .entries { margin-bottom: 0; padding: 0; border-bottom: 1px solid var(--rule); list-style: none }
 .entries li { display: flex; flex-wrap: wrap; align-items: center; justify-content: end; gap: 0 0.25rem; margin: 0; padding: 0.5rem 0; border-top: 1px solid var(--rule) }

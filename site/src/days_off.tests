@@ -1,0 +1,186 @@
+// The cases from the ticket "Plan around days off". The sixth is in timeline.tests, and the
+// seventh's refusals are in days_off_editor.tests.
+import test_tabs { BrowserTab, css, open_blank_tab, open_tab }
+import ./steps {
+  add_entry, change_entry, chosen, entries, marked, move_handover, standing, struck, submit_entry,
+  toggle_holidays,
+}
+
+with test_tabs
+
+fn open_settled() -> BrowserTab {
+  tab = open_tab("/")
+  tab.click("Settle the rest for us")
+  tab
+}
+
+fn reason(tab: BrowserTab) -> Text { tab.texts(css(".reason")).join(" ") }
+
+fn first_trade(tab: BrowserTab) -> List<Text> {
+  tab.texts(css(".trades:not(.later, .freed) li:first-child :is(p, small)"))
+}
+
+// The offers that give up no choice.
+fn other_offers(tab: BrowserTab) -> List<Text> { tab.texts(css(".freed p, .later p")) }
+
+fn listed(tab: BrowserTab) -> List<Text> { tab.texts(css(".absences li")) }
+
+test "shutting on bank holidays rules plans out, and moves the charity van off Good Friday" {
+  tab = open_tab("/")
+  toggle_holidays(tab)
+  expect standing(tab) == "525 plans still empty the house in time."
+  tab.click("Undo")
+  expect standing(tab) == "647 plans still empty the house in time."
+  tab.click("Settle the rest for us")
+  settled = chosen(tab)
+  toggle_holidays(tab)
+  expect chosen(tab) == settled and tab.is_disabled("Print")
+  expect marked(tab) == settled.filter(it => it != "no reserves" and it != "collect in timed slots")
+  tab.click("See what has to give")
+  expect reason(tab).ends_with(
+    "begin by Monday 22 February, 7 days before we can. It would fit but for the days off."
+  )
+  expect tab.count(css(".trades:not(.later) li")) == 3 and tab.count(css("dialog .link")) == 0
+  expect first_trade(tab)
+    == ["Leftovers to charity → to a clearance firm", "Leaves up to £14,714 for the estate."]
+  expect other_offers(tab) == ["Hand over on Saturday 3 April"]
+    and not tab.is_visible("If a day off could go")
+  tab.click("Agree: hand over on Saturday 3 April")
+  expect tab.texts(css(".diary li")).last() == "Charity van Tue 30 Mar – Fri 2 Apr, 2 days"
+  expect listed(tab) == [
+    "Good Friday Friday 26 March, the house is shut",
+    "Easter Monday Monday 29 March, the house is shut",
+  ]
+}
+
+test "bidding goes on through a funeral, cataloguing doesn't, and the later handover counts it all" {
+  tab = open_settled()
+  jobs = tab.texts(css(".diary li"))
+  add_entry(tab, "Funeral", "2027-03-17")
+  expect tab.texts(css(".diary li")) == jobs and tab.count(css(".off .topic-venue")) == 1
+  tab.set_printing(true)
+  expect listed(tab) == ["Funeral Wednesday 17 March, the house is shut"]
+  tab.set_printing(false)
+  change_entry(tab, "Funeral", "First day", "2027-03-09")
+  expect marked(tab) == ["online", "with full research", "private previews"]
+  tab.click("See what has to give")
+  expect other_offers(tab) == ["Hand over on Wednesday 7 April"]
+  tab.click("Leave the plan as it is")
+  add_entry(tab, "Survey", "2027-04-06")
+  tab.click("See what has to give")
+  expect other_offers(tab) == ["Hand over on Saturday 10 April"]
+}
+
+test "cataloguing straddles a funeral, at no cost" {
+  tab = open_settled()
+  move_handover(tab, "2027-04-09")
+  add_entry(tab, "Funeral", "2027-03-09")
+  expect tab.texts(css(".diary li"))[0] == "Cataloguing Fri 5 – Wed 17 Mar, 8 days"
+  expect tab.texts(css(".deadline"))
+    == ["Give the go-ahead by Friday 5 March, with 4 days to spare."]
+  expect tab.texts(css(".proceeds dd")) == ["£15,274"]
+  tab.click("Start over")
+  expect listed(tab) == ["Funeral Tuesday 9 March, the house is shut"]
+  tab.reload()
+  expect listed(tab) == ["Funeral Tuesday 9 March, the house is shut"]
+}
+
+test "giving up a ticked entry brings in the struck option, as one step" {
+  tab = open_tab("/")
+  add_entry(tab, "Family staying", "2027-03-25", last: "2027-04-01", is_ticked: true)
+  before = tab.stored(:local, "sheet")
+  expect standing(tab) == "235 plans still empty the house in time."
+    and struck(tab).has("goes to a specialist")
+  tab.click("goes to a specialist")
+  expect tab.texts(css("dialog h3")) == ["If a day off could go", "If the keys could wait"]
+  expect other_offers(tab) == ["Give up “Family staying”", "Hand over on Saturday 10 April"]
+  expect tab.texts(css(".freed small"))
+    == ["Thursday 25 March – Thursday 1 April. Nothing else has to give."]
+  tab.click("Leave the plan as it is")
+  expect tab.stored(:local, "sheet") == before
+  tab.click("goes to a specialist")
+  tab.click("Agree: give up Family staying")
+  expect chosen(tab) == ["goes to a specialist"] and tab.is_focused("goes to a specialist")
+  expect standing(tab) == "188 plans still empty the house in time." and entries(tab).is_empty()
+  tab.click("Undo")
+  expect standing(tab) == "235 plans still empty the house in time."
+    and tab.stored(:local, "sheet") == before
+  change_entry(tab, "Family staying", "Kind", "the auctioneer is away")
+  expect standing(tab) == "647 plans still empty the house in time."
+}
+
+test "an entry is offered only if its going is enough by itself" {
+  tab = open_settled()
+  add_entry(tab, "Farm sale", "2027-03-23", kind: :away, is_ticked: true)
+  add_entry(tab, "Valuation day", "2027-03-17", kind: :away, is_ticked: true)
+  for is_apart in [true, false] {
+    tab.click("See what has to give")
+    expect tab.texts(css(".freed p")) == if is_apart { ["Give up “Farm sale”"] } else { [] }
+    expect reason(tab).ends_with("It would fit but for the days off.")
+    expect first_trade(tab)
+      == ["Sale online → on site by invitation", "Leaves up to £14,028 for the estate."]
+    expect tab.texts(css(".later p")) == ["Hand over on Wednesday 7 April"]
+    tab.click("Leave the plan as it is")
+    change_entry(tab, "Valuation day", "First day", "2027-03-23")
+  }
+}
+
+test "a month of probate leaves no way of selling" {
+  tab = open_tab("/")
+  add_entry(tab, "Probate", "2027-03-01", last: "2027-03-31")
+  expect standing(tab) == "No way of selling can empty the house by then."
+  tab.click("See what has to give")
+  expect other_offers(tab) == ["Hand over on Thursday 8 April"]
+}
+
+// The page saved this before it had days off.
+const older_sheet = `{"name":"Glebe House","estate":{"house":{"size":"family","has_narrow_lane":true,"has_piano":true},"start":"2027-03-01","handover":"2027-04-02"},"choices":[{"venue":"online"},{"catalogue":"researched"},{"preview":"private"},{"reserves":"unreserved"},{"pickup":"slots"},{"piano":"specialist"},{"leftovers":"charity"}]}`
+
+fn open_older_sheet() -> BrowserTab {
+  tab = open_blank_tab()
+  tab.store(:local, "sheet", older_sheet)
+  tab.visit("/")
+  tab
+}
+
+test "an older saved plan opens as it was, with no days off" {
+  tab = open_older_sheet()
+  expect tab.is_visible("There are no days off.") and tab.is_enabled("Print")
+  expect tab.count(css(".unreadable")) == 0
+  opened = tab.texts(css(".sheet"))
+  tab.store(:local, "sheet", none)
+  tab.click("Settle the rest for us")
+  expect tab.texts(css(".sheet")) == opened
+}
+
+fn long_name(day: Int) -> Text { "W".repeat(39) + "ABCDEFGHIJKLMNOPQRST"[day - 1..day] }
+
+test "on a small phone, twenty entries with the longest names can be read, changed and removed" {
+  set_time_limit(400s)
+  tab = open_older_sheet()
+  tab.resize(320, 640)
+  tab.click(css(".days-off"))
+  for day in 1..=20 {
+    submit_entry(tab, long_name(day), "2027-03-{day.zero_pad(2)}")
+  }
+
+  expect tab.texts(css(".entries p")) == List.filled_by(20, at => long_name(at + 1))
+  expect tab.count(css(".absences li")) == 20
+  expect not tab.overflows_horizontally(
+    css("html, dialog, .entries, .entries p, .absences, .absences li")
+  )
+  for box in tab.bounding_boxes(css("dialog, .entries :is(p, small, button), .absences span")) {
+    expect 0.0 <= box.x and box.x + box.width <= 320.0
+  }
+
+  for day in 1..=20 {
+    tab.click("Change {long_name(day)}")
+    tab.click("Could be given up")
+    tab.click("Save")
+  }
+
+  expect tab.texts(css(".entries small")).all(text => text.ends_with("could be given up"))
+  for day in 1..=20 { tab.click("Remove {long_name(day)}") }
+  tab.click("Done")
+  expect tab.is_visible("There are no days off.") and tab.is_enabled("Print")
+}
