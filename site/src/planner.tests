@@ -2,8 +2,9 @@
 import json
 import random
 import test_tabs { BrowserTab, css, open_tab }
+import ./days_off { Kind }
 import ./estate { Estate }
-import ./helpers { estate_until }
+import ./helpers { day_off, estate_until }
 import ./plans { all_plans }
 import ./steps
 import ./work { works }
@@ -58,7 +59,7 @@ fn touch_in_both(tab: BrowserTab, edit model: Model, option: Option, agrees: Boo
   }
 
   if not model.allows(option) {
-    row = ".trades:not(.later) li:first-child"
+    row = ".trades:not(.later, .freed) li:first-child"
     if not agrees or tab.count(css(row)) == 0 {
       tab.click("Leave the plan as it is")
       return
@@ -74,14 +75,39 @@ fn touch_in_both(tab: BrowserTab, edit model: Model, option: Option, agrees: Boo
   model.picked[Int(topic)] = option
 }
 
+fn change_days_off_in_both(tab: BrowserTab, edit model: Model, edit rng: random.Rng) {
+  edit days_off = model.estate.days_off
+  match rng.below(4) {
+    0 => {
+      days_off.is_shut_on_holidays = not days_off.is_shut_on_holidays
+      steps.toggle_holidays(tab)
+    }
+    1 if not days_off.entries.is_empty() => {
+      gone = days_off.entries.remove(rng.below(days_off.entries.size))
+      tab.click(css(".days-off"))
+      tab.click("Remove {gone.name}")
+      tab.click("Done")
+    }
+    else => {
+      (first, kind, name) =
+        (1 + rng.below(35), Kind.all[rng.below(2)], "No. {rng.below(1_000_000)}")
+      last = first + rng.below(3)
+      days_off.entries.push(day_off(first, last, kind: kind, name: name, is_ticked: true))
+      (from, to) = (estate_until(first).handover, estate_until(last).handover)
+      steps.add_entry(tab, name, "{from}", last: "{to}", kind: kind, is_ticked: true)
+    }
+  }
+}
+
 test "through a long sitting, the page changes only as it's asked, and strikes what the model does" {
   set_time_limit(300s)
-  var rng = random.new(each(1, 2, 3))
+  (seed, has_days_off) = each((1, false), (2, false), (3, false), (4, true), (5, true))
+  var rng = random.new(u64(seed))
   var model = Model { estate: estate_until(33), picked: Topic.all.map(_ => none) }
   tab = open_tab("/")
   for _ in 0..40 {
     topic = model.topics()[rng.below(model.topics().size)]
-    match rng.below(12) {
+    match rng.below(if has_days_off { 16 } else { 12 }) {
       0 | 1 => {
         model.estate.handover = estate_until(14 + rng.below(26)).handover
         steps.move_handover(tab, "{model.estate.handover}")
@@ -101,6 +127,7 @@ test "through a long sitting, the page changes only as it's asked, and strikes w
       5 => if model.picked[Int(topic)].take() is some(choice) {
         steps.change(tab, choice.phrase(), "Leave this open")
       }
+      12..=15 => change_days_off_in_both(tab, edit model, edit rng)
       else => {
         option = topic.options()[rng.below(topic.options().size)]
         touch_in_both(tab, edit model, option, rng.below(2) == 0)

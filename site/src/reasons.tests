@@ -1,14 +1,19 @@
 // What the dialog says about random sheets, against a plain model.
+import json
 import test_tabs { css, open_tab }
+import time
 import ./days
+import ./days_off { DaysOff }
 import ./estate { Estate }
+import ./helpers { is_stopped }
 import ./objections { objections_to }
 import ./offers { offers_for }
 import ./options { Option, Topic }
 import ./plans { Plan, all_plans }
+import ./sheet { Sheet }
 import ./steps { ask_at_random }
 import ./ways { Ways }
-import ./work { go_ahead_by }
+import ./work { go_ahead_by, work_for }
 
 with test_tabs
 
@@ -80,4 +85,66 @@ test "a reason of time is about their own choices, or else first says which plan
   }
 
   expect seen.size == 2
+}
+
+// Whether some plan with these options empties the house, if each job is done as soon as it can be.
+fn fits(options: [Option], estate: Estate) -> Bool {
+  all_plans().any(plan => {
+    if not plan.has_all(options) or not objections_to(plan, estate.house).is_empty() {
+      return false
+    }
+
+    var day = estate.start_day()
+    for job in work_for(plan, estate.house) {
+      day = max(day, estate.start_day() + job.notice)
+      while not job.rota.allows(day) or is_stopped(job, day, estate.days_off) { day += 1 }
+
+      day += 1
+    }
+
+    day <= estate.handover_day()
+  })
+}
+
+fn without(estate: Estate, name: Str) -> Estate {
+  entries = estate.days_off.entries.filter(entry => entry.name != name)
+  Estate { ..estate, days_off: DaysOff { ..estate.days_off, entries } }
+}
+
+test "the dialog blames the days off, and offers one or a later handover, just when that's true" {
+  set_time_limit(400s)
+  tab = open_tab("/")
+  var seen = Set<(Bool, Int)>()
+  for seed in 0..120 {
+    (sheet, question) = ask_at_random(tab, u64(seed), has_days_off: true)
+    (estate, all) = (sheet.estate, question.wanted() + question.others(sheet))
+    about = if tab.count(css(".trades del")) > 0 { all } else { question.wanted() }
+    is_blamed = fits(about, Estate { ..estate, days_off: DaysOff {} })
+    expect tab.texts(css(".reason"))
+        .any(it => it.ends_with("before we can. It would fit but for the days off."))
+      == is_blamed
+
+    // Each entry has a name of its own.
+    names = estate.days_off.entries
+      .filter(entry => entry.can_be_given_up and fits(all, without(estate, entry.name)))
+      .sorted_by(entry => entry.first)
+      .map(entry => entry.name)
+    expect tab.texts(css(".freed p")) == names.map(name => "Give up “{name}”")
+    seen.add((is_blamed, min(names.size, 2)))
+
+    later = List
+      .filled_by(200, at => time.Date.from_day_number(estate.handover_day() + 1 + at))
+      .first_where(handover => fits(all, Estate { ..estate, handover }))
+    expect tab.texts(css(".later p")).first()
+      == later.map(date => "Hand over on {days.long_name(date.day_number())}")
+
+    name = names.last() else continue
+    tab.click("Agree: give up {name}")
+    agreed = json.decode<Sheet>(tab.stored(:local, "sheet") else panic("the sheet wasn't saved"))
+    expect agreed.estate == without(estate, name)
+    expect agreed.choices.size == all.size and all.all(option => agreed.choices.has(option))
+  }
+
+  // The sheets have to reach each kind of dialog.
+  expect [(false, 0), (true, 0), (true, 1), (true, 2)].all(kind => seen.has(kind))
 }

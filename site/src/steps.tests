@@ -2,9 +2,9 @@
 import json
 import random
 import test_tabs { BrowserTab, css }
-import ./days_off { Kind }
+import ./days_off { DaysOff, Kind }
 import ./estate { Estate }
-import ./helpers { estate_until, houses }
+import ./helpers { estate_until, houses, random_days_off }
 import ./offers { Question }
 import ./options { Option, Topic, choice_for }
 import ./plans { all_plans }
@@ -67,11 +67,12 @@ pub fn saved_sheet(estate: Estate, choices: [Option]) -> Text {
 }
 
 // Saves a random sheet, and opens the dialog on something that it rules out.
-pub fn ask_at_random(tab: BrowserTab, seed: u64) -> (Sheet, Question) {
+pub fn ask_at_random(tab: BrowserTab, seed: u64, has_days_off: Bool = false) -> (Sheet, Question) {
   var rng = random.new(seed)
   loop {
-    estate =
+    var estate =
       estate_until(6 + rng.below(32), house: houses(has_piano: rng.below(4) > 0)[rng.below(6)])
+    if has_days_off { estate.days_off = random_days_off(u64(rng.below(1_000_000))) }
     topics = Topic.all.filter(topic => estate.house.has_piano or topic != :piano)
     plan = all_plans()[rng.below(all_plans().size)]
     choices = topics.filter(_ => rng.below(3) > 0).map(topic => plan.option(topic))
@@ -81,6 +82,14 @@ pub fn ask_at_random(tab: BrowserTab, seed: u64) -> (Sheet, Question) {
     option = options[rng.below(options.size)]
     question: Question = if choices.has(option) { :clash } else { :why_not(option) }
     if can_keep(question.wanted() + question.others(sheet), estate) { continue }
+
+    // Few sheets are stopped by their days off alone, so most of the others are passed over.
+    free = Estate { ..estate, days_off: DaysOff {} }
+    if has_days_off
+        and rng.below(20) > 0
+        and not can_keep(question.wanted() + question.others(sheet), free) {
+      continue
+    }
 
     tab.store(:local, "sheet", saved)
     if question == :clash {
