@@ -9,8 +9,14 @@ import ./facts { Facts }
 import ./paragraph { Paragraph }
 import ./planner
 import ./printing
+import ./sheet { Sheet }
 import ./standing { Standing }
 import ./timeline { Timeline }
+
+// No other handler can change or remove a day off.
+claim never uses Sheet.change_entry except [planner.save_entry]
+claim never uses Sheet.remove_entry except [planner.remove_entry]
+claim never uses Sheet.accept_without except [planner.agree_to_give_up]
 
 type Shortcut = undo | redo
 

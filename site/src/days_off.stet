@@ -57,6 +57,10 @@ pub data Listed { at: Int, entry: DayOff }
 
 // Entries that begin on the same day stay in the order that they were entered.
 pub fn DaysOff.by_first_day(self) -> List<Listed> {
+  claim every listed: Listed {
+    result.has(listed) == (@entries.get(listed.at) == listed.entry)
+  }
+
   List
     .filled_by(@entries.size, at => Listed { at, entry: @entries[at] })
     .sorted_by(it => it.entry.first)

@@ -25,9 +25,18 @@ pub fn Axis.size(self) -> Int { @last + 1 - @first }
 pub fn Axis.scale(self) -> Int { @size().ceil_div(72) }
 
 pub fn diary_for(plan: Plan, estate: Estate) -> Diary {
+  claim every entry in result.entries {
+    every day in entry.days { not estate.days_off.stops(entry.job, day) }
+  }
+
   work = work_for(plan, estate.house)
   var entries = List<Entry>()
   for at, day in timetable.latest_days(work, estate.handover_day(), estate.days_off) {
+    invariant at == 0 or entries.last()?.job == work[at - 1]
+    invariant every entry in entries {
+      every booked in entry.days { not estate.days_off.stops(entry.job, booked) }
+    }
+
     if at == 0 or work[at] != work[at - 1] { entries.push(Entry { job: work[at], days: [] }) }
     entries[entries.size - 1].days.push(day)
   }
@@ -44,6 +53,8 @@ pub fn diary_for(plan: Plan, estate: Estate) -> Diary {
 // The saleroom sells on the first Wednesday that's at least a week after the last load arrives. It
 // takes no notice of entries, but with the switch on it waits out a bank holiday.
 pub fn Diary.saleroom_day(self) -> Int? {
+  claim if result is some(day) { days.weekday(day) == 3 and not @days_off.is_holiday(day) }
+
   carting = try @entries.first_where(entry => entry.job == :carting)
   var day = Rota.wednesdays.last_before((try carting.days.last()) + 14)
   while @days_off.is_holiday(day) { day += 7 }

@@ -23,6 +23,21 @@ pub fn draft_of(entry: DayOff) -> Draft {
 }
 
 pub fn Draft.entry(self) -> DayOff {
+  claim succeeds
+    == (1 <= unicode.grapheme_count(unicode.trim(@name)) <= 40
+      and @first is some(from)
+      and 2000 <= from.year
+      and (@last else from).year <= 2999
+      and 1 <= (@last else from).day_number() + 1 - from.day_number() <= 31)
+  claim if succeeds {
+    result.name == unicode.trim(@name)
+      and result.kind == @kind
+      and result.can_be_given_up == @can_be_given_up
+      and @first is some(from)
+      and result.first == from.day_number()
+      and result.last == (@last else from).day_number()
+  }
+
   name = unicode.trim(@name)
   length = unicode.grapheme_count(name)
   if length == 0 { fail Refusal.no_name }

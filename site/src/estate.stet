@@ -33,6 +33,8 @@ pub fn Estate.handover_day(self) -> Int { @handover.day_number() }
 pub fn Estate.without_entry(self, at: Int) -> Estate {
   require 0 <= at < @days_off.entries.size
   claim result.days_off.entries == @days_off.entries[..at] + @days_off.entries[at + 1..]
+  claim result
+    == Estate { ..self, days_off: DaysOff { ..@days_off, entries: result.days_off.entries } }
 
   var freed = copy self
   _ = freed.days_off.entries.remove(at)

@@ -16,8 +16,9 @@ pub table Holiday      | label: Str {
   boxing_substitute    | "Boxing Day (substitute)"
 }
 
+// The claims about timetables range over every number, so it answers for days off the calendar too.
 pub fn holiday_on(day: Int) -> Holiday? {
-  date = time.Date.from_day_number(day)
+  date = time.Date.from_day_number(try time.DayNumber.of(day))
 
   // A holiday on a weekend also takes the next weekday that's free, which is a Monday or a Tuesday.
   match (date.month, date.day, weekday(day)) {

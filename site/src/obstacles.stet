@@ -123,6 +123,13 @@ pub fn next_possible_handover(options: [Option], estate: Estate) -> PlanDate? {
     }
   }
 
+  // It's only none if no later day would do.
+  claim if result is none {
+    every handover: PlanDate {
+      if estate.handover < handover { not has_time(options, Estate { ..estate, handover }) }
+    }
+  }
+
   // No day between the two would do.
   claim if result is some(offered) {
     every handover: PlanDate {
@@ -139,6 +146,14 @@ pub fn next_possible_handover(options: [Option], estate: Estate) -> PlanDate? {
   var too_soon = estate.handover_day(), enough = last_plan_day
   if too_soon == enough or not leaves_time(plans, estate, enough) { return none }
   while enough - too_soon > 1 {
+    invariant estate.handover_day() <= too_soon < enough <= last_plan_day
+    invariant leaves_time(plans, estate, enough)
+    invariant every handover: PlanDate {
+      if estate.handover_day() < handover.day_number() <= too_soon {
+        not has_time(options, Estate { ..estate, handover })
+      }
+    }
+
     middle = (too_soon + enough) / 2
     if leaves_time(plans, estate, middle) { enough = middle } else { too_soon = middle }
   }
@@ -147,6 +162,17 @@ pub fn next_possible_handover(options: [Option], estate: Estate) -> PlanDate? {
 }
 
 fn leaves_time(plans: [Plan], estate: Estate, handover: PlanDay) -> Bool {
+  claim result == any plan in plans {
+    works(plan, Estate { ..estate, handover: time.Date.from_day_number(handover) })
+  }
+
+  // An earlier handover never leaves more time.
+  claim result or every sooner: PlanDate {
+    if sooner.day_number() <= handover {
+      every plan in plans { not works(plan, Estate { ..estate, handover: sooner }) }
+    }
+  }
+
   later = Estate { ..estate, handover: time.Date.from_day_number(handover) }
   plans.any(plan => works(plan, later))
 }

@@ -203,6 +203,23 @@ pub fn postponement_for(question: Question, sheet: Sheet) -> Postponement? {
 
 // The entries that could go so that nothing else has to give, by first day and then as entered.
 pub fn entries_to_give_up(question: Question, sheet: Sheet) -> List<Listed> {
+  claim every listed: Listed {
+    result.has(listed)
+      == (sheet.entries().get(listed.at) == listed.entry
+        and listed.entry.can_be_given_up
+        and any plan: Plan {
+          works(plan, sheet.estate.without_entry(listed.at))
+            and plan.has_all(question.wanted())
+            and plan.has_all(question.others(sheet))
+        })
+  }
+
+  // Agreeing is never refused.
+  claim every listed in result {
+    sheet.estate.days_off.place_of(listed) == listed.at
+      and question.granting(sheet).is_possible(sheet.choices, sheet.estate.without_entry(listed.at))
+  }
+
   options = question.wanted() + question.others(sheet)
   sheet.estate.days_off.by_first_day().filter(
     listed => listed.entry.can_be_given_up

@@ -18,6 +18,10 @@ pub type Sheet {
   claim every a in @choices {
     every b in @choices { a == b or a.topic() != b.topic() }
   }
+  // An entry only changes or goes when it's edited, or given up by name.
+  claim every method except [add_entry, change_entry, remove_entry, accept_without] {
+    @estate.days_off.entries == old @estate.days_off.entries
+  }
 
 pub Sheet is Json
 
