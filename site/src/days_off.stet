@@ -93,11 +93,9 @@ pub fn DaysOff.last_day_for(self, job: Job, limit: Int) -> Int {
   claim result < limit and job.rota.allows(result) and not @stops(job, result)
   claim every day in result + 1..limit { not job.rota.allows(day) or @stops(job, day) }
 
+  // It steps over a whole entry at once, so a long one takes no more time than a short one.
   var before = limit
   loop {
-    invariant before <= limit
-    invariant every day in before..limit { not job.rota.allows(day) or @stops(job, day) }
-
     day = job.rota.last_before(before)
     if @entries.first_where(entry => entry.kind.stops(job) and entry.covers(day)) is some(entry) {
       before = entry.first

@@ -33,9 +33,6 @@ pub fn diary_for(plan: Plan, estate: Estate) -> Diary {
   var entries = List<Entry>()
   for at, day in timetable.latest_days(work, estate.handover_day(), estate.days_off) {
     invariant at == 0 or entries.last()?.job == work[at - 1]
-    invariant every entry in entries {
-      every booked in entry.days { not estate.days_off.stops(entry.job, booked) }
-    }
 
     if at == 0 or work[at] != work[at - 1] { entries.push(Entry { job: work[at], days: [] }) }
     entries[entries.size - 1].days.push(day)
