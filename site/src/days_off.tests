@@ -173,6 +173,9 @@ test "on a small phone, twenty entries with the longest names can be read, chang
     expect 0.0 <= box.x and box.x + box.width <= 320.0
   }
 
+  tab.scroll_by(css("dialog"), 0.0, -10_000.0)
+  done = tab.bounding_box("Done")
+  expect done.y + done.height <= 640.0
   for day in 1..=20 {
     tab.click("Change {long_name(day)}")
     tab.click("Could be given up")

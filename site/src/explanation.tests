@@ -274,3 +274,12 @@ test "the days off aren't blamed for what would be too slow without them" {
   change(tab, "to a clearance firm", "to relatives")
   expect tab.texts(css(".reason"))[0].ends_with("before we can.") and tab.count(css(".freed")) == 0
 }
+
+test "an offer with the longest name fits a small phone" {
+  tab = open_tab("/")
+  tab.resize(320, 640)
+  add_entry(tab, "W".repeat(40), "2027-03-25", last: "2027-04-01", is_ticked: true)
+  tab.click("goes to a specialist")
+  expect tab.count(css(".freed li")) == 1
+    and not tab.overflows_horizontally(css("dialog, .freed li"))
+}

@@ -22,6 +22,10 @@ dialog footer { background: var(--paper) }
 .entries small { color: var(--pencil) }
 .editor .columns { --column-width: 12rem; --gap: 1rem }
 
+/* A long list scrolls under its buttons. The shadow covers the dialog's padding. */
+.editor { scroll-padding-bottom: 6rem }
+.editor > footer { position: sticky; bottom: 0; box-shadow: 0 0 0 0.75rem var(--paper), 0 1.5rem 0 0.75rem var(--paper) }
+
 /* A refusal is in the footer, so that it comes into sight along with Save. */
 .editor footer { flex-wrap: wrap }
 .editor footer .alert { flex: 1 0 100%; margin: 0 }
