@@ -35,6 +35,11 @@ These are proved of the functions behind the page, for every house and date, whe
 | An option is available exactly when some complete plan that works has it, along with the choices on the other topics. | `ways.stet` |
 | An option that isn't chosen is on the list to strike through exactly when it isn't available. A choice is on it exactly when it's marked. | `marks.stet` |
 | Working backward finds the last possible day for the go-ahead. No other timetable allows a later one. | `timetable.stet` |
+| No job in a timetable that's drawn, printed or counted as possible is on a day that stops it, and days off stop just the jobs that are listed above. Which days are bank holidays is only tested. | `stoppages.stet`, `timetable.stet` |
+| The saleroom's auction is on a Wednesday, and with the switch on it's never on a bank holiday. That it's the first such day is only tested. | `diary.stet` |
+| An entry is taken exactly when it's within the limits and there's room for it, and it's kept as it was typed, with its name trimmed. Adding, changing or removing one changes no other entry, fact or choice, and a refusal changes nothing. | `drafts.stet`, `sheet.stet` |
+| Nothing else that's done to a sheet touches an entry, except agreeing to give one up. That removes just that entry and makes its trade, or does neither. | `sheet.stet` |
+| An entry is offered exactly when it's ticked, and its going alone would let what was asked about and the other choices be kept. Agreeing to it is accepted, and costs no choice but the one that the wanted option replaces. The offers' order is only tested. | `offers.stet` |
 | The days to spare count from today or the day that work can begin, whichever is later, so none of them has passed. Reading today's date is only tested. | `diary.stet` |
 | Every plan's work has cataloguing, and the chosen kind of sale or the carting to it. A preview at the house gets its time. What's sold there is collected or delivered afterward, and with reserves there's hauling. A piano gets the movers that its choice needs. The jobs keep their order, and the leftovers go last, to whoever was chosen. | `emptying.stet` |
 | No plan that works brings an open sale, an open preview or all the online buyers at once down a narrow lane. A piano always gets movers, and reserves always get hauling or carting days. | `work.stet` |
@@ -44,25 +49,27 @@ These are proved of the functions behind the page, for every house and date, whe
 | The plan that's called the quickest has the option that was asked about, and no plan that has it and meets no objection could begin later. | `obstacles.stet` |
 | Accepting a trade removes and adds exactly what it names, and never leads to a dead end. One that's refused changes nothing. | `sheet.stet` |
 | The trade behind each Agree button is accepted by the sheet that it was offered for. It brings in the option that was asked about and makes the swaps that are listed, and no other change. | `offers.stet` |
-| A handover that's offered is the first later day that leaves time. Agreeing to it is accepted, and costs no choice but the one that the wanted option replaces. | `obstacles.stet`, `offers.stet` |
+| The search for a later handover finds one whenever one would leave time, and it's the first such day. Agreeing to it is accepted, and costs no choice but the one that the wanted option replaces. | `obstacles.stet`, `offers.stet` |
 | Picking an option is accepted exactly when it's available, and changes only its own topic. | `offers.stet` |
 | While the choices fit, the plan on the timeline keeps them and works, and no such plan is estimated to leave more. The cost ranges are taken from just the plans that are still possible. Settling the rest takes its options for the open topics, and keeps every choice. | `outlook.stet`, `offers.stet` |
 | So long as any plan works, some choices are marked exactly when they can't all be kept, each marked choice has a part in a clash, and the unmarked ones can all be kept. Otherwise they're all marked. A choice about a piano that isn't there never is. | `marks.stet` |
 | A plan may be printed exactly when every topic is settled and it works. | `sheet.stet` |
 
-**Checked by the compiler:** only `sheet.stet` edits a sheet, and declining a trade never touches the saved one. The handlers in `planner.stet` that change a fact can't save a trade, leave a topic open or start over.
+**Checked by the compiler:** only `sheet.stet` edits a sheet, and declining a trade never touches the saved one. The handlers in `planner.stet` that change a fact can't save a trade, leave a topic open or start over. Only the handlers for saving, removing and giving up an entry can call the functions that change or remove one.
 
-**Checked as the page runs:** a saved sheet has at most one choice for each topic and dates from 2000 to 2999, or the page starts from the sample. The marks and the offers come from plans that were found for the sheet's own facts.
+**Checked as the page runs:** a saved sheet has at most one choice for each topic, dates from 2000 to 2999 and days off within their limits, or the page starts from the sample. The marks and the offers come from plans that were found for the sheet's own facts.
 
 **Only tested:**
 
 - The proofs stop at the lists and trades that the views are given. It's tested that the page draws those, that each control calls the right handler with the right values, and that the result is saved. So is the refusal that the browser's own Print gets in place of a plan that isn't ready.
 - The proofs take the invented figures as they find them. Tests give each option's days for every size of house and kind of road, each job's notice and days of the week, each option's money, and how many plans each objection rules out. If you change a figure, change its test too.
-- That a later handover is offered whenever one would help, which of two trades that give up the same choices pays better, the sums in the cost ranges, the timeline's dates and the wording of the reasons.
+- The bank holidays are compared with a plain list for every year from 1997 to 3000.
+- How the days off are summed up, marked and listed, and which reason a refusal gives. When the dialog blames them, and which entries and handover it offers, are compared with a plain model on 120 random sheets.
+- That the dialog shows a later handover whenever one would help, which of two trades that give up the same choices pays better, the sums in the cost ranges, the timeline's dates and the wording of the reasons.
 - When the dialog speaks of the quickest way, and that a swap's line gives all of its objections. What the dialog says is compared with a plain model on 60 random sheets.
-- The dates' years, where the focus goes, what's printed while something is open, and the notice about a plan that couldn't be read. The timeline's labels are measured in Chromium, at six widths from 320 pixels.
+- The dates' years, where the focus goes, what's printed while something is open, and the notice about a plan that couldn't be read. The timeline's labels are measured in Chromium, at six widths from 320 pixels, and at three with up to 20 months of days off.
 - Undo, and that the key moves just as far as it's dragged. A form saves only what was edited in it, and no control saves an old sheet over another tab's change.
-- The timetable and the marked choices are compared with plain models on generated inputs, and so is the whole page, through three sittings of 40 steps.
+- The timetable and the marked choices are compared with plain models on generated inputs, and so is the whole page, through five sittings of 40 steps, two of them with days off.
 
 **Only tried by hand:** that pressing Print starts the browser's printing, and that the page reads the date again when it comes back into view.
 
@@ -71,6 +78,9 @@ These are proved of the functions behind the page, for every house and date, whe
 - The sample house, the durations and the fees are invented. They're in `estate.stet`, `jobs.stet`, `options.stet` and `work.stet`. The page doesn't know about tax.
 - The bank holidays are the eight regular ones of England and Wales, with their substitute days. One that's added or moved for a single year has to be entered by hand.
 - An entry's dates are from 2000 to 2999, like the page's others. Its name is counted in characters as they're seen, so an accented letter or an emoji is one.
+- The phrase among the facts counts the days that the entries cover, each once, wherever they fall. It mentions bank holidays without counting them.
+- A day off has a cross on the timeline and a bar under it, whichever kind it is. The list below gives an entry's whole dates, even if the timeline only reaches some of them. It doesn't say which are ticked.
+- If another tab changes or removes an entry while its form is open, Save is refused and says so. Remove and Agree leave such an entry alone.
 - Jobs go in a fixed order: cataloguing, previews, the sale, pickup, hauling, the piano and the leftovers.
 - Selling on site comes in two kinds, so a narrow lane rules out the crowd and not the whole idea.
 - At the saleroom, the house is free once it's been carted out and cleared. Previews, unsold lots and pickup take no time at the house there, and the commission covers them.
@@ -78,7 +88,7 @@ These are proved of the functions behind the page, for every house and date, whe
 - If no trade helps and time is the obstacle, the dialog explains the quickest plan that has what was asked for, which may not be theirs. So it first says that it's the quickest, and how it sells.
 - **The page can't know whether work began.** So options, clashes and printing count from the day that work can begin, even once it has passed. A plan that nobody began is therefore still called in time, and can be printed, after its go-ahead has gone by. The screen and the paper then say that the go-ahead was due, and that the plan only holds if it was given by then. Only the days to spare count from today, when that's later.
 - A date that's written out has its year, unless that's this year. The timeline's short dates have none.
-- Where the timeline is short of room, it labels every other week, and crowded job numbers slide to the left of their days, in their own order and colours. No number is left out.
+- Where the timeline is short of room, it labels every other week, or fewer if days off stretch it past ten weeks. Crowded job numbers slide to the left of their days, or to the right at the strip's start, in their own order and colours. No number is left out.
 - Start over doesn't ask first, since it only reopens the choices, and Undo is beside it. There's one sheet, and Undo doesn't outlast a reload.
 - A saved plan that can't be read gives way to the sample, and the screen says so until something is changed. A first visit has no such notice.
 - Until something is changed, the sample's dates move with the calendar.
@@ -88,4 +98,4 @@ These are proved of the functions behind the page, for every house and date, whe
 
 The rules are in files with no vars or views. `marks.stet` and `offers.stet` work out what the views strike, mark and offer. `planner.stet` has the state, and `app.stet` arranges the views.
 
-The page uses Stet's look, icons, data table, undo, dialog, menus, tooltips and shortcuts. It leaves out toasts, since Undo is always in the toolbar, and the range slider, which has two thumbs where the handover needs one.
+The page uses Stet's look, icons, data table, undo, dialog, menus, tooltips and shortcuts. It leaves out toasts, since Undo is always in the toolbar, and the range slider, which has two thumbs where the handover needs one. The days off are plain lists and not data tables, like the jobs and the trades, since they have a fixed order and no columns to compare.
