@@ -9,10 +9,15 @@ It's written in Stet, whose pages are experimental, and has only been tried in C
     stet test           # runs the tests
     stet release        # writes the site to site/dist
 
+## An open question
+
+**Should days in hand rule a plan out?** Their ticket doesn't say what happens to a plan that empties the house by the handover, but can't finish that early. SPEC.md says that an option is available exactly when some plan with it empties the house in time, so for now they're only an aim. Such a plan stays available and can be printed. Its timetable keeps as many days as it can, and the sheet says how many that is. The sample, once settled, has time for 2.
+
 ## Using it
 
 - **Set the facts.** Touch the handover day, the description of the house or the day that work can begin. You can also drag the key along the timeline.
 - **Enter the days off.** Touch the phrase that sums them up, to add, change or remove an entry, or to shut on bank holidays. The bank holidays are those of England and Wales.
+- **Keep some days in hand.** Touch the phrase about them, and give a whole number from 0 to 14. Unless it's 0, the sheet says when the last job is.
 - **Touch a phrase to choose it.** The paragraph closes up, whatever has become impossible is struck through, and the costs narrow. Touch a choice to change it or leave it open.
 - **Touch a struck phrase to ask why not.** The page gives the reason, the choices that would have to give, any day off that could go instead, and the later handover that would keep them all, if there is one. After Agree, the keyboard's focus is on that phrase, or after a clash on the line that says how the plan stands.
 - **Settle the rest for us** takes the remaining plan that leaves most for the estate. That's the one that is hatched on the timeline.
@@ -27,6 +32,13 @@ A plan *works* if it meets none of the objections in `objections.stet`, and some
 - Notice counts every day, and days off change no cost. The saleroom's auction ignores entries, but with the switch on it waits for a Wednesday that isn't a bank holiday.
 - There may be 20 entries, each with a name of 1 to 40 characters, and covering 1 to 31 days.
 - An entry only changes or goes by editing, Undo, Redo, or agreeing to an offer that names it. One is offered only if it's ticked, and its going is enough by itself.
+
+The timetable that's drawn and printed leaves the *days in hand* free of jobs, just before the handover. Otherwise each job is as late as it can be.
+
+- Every day counts, including weekends and days off. The go-ahead, the days to spare and the saleroom's auction follow from the jobs' dates, and the headline and the key stay on the handover.
+- If keeping them all would put the go-ahead before work can begin, the timetable keeps as many as it can, and the sheet says how many. A plan that's too slow anyway is drawn back from the handover itself.
+- They have no part in whether a plan works. So they change no choice, other fact or cost, nor what's struck, marked, offered, pencilled in or printable.
+- The number is saved, and only its own form, Undo and Redo change it. The sample and older saved plans have 0.
 
 These are proved of the functions behind the page, for every house and date, whenever a call returns.
 
