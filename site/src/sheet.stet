@@ -4,15 +4,18 @@ import time
 import ./days { Rota }
 import ./days_off { DayOff, DaysOff, Listed, Refusal, most_entries }
 import ./estate { Estate, House, HouseSize, PlanDate }
+import ./in_hand { DaysInHand }
 import ./options { Option, Topic, choices_besides }
 import ./plans { Plan }
 import ./ways { can_keep }
 import ./work { works }
 
+// The days in hand are only an aim. They're kept out of the estate, which decides what plans work.
 pub type Sheet {
   pub readonly name: Text,
   pub readonly estate: Estate,
   pub readonly choices: List<Option> = [],
+  pub readonly days_in_hand: DaysInHand = 0,
 }
   // allow(slow-guard): the page saves at most seven choices.
   claim every a in @choices {
@@ -22,6 +25,7 @@ pub type Sheet {
   claim every method except [add_entry, change_entry, remove_entry, accept_without] {
     @estate.days_off.entries == old @estate.days_off.entries
   }
+  claim every method except [set_fact] { @days_in_hand == old @days_in_hand }
 
 pub Sheet is Json
 
@@ -51,6 +55,7 @@ pub type Fact =
   | has_narrow_lane(Bool)
   | has_piano(Bool)
   | is_shut_on_holidays(Bool)
+  | days_in_hand(DaysInHand)
 
 // The keys go on the first Friday that's at least four weeks off.
 pub fn sample_sheet(today: time.Date) -> Sheet {
@@ -63,11 +68,12 @@ pub fn sample_sheet(today: time.Date) -> Sheet {
 pub fn Sheet.set_fact(edit self, fact: Fact) {
   claim @choices == old @choices
   claim @name == if fact is :name(name) { name } else { old @name }
+  claim @days_in_hand == if fact is :days_in_hand(count) { count } else { old @days_in_hand }
   spec was = old @estate
   claim @estate == match fact {
     :start(start) => Estate { ..was, start }
     :handover(handover) => Estate { ..was, handover }
-    :name(_) => was
+    :name(_) | :days_in_hand(_) => was
     :size(size) => Estate { ..was, house: House { ..was.house, size } }
     :has_narrow_lane(has_narrow_lane) => Estate {
       ..was,
@@ -88,6 +94,7 @@ pub fn Sheet.set_fact(edit self, fact: Fact) {
     :has_narrow_lane(is_narrow) => @estate.house.has_narrow_lane = is_narrow
     :has_piano(has_one) => @estate.house.has_piano = has_one
     :is_shut_on_holidays(is_shut) => @estate.days_off.is_shut_on_holidays = is_shut
+    :days_in_hand(count) => @days_in_hand = count
   }
 }
 

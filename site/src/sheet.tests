@@ -87,3 +87,12 @@ test "a full list takes no more, but its entries can be changed" {
   sheet.change_entry(Listed { at: 19, entry: day_off(1, 1) }, day_off(9, 9))
   expect sheet == sheet_with(List.filled(20, day_off(9, 9)))
 }
+
+test "the days in hand read back, unless they aren't a whole number from 0 to 14" {
+  var sheet = online_sheet()
+  sheet.set_fact(:days_in_hand(14))
+  saved = json.encode(sheet)
+  expect json.try_decode<Sheet>(saved) == Sheet { ..online_sheet(), days_in_hand: 14 }
+  expect json.try_decode<Sheet>(saved.replace(`,"days_in_hand":14`, "")) == online_sheet()
+  expect json.try_decode<Sheet>(saved.replace(":14", each(":15", ":-1", ":2.5"))) is none
+}
