@@ -3,10 +3,11 @@ import time
 import ./days { Rota }
 import ./days_off { Absence, DaysOff }
 import ./estate { Estate }
+import ./in_hand { DaysInHand, finish_before }
 import ./jobs { Job }
 import ./plans { Plan }
 import ./timetable
-import ./work { go_ahead_by, work_for }
+import ./work { work_for }
 
 // The timeline leaves off idle days that are further than this from the handover.
 const most_idle_days = 56
@@ -24,14 +25,15 @@ pub fn Axis.size(self) -> Int { @last + 1 - @first }
 // Days off can stretch it much further, and then it takes this many days to fill that room.
 pub fn Axis.scale(self) -> Int { @size().ceil_div(72) }
 
-pub fn diary_for(plan: Plan, estate: Estate) -> Diary {
+pub fn diary_for(plan: Plan, estate: Estate, in_hand: DaysInHand) -> Diary {
   claim every entry in result.entries {
     every day in entry.days { not estate.days_off.stops(entry.job, day) }
   }
 
   work = work_for(plan, estate.house)
+  limit = finish_before(work, estate, in_hand)
   var entries = List<Entry>()
-  for at, day in timetable.latest_days(work, estate.handover_day(), estate.days_off) {
+  for at, day in timetable.latest_days(work, limit, estate.days_off) {
     invariant at == 0 or entries.last()?.job == work[at - 1]
 
     if at == 0 or work[at] != work[at - 1] { entries.push(Entry { job: work[at], days: [] }) }
@@ -40,7 +42,7 @@ pub fn diary_for(plan: Plan, estate: Estate) -> Diary {
 
   Diary {
     start: estate.start_day(),
-    go_ahead: go_ahead_by(plan, estate),
+    go_ahead: timetable.latest_start(work, limit, estate.days_off),
     entries,
     handover: estate.handover_day(),
     days_off: estate.days_off,

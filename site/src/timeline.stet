@@ -8,7 +8,7 @@ import ./estate { PlanDate }
 import ./planner
 
 pub view Timeline() {
-  live dates = diary_for(planner.prospects.drawn, planner.estate)
+  live dates = diary_for(planner.prospects.drawn, planner.estate, planner.current.days_in_hand)
 
   <section class="timeline" aria-label="Timeline">
     <Strip dates={@dates}/>
