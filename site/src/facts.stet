@@ -4,6 +4,7 @@ import widgets/menus
 import ./days
 import ./days_off_editor { DaysOffPhrase }
 import ./estate { House, HouseSize, PlanDate }
+import ./in_hand { InvalidCount }
 import ./planner
 import ./sheet { Fact }
 
@@ -28,7 +29,11 @@ pub view Facts() {
         meaning="Work can begin on"
         on.pick={planner.move_start(value)}
       />
-      " " <DaysOffPhrase/>
+      " " <DaysOffPhrase/> " "
+      <menus.Popover class="plain phrase in-hand" popup_label="Days in hand">
+        view label() { {in_hand.summary(planner.current.days_in_hand)} }
+        <InHandForm/>
+      </menus.Popover>
     </div>
     if planner.estate.start < planner.today {
       <p class="stale">
@@ -122,5 +127,37 @@ view HouseForm() {
       "It has a piano"
     </label>
     <button class="primary" disabled={@shown_name.is_blank()}>"Save"</button>
+  </form>
+}
+
+// The field is plain text, so that the page can say what's wrong with anything that's typed.
+view InHandForm() {
+  var typed: Text? = none
+  var refusal: InvalidCount? = none
+
+  fn submit() {
+    if @typed is some(text) {
+      count = in_hand.read_days(text) catch refusal {
+        @refusal = refusal
+        return
+      }
+
+      planner.set_facts([:days_in_hand(count)])
+    }
+
+    menus.close_popover()
+  }
+
+  <form on.submit={submit()}>
+    <label>
+      "Days to keep in hand, from 0 to 14"
+      <input
+        inputmode="numeric"
+        value={@typed else "{planner.current.days_in_hand}"}
+        on.input={@typed = value}
+      />
+    </label>
+    if @refusal is some(refusal) { <p class="alert danger" role="alert">{refusal.reason}</p> }
+    <button class="primary">"Save"</button>
   </form>
 }

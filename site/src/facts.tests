@@ -1,7 +1,7 @@
 import test_tabs { BrowserTab, css, open_tab, wait }
 import ./steps {
-  change, choose_online_plan, chosen, describe_house, marked, move_handover, move_start,
-  online_phrases, standing, struck, toggle_fact,
+  change, choose_online_plan, chosen, describe_house, keep_in_hand, marked, move_handover,
+  move_start, online_phrases, standing, struck, toggle_fact,
 }
 
 with test_tabs
@@ -79,7 +79,7 @@ test "once the first day has passed, the page offers to count from today" {
   wait(16h)
   tab.click("Count from today")
   expect tab.texts(css(".particulars")) == [
-    "It’s a family house down a narrow lane, with a piano. We can begin on Tuesday 2 March. There are no days off.",
+    "It’s a family house down a narrow lane, with a piano. We can begin on Tuesday 2 March. There are no days off. No days are kept in hand.",
   ]
 }
 
@@ -109,6 +109,7 @@ type FactChange =
   | resized
   | road_widened
   | piano_removed
+  | days_in_hand
 
 test "each change of a fact saves that fact alone, and every choice stays" {
   set_time_limit(180s)
@@ -156,6 +157,10 @@ test "each change of a fact saves that fact alone, and every choice stays" {
     :piano_removed => {
       toggle_fact(tab, "It has a piano")
       (`"has_piano":true`, `"has_piano":false`)
+    }
+    :days_in_hand => {
+      keep_in_hand(tab, "14")
+      (`"days_in_hand":0`, `"days_in_hand":14`)
     }
   }
 

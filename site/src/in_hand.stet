@@ -1,4 +1,5 @@
 // The days that are to be left free of jobs, just before the handover.
+import unicode
 import ./estate { Estate }
 import ./jobs { Job }
 import ./timetable
@@ -6,6 +7,31 @@ import ./timetable
 const most_in_hand = 14
 
 pub type DaysInHand = Int where 0 <= it <= most_in_hand
+
+pub table InvalidCount | reason: Str {
+  empty                | "Give a number of days, or 0 for none."
+  not_whole            | "Give a whole number from 0 to 14."
+  negative             | "There can’t be fewer than 0 days in hand."
+  too_many             | "There may be at most 14 days in hand."
+}
+
+pub fn read_days(typed: Str) -> DaysInHand {
+  text = unicode.trim(typed)
+  if text.is_empty() { fail InvalidCount.empty }
+  count = text.to_int() else fail InvalidCount.not_whole
+  if count < 0 { fail InvalidCount.negative }
+  if count > most_in_hand { fail InvalidCount.too_many }
+  count
+}
+
+expect read_days("\u{a0}14 ") == 14 and read_days("03") == 3
+expect read_days(" ") fails InvalidCount.empty
+expect read_days(each("three", "1e1", "1,0", "9".repeat(30))) fails InvalidCount.not_whole
+
+pub fn summary(in_hand: DaysInHand) -> Text {
+  if in_hand == 0 { return "No days are kept in hand." }
+  "We aim to keep {in_hand.with_noun("day", "days")} in hand."
+}
 
 // The day that the timetable counts back from. It keeps all the days in hand if there's time, and
 // otherwise as many as it can, so that they never make a plan late.

@@ -151,6 +151,7 @@ type Control =
   | house
   | holidays
   | entry
+  | in_hand
 
 test "no control, nor any Undo after it, loses a save that this tab hadn't heard" {
   set_time_limit(180s)
@@ -174,6 +175,7 @@ test "no control, nor any Undo after it, loses a save that this tab hadn't heard
     :house => steps.toggle_fact(tab, "It has a piano")
     :holidays => steps.toggle_holidays(tab)
     :entry => steps.add_entry(tab, "Funeral", "2027-03-09")
+    :in_hand => steps.keep_in_hand(tab, "3")
   }
 
   for _ in 0..3 {

@@ -83,7 +83,7 @@ fn paper(tab: BrowserTab) -> (Text, List<BoundingBox>) {
   (letters, boxes)
 }
 
-type Overlay = dialog | list | date_form | house_form | days_off | note
+type Overlay = dialog | list | date_form | house_form | days_off | in_hand_form | note
 
 test "whatever is open on the screen, the paper is the same, and it's still open afterward" {
   set_time_limit(240s)
@@ -98,6 +98,7 @@ test "whatever is open on the screen, the paper is the same, and it's still open
       :date_form => tab.click(css(".headline .phrase"))
       :house_form => tab.click(css(".house"))
       :days_off => tab.click(css(".days-off"))
+      :in_hand_form => tab.click(css(".in-hand"))
       :note => tab.hover(css(".work.topic-piano"))
     }
 

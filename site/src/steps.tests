@@ -58,6 +58,14 @@ pub fn toggle_fact(tab: BrowserTab, fact: Str) {
   tab.click("Save")
 }
 
+pub const in_hand_field = "Days to keep in hand, from 0 to 14"
+
+pub fn keep_in_hand(tab: BrowserTab, typed: Str) {
+  tab.click(css(".in-hand"))
+  tab.type(in_hand_field, typed)
+  tab.click("Save")
+}
+
 pub fn standing(tab: BrowserTab) -> Text { tab.texts(css(".standing p")).join("") }
 
 // The text that the page saves for a sheet.

@@ -50,7 +50,8 @@
 }
 
 .particulars { margin-top: 0.4rem; color: var(--pencil); font: 400 clamp(1rem, 3vw, 1.15rem) / 1.5 var(--serif) }
-.house, .days-off { white-space: normal; text-align: start }
+.house, .days-off, .in-hand { white-space: normal; text-align: start }
+.facts form .alert { margin: 0 }
 .stale { margin-top: 0.4rem; color: var(--red) }
 
 /* It keeps its height, so that the timeline stays under the finger that's dragging it. */
