@@ -14,7 +14,8 @@ const most_idle_days = 56
 
 pub data Entry { job: Job, days: List<Int> }
 
-pub data Diary { start: Int, go_ahead: Int, entries: List<Entry>, handover: Int, days_off: DaysOff }
+// `in_hand` is the aim, which the entries may fall short of.
+pub data Diary { start: Int, go_ahead: Int, entries: List<Entry>, handover: Int, days_off: DaysOff, in_hand: DaysInHand }
 
 // The days that the timeline shows, with both ends included.
 pub data Axis { first: Int, last: Int }
@@ -46,6 +47,7 @@ pub fn diary_for(plan: Plan, estate: Estate, in_hand: DaysInHand) -> Diary {
     entries,
     handover: estate.handover_day(),
     days_off: estate.days_off,
+    in_hand,
   }
 }
 
@@ -108,6 +110,24 @@ pub fn Diary.deadline(self, today: time.Date) -> Text {
     some(0) => "Give the go-ahead by {day}, with not a day to spare."
     some(spare) => "Give the go-ahead by {day}, with {spare.with_noun("day", "days")} to spare."
   }
+}
+
+pub fn Diary.last_day(self) -> Int {
+  @entries.flat_map(entry => entry.days).max() else panic("every plan has work")
+}
+
+// How many days are free before the handover, if that's fewer than the aim.
+pub fn Diary.too_few_in_hand(self) -> Int? {
+  free = @handover - 1 - @last_day()
+  if free < @in_hand { free } else { none }
+}
+
+pub fn Diary.ending(self, today: time.Date) -> Text? {
+  if @in_hand == 0 { return none }
+  last_job = "The last job is on {days.full_name(@last_day(), today)}."
+  free = @too_few_in_hand() else return last_job
+  left = if free == 0 { "no days" } else { "only {free.with_noun("day", "days")}" }
+  "{last_job} That leaves {left} in hand, and this plan can’t finish any sooner."
 }
 
 // For example, "Fri 5 – Wed 10 Mar, 4 days".

@@ -1,7 +1,7 @@
-import test_tabs { BrowserTab, css, open_tab }
+import test_tabs { BrowserTab, css, open_blank_tab, open_tab }
 import ./steps {
-  add_entry, describe_house, in_hand_field, keep_in_hand, move_handover, move_start,
-  toggle_holidays,
+  add_entry, change_entry, chosen, entries, describe_house, in_hand_field, keep_in_hand,
+  move_handover, move_start, toggle_holidays,
 }
 
 with test_tabs
@@ -90,4 +90,157 @@ test "the facts, the form and its refusal fit a small phone" {
 
     tab.press("escape")
   }
+}
+
+fn deadline(tab: BrowserTab) -> Text { tab.texts(css(".deadline")).join("") }
+
+fn jobs(tab: BrowserTab) -> List<Text> { tab.texts(css(".diary li")) }
+
+fn open_settled(handover: Str) -> BrowserTab {
+  tab = open_tab("/")
+  tab.click("Settle the rest for us")
+  move_handover(tab, handover)
+  tab
+}
+
+// The next six tests are the ticket's cases. The sixth's refusals are above.
+test "the charity van only moves once it's in the days in hand, on the screen and on paper" {
+  tab = open_settled("2027-05-07")
+  before = jobs(tab)
+  expect before.last() == "Charity van Fri 30 Apr – Tue 4 May, 2 days"
+  expect deadline(tab) == "Give the go-ahead by Monday 5 April, with 35 days to spare."
+  keep_in_hand(tab, "2")
+  expect jobs(tab) == before and deadline(tab).ends_with("spare. The last job is on Tuesday 4 May.")
+  keep_in_hand(tab, "3")
+  for is_printing in [true, false] {
+    tab.set_printing(is_printing)
+    expect phrase(tab) == "We aim to keep 3 days in hand."
+    expect jobs(tab).last() == "Charity van Tue 27 – Fri 30 Apr, 2 days"
+    expect deadline(tab)
+      == "Give the go-ahead by Monday 29 March, with 28 days to spare. The last job is on Friday 30 April."
+  }
+
+  expect tab.texts(css(".headline")) == ["Glebe House must be empty by Friday 7 May."]
+  expect tab.attribute("Handover day", "aria-valuetext") == "Friday 7 May"
+  expect tab.texts(css(".proceeds dd")) == ["£15,274"]
+  tab.click("Undo")
+  expect phrase(tab) == "We aim to keep 2 days in hand." and jobs(tab) == before
+}
+
+test "a day off counts as a day in hand" {
+  tab = open_settled("2027-05-07")
+  keep_in_hand(tab, "3")
+  before = jobs(tab)
+  add_entry(tab, "Survey", "2027-05-05")
+  expect jobs(tab) == before
+  change_entry(tab, "Survey", "First day", "2027-04-30")
+  expect jobs(tab).last() == "Charity van Fri 23 – Tue 27 Apr, 2 days"
+  expect deadline(tab).starts_with("Give the go-ahead by Monday 29 March,")
+}
+
+test "the days in hand follow the handover, and outlast Start over and a reload" {
+  tab = open_settled("2027-05-07")
+  keep_in_hand(tab, "14")
+  expect deadline(tab)
+    == "Give the go-ahead by Monday 22 March, with 21 days to spare. The last job is on Tuesday 20 April."
+  keep_in_hand(tab, "3")
+  move_handover(tab, "2027-05-14")
+  expect deadline(tab)
+    == "Give the go-ahead by Monday 5 April, with 35 days to spare. The last job is on Friday 7 May."
+  tab.click("Start over")
+  expect phrase(tab) == "We aim to keep 3 days in hand."
+  tab.reload()
+  expect phrase(tab) == "We aim to keep 3 days in hand."
+}
+
+test "the clearance firm and the saleroom's auction come forward" {
+  tab = open_tab("/")
+  move_handover(tab, "2027-05-07")
+  for choice in [
+    "at the saleroom", "lot by lot", "private previews", "no reserves", "collect in timed slots",
+    "sells with the rest", "to a clearance firm",
+  ] {
+    tab.click(choice)
+  }
+
+  for (typed, day) in [("0", "Thu 6 May"), ("1", "Wed 5 May"), ("3", "Mon 3 May")] {
+    keep_in_hand(tab, typed)
+    expect jobs(tab).last() == "Clearance firm {day}"
+  }
+
+  toggle_holidays(tab)
+  expect jobs(tab).last() == "Clearance firm Sat 1 May"
+  keep_in_hand(tab, "7")
+  expect deadline(tab)
+    == "Give the go-ahead by Tuesday 13 April, with 43 days to spare. The last job is on Thursday 29 April. The saleroom’s auction is on Wednesday 5 May."
+}
+
+test "a pencilled plan keeps the days in hand too" {
+  tab = open_tab("/")
+  move_handover(tab, "2027-05-07")
+  expect deadline(tab) == "Give the go-ahead by Monday 22 March, with 21 days to spare."
+  keep_in_hand(tab, "7")
+  expect deadline(tab)
+    == "Give the go-ahead by Monday 15 March, with 14 days to spare. The last job is on Tuesday 27 April."
+}
+
+// The page saved this before it had days in hand, and showed the dates that are expected below.
+const older_sheet = `{"name":"Glebe House","estate":{"house":{"size":"family","has_narrow_lane":true,"has_piano":true},"start":"2027-03-01","handover":"2027-05-07","days_off":{"entries":[{"name":"Survey","first":20938,"last":20938,"kind":"shut","can_be_given_up":true}],"is_shut_on_holidays":true}},"choices":[{"venue":"online"},{"catalogue":"researched"},{"preview":"private"},{"reserves":"unreserved"},{"pickup":"slots"},{"piano":"specialist"},{"leftovers":"charity"}]}`
+
+test "an older saved plan opens as it was, with no days in hand" {
+  tab = open_blank_tab()
+  tab.store(:local, "sheet", older_sheet)
+  tab.visit("/")
+  expect phrase(tab) == "No days are kept in hand." and tab.is_enabled("Print")
+  expect tab.count(css(".unreadable")) == 0
+  expect chosen(tab) == [
+    "online", "with full research", "private previews", "no reserves", "collect in timed slots",
+    "goes to a specialist", "to charity",
+  ]
+  expect entries(tab) == ["Survey Friday 30 April, the house is shut, could be given up"]
+  expect jobs(tab) == [
+    "Cataloguing Thu 25 Mar – Wed 7 Apr, 8 days",
+    "Private previews Thu 8 – Sat 10 Apr, 3 days",
+    "Online bidding Mon 12 – Sat 17 Apr, 6 days",
+    "Bidding closes Sun 18 Apr",
+    "Buyers collect Mon 19 – Wed 21 Apr, 3 days",
+    "Specialist’s piano movers Thu 22 Apr",
+    "Charity van Tue 27 Apr – Tue 4 May, 2 days",
+  ]
+  expect deadline(tab) == "Give the go-ahead by Thursday 25 March, with 24 days to spare."
+}
+
+test "the last job has its year, unless that's this year" {
+  tab = open_settled("2028-01-07")
+  keep_in_hand(tab, "2")
+  expect deadline(tab).ends_with("The last job is on Tuesday 4 January 2028.")
+  keep_in_hand(tab, "3")
+  expect deadline(tab).ends_with("The last job is on Friday 31 December.")
+}
+
+test "a plan with no time for all the days in hand says how many it keeps, and can be printed" {
+  set_time_limit(120s)
+  (handover, left) = each(
+    ("2027-03-31", "no days"),
+    ("2027-04-01", "only 1 day"),
+    ("2027-04-02", "only 2 days"),
+    ("2027-04-07", "only 7 days"),
+  )
+  tab = open_settled(handover)
+  keep_in_hand(tab, "8")
+  expect tab.is_enabled("Print")
+  for is_printing in [false, true] {
+    tab.set_printing(is_printing)
+    expect deadline(tab)
+      == "Give the go-ahead by Monday 1 March, with not a day to spare. The last job is on Tuesday 30 March. That leaves {left} in hand, and this plan can’t finish any sooner."
+  }
+}
+
+test "a plan that's too slow anyway is as many days short as the dialog says" {
+  tab = open_settled("2027-03-29")
+  keep_in_hand(tab, "7")
+  expect deadline(tab)
+    == "We’d have to begin by Monday 22 February, 7 days before we can. The last job is on Friday 26 March. That leaves only 2 days in hand, and this plan can’t finish any sooner."
+  tab.click("See what has to give")
+  expect tab.has_text(css(".reason"), "begin by Monday 22 February, 7 days before we can.")
 }

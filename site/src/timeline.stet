@@ -27,6 +27,7 @@ pub view Timeline() {
           "There’s time for this, but it can’t go ahead while the choices clash."
         }
       </span>
+      if @dates.ending(planner.today) is some(ending) { " {ending}" }
       if @dates.saleroom_day() is some(day) {
         " The saleroom’s auction is on {days.full_name(day, planner.today)}."
       }

@@ -193,6 +193,7 @@ test "the saleroom needs a full week after the last load" {
       entries,
       handover: march(5),
       days_off: DaysOff {},
+      in_hand: 0,
     }
 
     expect dates.saleroom_day() == march(sale)
