@@ -1,7 +1,8 @@
 import test_tabs { BrowserTab, css, open_blank_tab, open_tab }
+import ./days
 import ./steps {
-  add_entry, change_entry, chosen, entries, describe_house, in_hand_field, keep_in_hand,
-  move_handover, move_start, toggle_holidays,
+  add_entry, ask_at_random, change_entry, chosen, entries, describe_house, in_hand_field,
+  keep_in_hand, move_handover, move_start, toggle_holidays,
 }
 
 with test_tabs
@@ -243,4 +244,58 @@ test "a plan that's too slow anyway is as many days short as the dialog says" {
     == "We’d have to begin by Monday 22 February, 7 days before we can. The last job is on Friday 26 March. That leaves only 2 days in hand, and this plan can’t finish any sooner."
   tab.click("See what has to give")
   expect tab.has_text(css(".reason"), "begin by Monday 22 February, 7 days before we can.")
+}
+
+test "the days in hand count from the day that work can begin, even once it has passed" {
+  tab = open_settled("2027-04-02")
+  move_start(tab, "2027-02-22")
+  keep_in_hand(tab, "3")
+  expect deadline(tab)
+    == "The go-ahead was due by Monday 22 February. This plan only holds if it was given by then. The last job is on Friday 26 March."
+  tab.click("Count from today")
+  expect deadline(tab).starts_with("Give the go-ahead by Monday 1 March,")
+  expect deadline(tab).contains("That leaves only 2 days in hand")
+}
+
+// All that the days in hand have to leave alone.
+fn all_but_the_dates(tab: BrowserTab) -> List<List<Text>> {
+  [
+    ".headline",
+    ".paragraph",
+    ".struck",
+    ".clashing",
+    ".standing",
+    ".costs",
+    ".toolbar .primary:disabled",
+  ].map(part => tab.texts(css(part)))
+}
+
+// The days that the strip shows between its last job and the key.
+fn free_days_drawn(tab: BrowserTab) -> Int {
+  tab.count(css(".day:not(.afterward, :has(.work), :has(~ .day .work))"))
+}
+
+test "on random sheets, the number changes only dates, and the sheet says what the strip shows" {
+  set_time_limit(300s)
+  tab = open_tab("/")
+  var seen = Set<(Bool, Bool)>()
+  for seed in 0..30 {
+    (sheet, question) = ask_at_random(tab, u64(seed), has_days_off: seed % 2 == 0)
+    tab.click("Leave the plan as it is")
+    before = all_but_the_dates(tab)
+    in_hand = 1 + seed % 14
+    keep_in_hand(tab, "{in_hand}")
+    expect all_but_the_dates(tab) == before
+
+    free = free_days_drawn(tab)
+    last_job = days.long_name(sheet.estate.handover_day() - 1 - free)
+    expect deadline(tab).contains("The last job is on {last_job}.")
+    left = if free == 0 { "no days" } else { "only {free} day" }
+    expect deadline(tab).contains("That leaves") == (free < in_hand)
+    expect free >= in_hand or deadline(tab).contains("That leaves {left}")
+    seen.add((free < in_hand, question == :clash))
+  }
+
+  // The sheets have to keep the days and fall short, both with a clash and without.
+  expect seen.size == 4
 }

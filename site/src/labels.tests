@@ -4,7 +4,7 @@ import ./days_off { DaysOff }
 import ./helpers { day_off, estate_until, houses, lane_house, online_plan }
 import ./options { Topic }
 import ./plans { Plan }
-import ./steps { move_handover, saved_sheet }
+import ./steps { keep_in_hand, move_handover, saved_sheet }
 
 with test_tabs
 
@@ -96,6 +96,22 @@ test "however far days off stretch the strip, its labels are apart and the key i
       (key, grip) = (tab.bounding_box(css(".keys")), tab.bounding_box(css(".grip")))
       expect grip.x <= key.x and key.x + key.width <= grip.x + grip.width
       expect not tab.overflows_horizontally(css("html"))
+    }
+  }
+}
+
+test "the labels are still apart when days in hand stretch the strip" {
+  set_time_limit(240s)
+  tab = open_tab("/")
+  for (plan, house) in [(hurried_plan, houses()[0]), (slowest_plan, houses()[5])] {
+    choices = Topic.all.map(topic => plan.option(topic))
+    for handover in [40, 101] {
+      tab.store(:local, "sheet", saved_sheet(estate_until(handover, house: house), choices))
+      keep_in_hand(tab, "14")
+      for width in [320, 560, 1280] {
+        tab.resize(width, 800)
+        expect_clear_labels(tab)
+      }
     }
   }
 }
