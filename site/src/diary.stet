@@ -3,7 +3,7 @@ import time
 import ./days { Rota }
 import ./days_off { Absence, DaysOff }
 import ./estate { Estate }
-import ./in_hand { DaysInHand, finish_before }
+import ./in_hand { DaysInHand, finish_before, has_time_to_keep }
 import ./jobs { Job }
 import ./plans { Plan }
 import ./timetable
@@ -15,7 +15,14 @@ const most_idle_days = 56
 pub data Entry { job: Job, days: List<Int> }
 
 // `in_hand` is the aim, which the entries may fall short of.
-pub data Diary { start: Int, go_ahead: Int, entries: List<Entry>, handover: Int, days_off: DaysOff, in_hand: DaysInHand }
+pub data Diary {
+  start: Int,
+  go_ahead: Int,
+  entries: List<Entry>,
+  handover: Int,
+  days_off: DaysOff,
+  in_hand: DaysInHand,
+}
 
 // The days that the timeline shows, with both ends included.
 pub data Axis { first: Int, last: Int }
@@ -31,11 +38,40 @@ pub fn diary_for(plan: Plan, estate: Estate, in_hand: DaysInHand) -> Diary {
     every day in entry.days { not estate.days_off.stops(entry.job, day) }
   }
 
+  spec needed = work_for(plan, estate.house)
+  claim result.start == estate.start_day() and result.handover == estate.handover_day()
+  claim result.in_hand == in_hand
+
+  // The days in hand are free of jobs, or else as many of them as any timetable could keep.
+  claim every kept in 0..=in_hand {
+    if has_time_to_keep(kept, needed, estate) {
+      every entry in result.entries {
+        every day in entry.days { day < estate.handover_day() - kept }
+      }
+    }
+  }
+
+  // Otherwise each job is as late as it can be.
+  claim result.entries.flat_map(entry => entry.days)
+    == timetable.latest_days(needed, finish_before(needed, estate, in_hand), estate.days_off)
+
+  // They never make a plan look late that empties the house in time, or cut a job's notice short.
+  claim (result.start <= result.go_ahead) == has_time_to_keep(0, needed, estate)
+  claim every entry in result.entries {
+    every day in entry.days { result.go_ahead + entry.job.notice <= day < result.handover }
+  }
+
   work = work_for(plan, estate.house)
   limit = finish_before(work, estate, in_hand)
+  go_ahead = timetable.latest_start(work, limit, estate.days_off)
   var entries = List<Entry>()
   for at, day in timetable.latest_days(work, limit, estate.days_off) {
     invariant at == 0 or entries.last()?.job == work[at - 1]
+    invariant entries.flat_map(entry => entry.days)
+      == timetable.latest_days(work, limit, estate.days_off)[..at]
+    invariant every entry in entries {
+      every booked in entry.days { go_ahead + entry.job.notice <= booked }
+    }
 
     if at == 0 or work[at] != work[at - 1] { entries.push(Entry { job: work[at], days: [] }) }
     entries[entries.size - 1].days.push(day)
@@ -43,7 +79,7 @@ pub fn diary_for(plan: Plan, estate: Estate, in_hand: DaysInHand) -> Diary {
 
   Diary {
     start: estate.start_day(),
-    go_ahead: timetable.latest_start(work, limit, estate.days_off),
+    go_ahead,
     entries,
     handover: estate.handover_day(),
     days_off: estate.days_off,
@@ -113,13 +149,33 @@ pub fn Diary.deadline(self, today: time.Date) -> Text {
 }
 
 pub fn Diary.last_day(self) -> Int {
+  claim any entry in @entries { entry.days.has(result) }
+  claim every entry in @entries {
+    every day in entry.days { day <= result }
+  }
+
   @entries.flat_map(entry => entry.days).max() else panic("every plan has work")
 }
 
 // How many days are free before the handover, if that's fewer than the aim.
 pub fn Diary.too_few_in_hand(self) -> Int? {
+  claim (result is none) == every entry in @entries {
+    every day in entry.days { day < @handover - @in_hand }
+  }
+
+  claim if result is some(free) { @last_day() + free + 1 == @handover }
+
   free = @handover - 1 - @last_day()
   if free < @in_hand { free } else { none }
+}
+
+// When the sheet says that a plan can't finish any sooner, no timetable for it does.
+pub proof fn too_few_are_the_most_possible(plan: Plan, estate: Estate, in_hand: DaysInHand) {
+  claim if diary_for(plan, estate, in_hand) returns diary {
+    if diary.too_few_in_hand() returns some(free) {
+      not has_time_to_keep(free + 1, work_for(plan, estate.house), estate)
+    }
+  }
 }
 
 pub fn Diary.ending(self, today: time.Date) -> Text? {

@@ -16,6 +16,9 @@ pub table InvalidCount | reason: Str {
 }
 
 pub fn read_days(typed: Str) -> DaysInHand {
+  claim succeeds == (unicode.trim(typed).to_int() is some(number) and 0 <= number <= 14)
+  claim if succeeds { unicode.trim(typed).to_int() == result }
+
   text = unicode.trim(typed)
   if text.is_empty() { fail InvalidCount.empty }
   count = text.to_int() else fail InvalidCount.not_whole
@@ -33,9 +36,22 @@ pub fn summary(in_hand: DaysInHand) -> Text {
   "We aim to keep {in_hand.with_noun("day", "days")} in hand."
 }
 
+// Whether the work can be done with this many days left free before the handover.
+pub spec fn has_time_to_keep(kept: Int, work: [Job], estate: Estate) -> Bool {
+  timetable.can_be_done(work, estate.start_day(), estate.handover_day() - kept, estate.days_off)
+}
+
 // The day that the timetable counts back from. It keeps all the days in hand if there's time, and
 // otherwise as many as it can, so that they never make a plan late.
 pub fn finish_before(work: [Job], estate: Estate, in_hand: DaysInHand) -> Int {
+  claim 0 <= estate.handover_day() - result <= in_hand
+  claim has_time_to_keep(estate.handover_day() - result, work, estate)
+    == has_time_to_keep(0, work, estate)
+  claim result == estate.handover_day() or has_time_to_keep(0, work, estate)
+  claim every kept in 0..=in_hand {
+    if has_time_to_keep(kept, work, estate) { result <= estate.handover_day() - kept }
+  }
+
   handover = estate.handover_day()
   for limit in handover - in_hand..handover {
     if estate.start_day() <= timetable.latest_start(work, limit, estate.days_off) { return limit }

@@ -28,7 +28,11 @@ pub proof fn just_these_jobs_are_stopped(job: Job, day: Int, days_off: DaysOff) 
 }
 
 // The timeline and the paper both come from the diary, whether or not the plan is in time.
-pub proof fn no_job_is_drawn_on_a_day_that_stops_it(plan: Plan, estate: Estate, in_hand: DaysInHand) {
+pub proof fn no_job_is_drawn_on_a_day_that_stops_it(
+  plan: Plan,
+  estate: Estate,
+  in_hand: DaysInHand,
+) {
   claim if diary_for(plan, estate, in_hand) returns diary {
     every entry in diary.entries {
       every day in entry.days { not is_stopped(entry.job, day, estate.days_off) }

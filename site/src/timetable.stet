@@ -60,6 +60,10 @@ pub fn latest_start(work: [Job], handover: Int, days_off: DaysOff) -> Int {
     (start <= result) == can_be_done(work, start, handover, days_off)
   }
 
+  claim every i in 0..work.size {
+    result + work[i].notice <= latest_days(work, handover, days_off)[i]
+  }
+
   days = latest_days(work, handover, days_off)
   var latest = handover
   for at, job in work {
