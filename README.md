@@ -48,6 +48,10 @@ These are proved of the functions behind the page, for every house and date, whe
 | An option that isn't chosen is on the list to strike through exactly when it isn't available. A choice is on it exactly when it's marked. | `marks.stet` |
 | Working backward finds the last possible day for the go-ahead. No other timetable allows a later one. | `timetable.stet` |
 | No job in a timetable that's drawn, printed or counted as possible is on a day that stops it, and days off stop just the jobs that are listed above. Which days are bank holidays is only tested. | `stoppages.stet`, `timetable.stet` |
+| The timetable that's drawn leaves the days in hand free of jobs, or else as many of them as any timetable for that plan could. Otherwise its days are as late as they can be. | `in_hand.stet`, `diary.stet` |
+| Days in hand never put the go-ahead before work can begin for a plan that has time, and never cut a job's notice short. | `diary.stet` |
+| The day that's given for the last job is the timetable's last. Too few days in hand are reported exactly when a job falls in them. The number that's reported is how many are free, and no timetable that begins in time has more. Putting that into words is only tested. | `diary.stet` |
+| What's typed for the days in hand is taken exactly when it reads as a whole number from 0 to 14. Nothing else that's done to a sheet changes the number. | `in_hand.stet`, `sheet.stet` |
 | The saleroom's auction is on a Wednesday, and with the switch on it's never on a bank holiday. That it's the first such day is only tested. | `diary.stet` |
 | An entry is taken exactly when it's within the limits and there's room for it, and it's kept as it was typed, with its name trimmed. Adding, changing or removing one changes no other entry, fact or choice, and a refusal changes nothing. | `drafts.stet`, `sheet.stet` |
 | Nothing else that's done to a sheet touches an entry, except agreeing to give one up. That removes just that entry and makes its trade, or does neither. | `sheet.stet` |
@@ -69,7 +73,7 @@ These are proved of the functions behind the page, for every house and date, whe
 
 **Checked by the compiler:** only `sheet.stet` edits a sheet, and declining a trade never touches the saved one. The handlers in `planner.stet` that change a fact can't save a trade, leave a topic open or start over. Only the handlers for saving, removing and giving up an entry can call the functions that change or remove one.
 
-**Checked as the page runs:** a saved sheet has at most one choice for each topic, dates from 2000 to 2999 and days off within their limits, or the page starts from the sample. The marks and the offers come from plans that were found for the sheet's own facts.
+**Checked as the page runs:** a saved sheet has at most one choice for each topic, dates from 2000 to 2999, 0 to 14 days in hand and days off within their limits, or the page starts from the sample. The marks and the offers come from plans that were found for the sheet's own facts.
 
 **Only tested:**
 
@@ -77,9 +81,10 @@ These are proved of the functions behind the page, for every house and date, whe
 - The proofs take the invented figures as they find them. Tests give each option's days for every size of house and kind of road, each job's notice and days of the week, each option's money, and how many plans each objection rules out. If you change a figure, change its test too.
 - The bank holidays are compared with a plain list for every year from 1997 to 3000.
 - How the days off are summed up, marked and listed, and which reason a refusal gives. When the dialog blames them, and which entries and handover it offers, are compared with a plain model on 120 random sheets.
+- With every number of days in hand, the jobs' dates and the go-ahead are compared with a plain model on generated plans. On 30 random sheets, the sentences about them are compared with the strip, and changing the number has to leave the choices, marks, costs and Print alone.
 - That the dialog shows a later handover whenever one would help, which of two trades that give up the same choices pays better, the sums in the cost ranges, the timeline's dates and the wording of the reasons.
 - When the dialog speaks of the quickest way, and that a swap's line gives all of its objections. What the dialog says is compared with a plain model on 60 random sheets.
-- The dates' years, where the focus goes, what's printed while something is open, and the notice about a plan that couldn't be read. The timeline's labels are measured in Chromium, at six widths from 320 pixels, and at three with up to 20 months of days off.
+- The dates' years, where the focus goes, what's printed while something is open, and the notice about a plan that couldn't be read. The timeline's labels are measured in Chromium, at six widths from 320 pixels, and at three with 14 days in hand or up to 20 months of days off.
 - Undo, and that the key moves just as far as it's dragged. A form saves only what was edited in it, and no control saves an old sheet over another tab's change.
 - The timetable and the marked choices are compared with plain models on generated inputs, and so is the whole page, through five sittings of 40 steps, two of them with days off.
 
@@ -93,12 +98,13 @@ These are proved of the functions behind the page, for every house and date, whe
 - The phrase among the facts counts the days that the entries cover, each once, wherever they fall. It mentions bank holidays without counting them.
 - A day off has a cross on the timeline and a bar under it, whichever kind it is. The list below gives an entry's whole dates, even if the timeline only reaches some of them. It doesn't say which are ticked.
 - If another tab changes or removes an entry while its form is open, Save is refused and says so. Remove and Agree leave such an entry alone.
+- When a plan falls short of the days in hand, a sentence follows the last job's: "That leaves only 2 days in hand, and this plan can’t finish any sooner." The pencilled plan is still the one that leaves most for the estate, even if another could keep them all. A later handover that's offered is the first that fits, so it may leave none.
 - Jobs go in a fixed order: cataloguing, previews, the sale, pickup, hauling, the piano and the leftovers.
 - Selling on site comes in two kinds, so a narrow lane rules out the crowd and not the whole idea.
 - At the saleroom, the house is free once it's been carted out and cleared. Previews, unsold lots and pickup take no time at the house there, and the commission covers them.
 - Each choice that has to give has a reason. If the dialog's reasons name nothing that goes wrong when just that choice is put back in the trade's plan, a line under the swap does. It says that keeping the choice would take too long, if that's so, and otherwise gives the objections.
 - If no trade helps and time is the obstacle, the dialog explains the quickest plan that has what was asked for, which may not be theirs. So it first says that it's the quickest, and how it sells.
-- **The page can't know whether work began.** So options, clashes and printing count from the day that work can begin, even once it has passed. A plan that nobody began is therefore still called in time, and can be printed, after its go-ahead has gone by. The screen and the paper then say that the go-ahead was due, and that the plan only holds if it was given by then. Only the days to spare count from today, when that's later.
+- **The page can't know whether work began.** So options, clashes, printing and the time for days in hand count from the day that work can begin, even once it has passed. A plan that nobody began is therefore still called in time, and can be printed, after its go-ahead has gone by. The screen and the paper then say that the go-ahead was due, and that the plan only holds if it was given by then. Only the days to spare count from today, when that's later.
 - A date that's written out has its year, unless that's this year. The timeline's short dates have none.
 - Where the timeline is short of room, it labels every other week, or fewer if days off stretch it past ten weeks. Crowded job numbers slide to the left of their days, or to the right at the strip's start, in their own order and colours. No number is left out.
 - Start over doesn't ask first, since it only reopens the choices, and Undo is beside it. There's one sheet, and Undo doesn't outlast a reload.
