@@ -71,7 +71,11 @@ pub fn standing(tab: BrowserTab) -> Text { tab.texts(css(".standing p")).join(""
 // The text that the page saves for a sheet.
 pub fn saved_sheet(estate: Estate, choices: [Option]) -> Text {
   listed = choices.map(choice => json.encode(choice)).join(",")
-  `{"name":"Glebe House","estate":` + json.encode(estate) + `,"choices":[` + listed + `],"days_in_hand":0}`
+  `{"name":"Glebe House","estate":`
+    + json.encode(estate)
+    + `,"choices":[`
+    + listed
+    + `],"days_in_hand":0}`
 }
 
 // Saves a random sheet, and opens the dialog on something that it rules out.
