@@ -21,17 +21,19 @@ It's written in Stet, whose pages are experimental, and has only been tried in C
 - **Touch a phrase to choose it.** The paragraph closes up, whatever has become impossible is struck through, and the costs narrow. Touch a choice to change it or leave it open.
 - **Touch a struck phrase to ask why not.** The page gives the reason, the choices that would have to give, any day off that could go instead, and the later handover that would keep them all, if there is one. After Agree, the keyboard's focus is on that phrase, or after a clash on the line that says how the plan stands.
 - **Settle the rest for us** takes the remaining plan that leaves most for the estate. That's the one that is hatched on the timeline.
-- **Print** gives a sheet to sign. The browser's own Print leaves out any dialog that's open. Undo takes back any change since the page was opened, unless another tab has changed the plan.
+- **Print** gives a sheet to sign. The browser's own Print leaves out any dialog that's open. Undo takes back up to 1,000 changes since the page was opened, unless another tab has changed the plan.
 
 ## The rules, and what's proved
 
-A plan *works* if it meets none of the objections in `objections.stet`, and some timetable does its jobs in order, one a day, on their days of the week, on no day off that stops them, with their notice, and before the day of the handover.
+A plan *works* if it meets none of the objections in `objections.stet`, and some timetable does its jobs in order, one a day, on their days of the week, on no day off that stops them, with their notice, and before the day of the handover. A job's *notice* is the days that have to pass between the go-ahead and the job.
+
+Days off are the *entries* that you add, and the bank holidays if the *switch* "Shut on bank holidays" is on.
 
 - A shut house stops every job but online bidding and its close. With the switch on, a bank holiday shuts the house.
 - The auctioneer's being away stops cataloguing, previews, auctions at the house, carting to the saleroom and buyers' collecting.
-- Notice counts every day, and days off change no cost. The saleroom's auction ignores entries, but with the switch on it waits for a Wednesday that isn't a bank holiday.
+- Notice counts every day, and days off change no cost. The saleroom's auction is on the first Wednesday that's at least a week after the carting ends. It ignores entries, but with the switch on it waits for a Wednesday that isn't a bank holiday.
 - There may be 20 entries, each with a name of 1 to 40 characters, and covering 1 to 31 days.
-- An entry only changes or goes by editing, Undo, Redo, or agreeing to an offer that names it. One is offered only if it's ticked, and its going is enough by itself.
+- An entry only changes or goes by editing, Undo, Redo, or agreeing to an offer that names it. One is offered only if it's ticked as "Could be given up", and its going is enough by itself.
 
 The timetable that's drawn and printed leaves the *days in hand* free of jobs, just before the handover. Otherwise each job is as late as it can be.
 
@@ -40,35 +42,38 @@ The timetable that's drawn and printed leaves the *days in hand* free of jobs, j
 - They have no part in whether a plan works. So they change no choice, other fact or cost, nor what's struck, marked, offered, pencilled in or printable.
 - The number is saved, and only its own form, Undo and Redo change it. The sample and older saved plans have 0.
 
-These are proved of the functions behind the page, for every house and date, whenever a call returns.
+The rules in the table are proved for every house and date. A *trade* is an offer to swap some choices for others. The proofs have three limits in common:
+
+- They cover the answers that the page works out. Drawing those, putting them into words, saving and Undo are only tested, and nothing proves that an answer always comes.
+- "Works" and "in time" count from the day that work can begin, even once it has passed, and take no account of the days in hand.
+- They show that the house is emptied, but not that everything reaches the saleroom before its auction.
 
 | Rule | Where, in site/src |
 |-|-|
 | An option is available exactly when some complete plan that works has it, along with the choices on the other topics. | `ways.stet` |
-| An option that isn't chosen is on the list to strike through exactly when it isn't available. A choice is on it exactly when it's marked. | `marks.stet` |
-| Working backward finds the last possible day for the go-ahead. No other timetable allows a later one. | `timetable.stet` |
+| An option that isn't chosen is struck through exactly when it isn't available. A chosen one is struck through exactly when it's marked as clashing. | `marks.stet` |
+| The go-ahead that's shown leaves every job its notice. It falls before the day that work can begin exactly when the plan is too slow. That it's as late as the jobs' dates allow is only tested. With days in hand, a later go-ahead may still empty the house in time, and the one that's shown may have passed. | `timetable.stet`, `diary.stet` |
 | No job in a timetable that's drawn, printed or counted as possible is on a day that stops it, and days off stop just the jobs that are listed above. Which days are bank holidays is only tested. | `stoppages.stet`, `timetable.stet` |
-| The timetable that's drawn leaves the days in hand free of jobs, or else as many of them as any timetable for that plan could. Otherwise its days are as late as they can be. | `in_hand.stet`, `diary.stet` |
-| Days in hand never put the go-ahead before work can begin for a plan that has time, and never cut a job's notice short. | `diary.stet` |
-| The day that's given for the last job is the timetable's last. Too few days in hand are reported exactly when a job falls in them. The number that's reported is how many are free, and no timetable that begins in time has more. Putting that into words is only tested. | `diary.stet` |
+| For a plan that's in time, the timetable leaves the days in hand free of jobs, or as many of them as that plan can. Within that, its working days are as late as they can be. That it shows the right job on each of those days is only tested. | `in_hand.stet`, `diary.stet` |
+| The day that's given for the last job is the timetable's last. The sheet reports too few days in hand exactly when a job falls in them. It then gives the number that are free, and that plan can't keep more. Another plan might. | `diary.stet` |
 | What's typed for the days in hand is taken exactly when it reads as a whole number from 0 to 14. Nothing else that's done to a sheet changes the number. | `in_hand.stet`, `sheet.stet` |
-| The saleroom's auction is on a Wednesday, and with the switch on it's never on a bank holiday. That it's the first such day is only tested. | `diary.stet` |
+| The saleroom's auction is on a Wednesday, and with the switch on it's never on a bank holiday. That it comes a week or more after the carting, on the first such Wednesday, is only tested. **It doesn't wait for the piano movers,** so days off can put it before a piano that "sells with the rest" has left the house. That's a bug, which REVIEWS.md describes. | `diary.stet` |
 | An entry is taken exactly when it's within the limits and there's room for it, and it's kept as it was typed, with its name trimmed. Adding, changing or removing one changes no other entry, fact or choice, and a refusal changes nothing. | `drafts.stet`, `sheet.stet` |
 | Nothing else that's done to a sheet touches an entry, except agreeing to give one up. That removes just that entry and makes its trade, or does neither. | `sheet.stet` |
-| An entry is offered exactly when it's ticked, and its going alone would let what was asked about and the other choices be kept. Agreeing to it is accepted, and costs no choice but the one that the wanted option replaces. The offers' order is only tested. | `offers.stet` |
+| The page offers to give up an entry exactly when it's ticked, and giving up just that one would make room for the option that was asked about and the other choices. Agreeing is never refused, and costs no choice but the one that the option replaces. The offers' order is only tested. | `offers.stet` |
 | The days to spare count from today or the day that work can begin, whichever is later, so none of them has passed. Reading today's date is only tested. | `diary.stet` |
 | Every plan's work has cataloguing, and the chosen kind of sale or the carting to it. A preview at the house gets its time. What's sold there is collected or delivered afterward, and with reserves there's hauling. A piano gets the movers that its choice needs. The jobs keep their order, and the leftovers go last, to whoever was chosen. | `emptying.stet` |
 | No plan that works brings an open sale, an open preview or all the online buyers at once down a narrow lane. A piano always gets movers, and reserves always get hauling or carting days. | `work.stet` |
 | Changing a fact changes no choice, and no other fact. Leaving a topic open removes only its choice. | `sheet.stet` |
-| Each plan that's suggested as a trade works, and gives up no choice needlessly. Any plan that would do gives up all that one of them does. | `trades.stet` |
-| Every choice that a trade swaps has a reason, whose objection or lack of time really stops that trade's plan with the choice put back. The swap gets one of its own exactly when none of the dialog's other reasons does that. Putting the reasons into words is only tested. | `obstacles.stet`, `offers.stet` |
+| Each trade that's suggested leads to a plan that works, and gives up no choice needlessly. None is missed: any other way would give up the same choices as one of them, or those and more. | `trades.stet` |
+| For every choice that a trade swaps, the dialog has a true reason why that trade can't keep it. The swap gets a line of its own exactly when the reasons at the top don't cover it. That all of those at the top are true, with their dates, is only tested. | `obstacles.stet`, `offers.stet` |
 | The plan that's called the quickest has the option that was asked about, and no plan that has it and meets no objection could begin later. | `obstacles.stet` |
 | Accepting a trade removes and adds exactly what it names, and never leads to a dead end. One that's refused changes nothing. | `sheet.stet` |
-| The trade behind each Agree button is accepted by the sheet that it was offered for. It brings in the option that was asked about and makes the swaps that are listed, and no other change. | `offers.stet` |
-| The search for a later handover finds one whenever one would leave time, and it's the first such day. Agreeing to it is accepted, and costs no choice but the one that the wanted option replaces. | `obstacles.stet`, `offers.stet` |
+| Agreeing to a trade is never refused, unless the sheet has changed since it was offered. It brings in the option that was asked about and makes the swaps that are listed, and no other change. | `offers.stet` |
+| The search for a later handover finds one whenever one would leave time, and it's the first such day. That the dialog always offers that day is only tested. Agreeing to the day that it offers is never refused, and costs no choice but the one that the wanted option replaces. | `obstacles.stet`, `offers.stet` |
 | Picking an option is accepted exactly when it's available, and changes only its own topic. | `offers.stet` |
-| While the choices fit, the plan on the timeline keeps them and works, and no such plan is estimated to leave more. The cost ranges are taken from just the plans that are still possible. Settling the rest takes its options for the open topics, and keeps every choice. | `outlook.stet`, `offers.stet` |
-| So long as any plan works, some choices are marked exactly when they can't all be kept, each marked choice has a part in a clash, and the unmarked ones can all be kept. Otherwise they're all marked. A choice about a piano that isn't there never is. | `marks.stet` |
+| While the choices fit, the plan on the timeline keeps them and works, and no such plan is estimated to leave more. The cost ranges are taken from just the plans that are still possible. Settling the rest takes that plan's options for the open topics, and keeps every choice. | `outlook.stet`, `offers.stet` |
+| Choices are marked exactly when they can't all be kept. Each marked one has a part in a clash, and the unmarked ones can all be kept. If no plan at all works, every choice is marked. A choice about a piano that isn't there is never marked. | `marks.stet` |
 | A plan may be printed exactly when every topic is settled and it works. | `sheet.stet` |
 
 **Checked by the compiler:** only `sheet.stet` edits a sheet, and declining a trade never touches the saved one. The handlers in `planner.stet` that change a fact can't save a trade, leave a topic open or start over. Only the handlers for saving, removing and giving up an entry can call the functions that change or remove one.
@@ -77,12 +82,12 @@ These are proved of the functions behind the page, for every house and date, whe
 
 **Only tested:**
 
-- The proofs stop at the lists and trades that the views are given. It's tested that the page draws those, that each control calls the right handler with the right values, and that the result is saved. So is the refusal that the browser's own Print gets in place of a plan that isn't ready.
+- That the page draws the proved answers, that each control calls the right handler with the right values, and that the result is saved. Also, that the browser's own Print gets a refusal in place of a plan that isn't ready.
 - The proofs take the invented figures as they find them. Tests give each option's days for every size of house and kind of road, each job's notice and days of the week, each option's money, and how many plans each objection rules out. If you change a figure, change its test too.
 - The bank holidays are compared with a plain list for every year from 1997 to 3000.
 - How the days off are summed up, marked and listed, and which reason a refusal gives. When the dialog blames them, and which entries and handover it offers, are compared with a plain model on 120 random sheets.
 - With every number of days in hand, the jobs' dates and the go-ahead are compared with a plain model on generated plans. On 30 random sheets, the sentences about them are compared with the strip, and changing the number has to leave the choices, marks, costs and Print alone.
-- That the dialog shows a later handover whenever one would help, which of two trades that give up the same choices pays better, the sums in the cost ranges, the timeline's dates and the wording of the reasons.
+- Which of two trades that give up the same choices pays better, the sums in the cost ranges, and how the timeline's dates and the reasons are written.
 - When the dialog speaks of the quickest way, and that a swap's line gives all of its objections. What the dialog says is compared with a plain model on 60 random sheets.
 - The dates' years, where the focus goes, what's printed while something is open, and the notice about a plan that couldn't be read. The timeline's labels are measured in Chromium, at six widths from 320 pixels, and at three with 14 days in hand or up to 20 months of days off.
 - Undo, and that the key moves just as far as it's dragged. A form saves only what was edited in it, and no control saves an old sheet over another tab's change.
