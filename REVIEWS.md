@@ -38,3 +38,42 @@ All of it was on the built site, in Chromium.
 - With 20 month-long days off and 14 in hand, and with dates in 2000 and 2999, no step took over half a second.
 - The page was looked at 320 pixels wide and in its print styles. A PDF printed from dark mode has dark ink.
 - Undo goes back 1,000 changes and no further, where README.md said "any change". It took 1,020 presses of the arrow keys to see that, so it isn't counted as a bug.
+
+## 8 January 2027, a second look, at 5facba0
+
+Two small bugs were found, and there are four more things for the owner to decide. No new wrong date or sum was found. The code hasn't changed since the review above, so its piano bug is still the worst. The cases begin as they do there.
+
+### Bug: after Undo's key in the middle of a drag, the drag can't be undone
+
+**Input.** Settle, and reload. Drag the key back to 26 March, and press Ctrl+Z before letting go, as if to cancel. The handover returns to 2 April. Move the mouse one pixel, and let go.
+
+**The right answer.** Either the handover stays on 2 April, or one Undo brings that day back. README.md says that Undo takes back the changes since the page was opened.
+
+**What it did.** It saved 26 March, with six choices marked, and Undo was disabled. The old day has to be remembered and set again. Without the reload, the next Undo takes back the drag and the settling together, and Redo brings both back.
+
+### Bug: on the narrowest touch screens, Print runs off the edge
+
+**Input.** Open the page on a touch screen that's 320 pixels wide. These figures are from Chromium's emulation of one, and may differ with a phone's fonts.
+
+**The right answer.** The toolbar fits, as it does at that width with a mouse. The tickets ask for a page that's legible from 320 pixels.
+
+**What it did.** Print ends at 357 pixels, so only its icon and the "P" show, and the page can't be scrolled to the rest. What shows can still be tapped. It's also cut at 344 pixels, and is whole at 360.
+
+### For the owner to decide
+
+1. **The "later" handover that's offered may already have passed.** Settle, set the handover to 26 March, and open the page on 6 April. "If the keys could wait" offers Wednesday 31 March, and says "Nothing else has to give." Agree, and "the house is empty in time", beside the warning that the go-ahead was due. This follows from counting from the day that work can begin, but the keys can't wait until last week. Should such an offer be made?
+2. **A reason can still blame a sale that nobody chose, when there's a trade.** Set the handover to 22 March, choose "an open preview", and touch "to charity". The reason is "We need 7 days’ notice for the carting to the saleroom", and the trade gives up the open preview. It's true, since the lane leaves only the saleroom for an open preview, but the dialog doesn't say that. The earlier ticket mended this only where no trade helps.
+3. **Start over, and then a reload, loses every choice for good.** Settle, press Start over, and reload. Undo is disabled. README.md gives both halves as decisions, but Undo is one of its reasons for not asking first.
+4. **The signatures can be alone on a second page.** It was seen on A4, with a large house, bank holidays and 20 days off on the timeline. That page has no name or date to say what was signed.
+
+### What was tried
+
+All of it was on the built site, in Chromium.
+
+- 300 random sheets were compared with a separately written model, on what the first review didn't list: every line of the cost ranges, and the job on each cell of the strip. So were 477 dialogs, for their top reasons and dates, their 447 trades and sums, and the days off that they offered to give up. There was no difference.
+- Six sittings of 150 random clicks or taps were undone to the start, redone and reloaded. Every saved step came back exactly.
+- On an emulated touch screen, quick double taps made one change, and scrolling from the key didn't move it. The forms, lists and dialogs fit 320 pixels.
+- Keys in a choice's list, abandoned forms, wrongly typed handovers, emoji and broken text in names, the oldest saved layout, and Back after another tab's change lost nothing. With storage blocked, the page warns and goes on working, even past midnight.
+- Today's date was right in six time zones, and with Thai, Persian and Arabic settings. A clock that's set to 1970 gives a blank page, but the saved plan is kept.
+- PDFs had the same number of pages with a dialog or a form open.
+- Three flaws seemed too slight to count. In forced colours, the strip's bars vanish, though the list of jobs stays. Dragging the key away and back adds an Undo that does nothing. At 320 pixels, a headline date that wraps leaves its full stop adrift.
