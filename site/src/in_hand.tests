@@ -1,7 +1,7 @@
 import test_tabs { BrowserTab, css, open_blank_tab, open_tab }
 import ./days
 import ./steps {
-  add_entry, ask_at_random, change_entry, chosen, entries, describe_house, in_hand_field,
+  add_entry, ask_at_random, change_entry, choose_saleroom_plan, chosen, entries, describe_house, in_hand_field,
   keep_in_hand, move_handover, move_start, toggle_holidays,
 }
 
@@ -157,13 +157,7 @@ test "the days in hand follow the handover, and outlast Start over and a reload"
 test "the clearance firm and the saleroom's auction come forward" {
   tab = open_tab("/")
   move_handover(tab, "2027-05-07")
-  for choice in [
-    "at the saleroom", "lot by lot", "private previews", "no reserves", "collect in timed slots",
-    "sells with the rest", "to a clearance firm",
-  ] {
-    tab.click(choice)
-  }
-
+  choose_saleroom_plan(tab)
   for (typed, day) in [("0", "Thu 6 May"), ("1", "Wed 5 May"), ("3", "Mon 3 May")] {
     keep_in_hand(tab, typed)
     expect jobs(tab).last() == "Clearance firm {day}"

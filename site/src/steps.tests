@@ -20,6 +20,15 @@ pub fn choose_online_plan(tab: BrowserTab) {
   for phrase in online_phrases { tab.click(phrase) }
 }
 
+pub fn choose_saleroom_plan(tab: BrowserTab) {
+  for phrase in [
+    "at the saleroom", "lot by lot", "private previews", "no reserves", "collect in timed slots",
+    "sells with the rest", "to a clearance firm",
+  ] {
+    tab.click(phrase)
+  }
+}
+
 // Opens a settled phrase, and touches another of its options.
 pub fn change(tab: BrowserTab, from: Str, to: Str) {
   tab.click(css(".settled", text: from))

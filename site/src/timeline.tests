@@ -2,7 +2,7 @@ import test_tabs { BrowserTab, css, open_tab, wait }
 import ./days_off { DaysOff }
 import ./helpers { day_off, estate_until, march }
 import ./steps {
-  change, choose_online_plan, chosen, marked, move_handover, move_start, online_phrases, add_entry,
+  change, choose_online_plan, choose_saleroom_plan, chosen, marked, move_handover, move_start, online_phrases, add_entry,
   saved_sheet, toggle_holidays,
 }
 
@@ -254,18 +254,7 @@ test "the days off that the timeline reaches are marked on it, and listed in dat
 
 test "the saleroom's auction ignores entries, and waits for a Wednesday that isn't a bank holiday" {
   tab = open_tab("/")
-  for phrase in [
-    "at the saleroom",
-    "lot by lot",
-    "private previews",
-    "no reserves",
-    "collect in timed slots",
-    "sells with the rest",
-    "to a clearance firm",
-  ] {
-    tab.click(phrase)
-  }
-
+  choose_saleroom_plan(tab)
   toggle_holidays(tab)
   move_handover(tab, "2027-12-29")
   expect tab.texts(css(".diary li"))[2..]

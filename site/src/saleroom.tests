@@ -1,0 +1,62 @@
+// The day of the saleroom's auction, when there's a piano.
+import test_tabs { BrowserTab, css, open_tab }
+import ./steps { add_entry, change, choose_saleroom_plan, keep_in_hand, move_handover, toggle_fact }
+
+fn open_saleroom_plan(handover: Str) -> BrowserTab {
+  tab = open_tab("/")
+  move_handover(tab, handover)
+  choose_saleroom_plan(tab)
+  tab
+}
+
+fn add_holiday(tab: BrowserTab, first: Str, last: Str) {
+  add_entry(tab, "Holiday", first, last: last, kind: :away)
+}
+
+fn auction(tab: BrowserTab) -> Text {
+  tab.texts(css(".deadline"))[0].cut_text("The saleroom’s auction is on ").1 else "no day"
+}
+
+fn jobs(tab: BrowserTab) -> List<Text> { tab.texts(css(".diary li")) }
+
+test "the auction waits for a piano that sells with the rest, on the screen and on paper"
+    with test_tabs {
+  tab = open_saleroom_plan("2027-05-07")
+  expect auction(tab) == "Wednesday 12 May."
+  add_holiday(tab, "2027-04-21", "2027-05-05")
+  for is_printing in [false, true] {
+    tab.set_printing(is_printing)
+    expect jobs(tab)[1].ends_with("Tue 20 Apr, 6 days") and jobs(tab)[2] == "Piano movers Wed 5 May"
+    expect tab.texts(css(".proceeds dd")) == ["£8,260"]
+    expect tab.texts(css(".deadline")) == [
+      "Give the go-ahead by Tuesday 6 April, with 36 days to spare. The saleroom’s auction is on Wednesday 12 May.",
+    ]
+  }
+}
+
+test "the auction doesn't wait for a piano that it won't sell, or that isn't there" with test_tabs {
+  tab = open_saleroom_plan("2027-05-07")
+  add_holiday(tab, "2027-04-21", "2027-05-05")
+  for choice in ["stays in the family", "goes to a specialist"] {
+    change(tab, "sells with the rest", choice)
+    expect auction(tab) == "Wednesday 28 April."
+    tab.click("Undo")
+  }
+
+  toggle_fact(tab, "It has a piano")
+  expect auction(tab) == "Wednesday 28 April."
+}
+
+test "the piano needs a full week at the saleroom, even with no days off" with test_tabs {
+  tab = open_saleroom_plan("2027-05-08")
+  expect jobs(tab)[1].ends_with("Wed 5 May, 6 days") and jobs(tab)[2] == "Piano movers Thu 6 May"
+  expect auction(tab) == "Wednesday 19 May."
+}
+
+test "the auction waits for the piano when days in hand bring the carting forward" with test_tabs {
+  tab = open_saleroom_plan("2027-05-07")
+  keep_in_hand(tab, "3")
+  add_holiday(tab, "2027-04-12", "2027-04-30")
+  expect jobs(tab)[2] == "Piano movers Fri 30 Apr"
+  expect auction(tab) == "Wednesday 12 May."
+}
