@@ -1,5 +1,10 @@
 // The day of the saleroom's auction, when there's a piano.
 import test_tabs { BrowserTab, css, open_tab }
+import ./days
+import ./days_off { DaysOff }
+import ./estate { House }
+import ./helpers { estate_until, random_days_off }
+import ./holidays { holiday_on }
 import ./steps { add_entry, change, choose_saleroom_plan, keep_in_hand, move_handover, toggle_fact }
 
 fn open_saleroom_plan(handover: Str) -> BrowserTab {
@@ -59,4 +64,32 @@ test "the auction waits for the piano when days in hand bring the carting forwar
   add_holiday(tab, "2027-04-12", "2027-04-30")
   expect jobs(tab)[2] == "Piano movers Fri 30 Apr"
   expect auction(tab) == "Wednesday 12 May."
+}
+
+test "the auction is on the first Wednesday that gives all its lots a week, and isn't a holiday" (
+  drawn: Plan,
+  house: House,
+  handover: u8,
+  seed: u64?,
+  in_hand: DaysInHand,
+) {
+  plan = Plan { ..drawn, venue: each(drawn.venue, :saleroom) }
+  days_off = seed.map(random_days_off) else DaysOff {}
+  diary = diary_for(plan, estate_until(handover, house: house, days_off: days_off), in_hand)
+  if plan.venue != :saleroom {
+    expect diary.saleroom_day() is none
+    return
+  }
+
+  loads = diary.entries
+    .filter(entry => entry.job == :carting or (entry.job == :piano_movers and plan.piano == :sold))
+    .flat_map(entry => entry.days)
+  var day = loads[0]
+  while days.weekday(day) != 3
+      or loads.any(load => day - load < 7)
+      or (days_off.is_shut_on_holidays and holiday_on(day) is not none) {
+    day += 1
+  }
+
+  expect diary.saleroom_day() == day
 }
