@@ -31,7 +31,7 @@ Days off are the *entries* that you add, and the bank holidays if the *switch* "
 
 - A shut house stops every job but online bidding and its close. With the switch on, a bank holiday shuts the house.
 - The auctioneer's being away stops cataloguing, previews, auctions at the house, carting to the saleroom and buyers' collecting.
-- Notice counts every day, and days off change no cost. The saleroom's auction is on the first Wednesday that's at least a week after the carting ends. It ignores entries, but with the switch on it waits for a Wednesday that isn't a bank holiday.
+- Notice counts every day, and days off change no cost.
 - There may be 20 entries, each with a name of 1 to 40 characters, and covering 1 to 31 days.
 - An entry only changes or goes by editing, Undo, Redo, or agreeing to an offer that names it. One is offered only if it's ticked as "Could be given up", and its going is enough by itself.
 
@@ -42,11 +42,12 @@ The timetable that's drawn and printed leaves the *days in hand* free of jobs, j
 - They have no part in whether a plan works. So they change no choice, other fact or cost, nor what's struck, marked, offered, pencilled in or printable.
 - The number is saved, and only its own form, Undo and Redo change it. The sample and older saved plans have 0.
 
-The rules in the table are proved for every house and date. A *trade* is an offer to swap some choices for others. The proofs have three limits in common:
+The saleroom's auction is on the first Wednesday that's at least a week after both the carting and the movers of a piano that "sells with the rest". A piano that goes to a specialist or stays in the family doesn't delay it. It ignores entries, but with the switch on it waits for a Wednesday that isn't a bank holiday.
+
+The rules in the table are proved for every house and date. A *trade* is an offer to swap some choices for others. The proofs have two limits in common:
 
 - They cover the answers that the page works out. Drawing those, putting them into words, saving and Undo are only tested, and nothing proves that an answer always comes.
 - "Works" and "in time" count from the day that work can begin, even once it has passed, and take no account of the days in hand.
-- They show that the house is emptied, but not that everything reaches the saleroom before its auction.
 
 | Rule | Where, in site/src |
 |-|-|
@@ -57,7 +58,7 @@ The rules in the table are proved for every house and date. A *trade* is an offe
 | For a plan that's in time, the timetable leaves the days in hand free of jobs, or as many of them as that plan can. Within that, its working days are as late as they can be. That it shows the right job on each of those days is only tested. | `in_hand.stet`, `diary.stet` |
 | The day that's given for the last job is the timetable's last. The sheet reports too few days in hand exactly when a job falls in them. It then gives the number that are free, and that plan can't keep more. Another plan might. | `diary.stet` |
 | What's typed for the days in hand is taken exactly when it reads as a whole number from 0 to 14. Nothing else that's done to a sheet changes the number. | `in_hand.stet`, `sheet.stet` |
-| The saleroom's auction is on a Wednesday, and with the switch on it's never on a bank holiday. That it comes a week or more after the carting, on the first such Wednesday, is only tested. **It doesn't wait for the piano movers,** so days off can put it before a piano that "sells with the rest" has left the house. That's a bug, which REVIEWS.md describes. | `diary.stet` |
+| The saleroom's auction is on a Wednesday, and with the switch on it's never on a bank holiday. It's at least a week after every day that the timetable gives to the carting, or to moving a piano that sells with the rest. That it's the first such Wednesday, and that just the saleroom's plans have one, is only tested. | `diary.stet`, `saleroom.stet` |
 | An entry is taken exactly when it's within the limits and there's room for it, and it's kept as it was typed, with its name trimmed. Adding, changing or removing one changes no other entry, fact or choice, and a refusal changes nothing. | `drafts.stet`, `sheet.stet` |
 | Nothing else that's done to a sheet touches an entry, except agreeing to give one up. That removes just that entry and makes its trade, or does neither. | `sheet.stet` |
 | The page offers to give up an entry exactly when it's ticked, and giving up just that one would make room for the option that was asked about and the other choices. Agreeing is never refused, and costs no choice but the one that the option replaces. The offers' order is only tested. | `offers.stet` |

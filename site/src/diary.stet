@@ -22,6 +22,7 @@ pub data Diary {
   handover: Int,
   days_off: DaysOff,
   in_hand: DaysInHand,
+  is_piano_sold_with_rest: Bool,
 }
 
 // The days that the timeline shows, with both ends included.
@@ -40,7 +41,8 @@ pub fn diary_for(plan: Plan, estate: Estate, in_hand: DaysInHand) -> Diary {
 
   spec needed = work_for(plan, estate.house)
   claim result.start == estate.start_day() and result.handover == estate.handover_day()
-  claim result.in_hand == in_hand
+  claim result.in_hand == in_hand and result.is_piano_sold_with_rest == (plan.piano == :sold)
+  claim every entry in result.entries { needed.has(entry.job) }
 
   // The days in hand are free of jobs, or else as many of them as any timetable could keep.
   claim every kept in 0..=in_hand {
@@ -84,17 +86,33 @@ pub fn diary_for(plan: Plan, estate: Estate, in_hand: DaysInHand) -> Diary {
     handover: estate.handover_day(),
     days_off: estate.days_off,
     in_hand,
+    is_piano_sold_with_rest: plan.piano == :sold,
   }
+}
+
+// Whether this job takes something to the saleroom, in a plan that sells there.
+fn Diary.is_load(self, job: Job) -> Bool {
+  job == :carting or (job == :piano_movers and @is_piano_sold_with_rest)
 }
 
 // The saleroom sells on the first Wednesday that's at least a week after the last load arrives. It
 // takes no notice of entries, but with the switch on it waits out a bank holiday.
 pub fn Diary.saleroom_day(self) -> Int? {
   claim if result is some(day) { days.weekday(day) == 3 and not @days_off.is_holiday(day) }
+  claim if result is some(day) {
+    every entry in @entries {
+      every loaded in entry.days { not @is_load(entry.job) or loaded + 7 <= day }
+    }
+  }
 
-  carting = try @entries.first_where(entry => entry.job == :carting)
-  var day = Rota.wednesdays.last_before((try carting.days.last()) + 14)
-  while @days_off.is_holiday(day) { day += 7 }
+  if not @entries.any(entry => entry.job == :carting) { return none }
+  loads = @entries.filter(entry => @is_load(entry.job)).flat_map(entry => entry.days)
+  prove every entry in @entries {
+    every loaded in entry.days { not @is_load(entry.job) or loads.has(loaded) }
+  }
+
+  var day = (try loads.max()) + 7
+  while not Rota.wednesdays.allows(day) or @days_off.is_holiday(day) { day += 1 }
 
   day
 }

@@ -1,8 +1,8 @@
 import test_tabs { BrowserTab, css, open_blank_tab, open_tab }
 import ./days
 import ./steps {
-  add_entry, ask_at_random, change_entry, choose_saleroom_plan, chosen, entries, describe_house, in_hand_field,
-  keep_in_hand, move_handover, move_start, toggle_holidays,
+  add_entry, ask_at_random, change_entry, choose_saleroom_plan, chosen, entries, describe_house,
+  in_hand_field, keep_in_hand, move_handover, move_start, toggle_holidays,
 }
 
 with test_tabs

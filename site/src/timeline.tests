@@ -2,8 +2,8 @@ import test_tabs { BrowserTab, css, open_tab, wait }
 import ./days_off { DaysOff }
 import ./helpers { day_off, estate_until, march }
 import ./steps {
-  change, choose_online_plan, choose_saleroom_plan, chosen, marked, move_handover, move_start, online_phrases, add_entry,
-  saved_sheet, toggle_holidays,
+  change, choose_online_plan, choose_saleroom_plan, chosen, marked, move_handover, move_start,
+  online_phrases, add_entry, saved_sheet, toggle_holidays,
 }
 
 with test_tabs
@@ -194,6 +194,7 @@ test "the saleroom needs a full week after the last load" {
       handover: march(5),
       days_off: DaysOff {},
       in_hand: 0,
+      is_piano_sold_with_rest: false,
     }
 
     expect dates.saleroom_day() == march(sale)
