@@ -9,10 +9,6 @@ It's written in Stet, whose pages are experimental, and has only been tried in C
     stet test           # runs the tests
     stet release        # writes the site to site/dist
 
-## An open question
-
-**Should days in hand rule a plan out?** Their ticket doesn't say what happens to a plan that empties the house by the handover, but can't finish that early. SPEC.md says that an option is available exactly when some plan with it empties the house in time, so for now they're only an aim. Such a plan stays available and can be printed. Its timetable keeps as many days as it can, and the sheet says how many that is. The sample, once settled, has time for 2.
-
 ## Using it
 
 - **Set the facts.** Touch the handover day, the description of the house or the day that work can begin. You can also drag the key along the timeline.
@@ -104,7 +100,8 @@ The rules in the table are proved for every house and date. A *trade* is an offe
 - The phrase among the facts counts the days that the entries cover, each once, wherever they fall. It mentions bank holidays without counting them.
 - A day off has a cross on the timeline and a bar under it, whichever kind it is. The list below gives an entry's whole dates, even if the timeline only reaches some of them. It doesn't say which are ticked.
 - If another tab changes or removes an entry while its form is open, Save is refused and says so. Remove and Agree leave such an entry alone.
-- When a plan falls short of the days in hand, a sentence follows the last job's: "That leaves only 2 days in hand, and this plan can’t finish any sooner." The pencilled plan is still the one that leaves most for the estate, even if another could keep them all. A later handover that's offered is the first that fits, so it may leave none.
+- **Days in hand are only an aim, and never rule a plan out.** A plan that empties the house by the handover, but can't finish that early, stays available and can be printed. The pencilled plan ignores them, and is the one that leaves most for the estate even if another could keep them all. A later handover that's offered ignores them too, so it may leave none.
+- When a plan falls short of the days in hand, a sentence follows the last job's: "That leaves only 2 days in hand, and this plan can’t finish any sooner."
 - Jobs go in a fixed order: cataloguing, previews, the sale, pickup, hauling, the piano and the leftovers.
 - Selling on site comes in two kinds, so a narrow lane rules out the crowd and not the whole idea.
 - At the saleroom, the house is free once it's been carted out and cleared. Previews, unsold lots and pickup take no time at the house there, and the commission covers them.
