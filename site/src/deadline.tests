@@ -6,7 +6,7 @@ import ./estate { Estate }
 import ./helpers { estate_until, march, online_plan }
 import ./options { Topic }
 import ./plans { Plan }
-import ./steps { move_handover, saved_sheet }
+import ./steps { keep_in_hand, marked, move_handover, move_start, reopen_after, saved_sheet }
 import ./work { go_ahead_by }
 
 with test_tabs
@@ -66,6 +66,57 @@ test "a go-ahead in another year says so" {
   tab.click("Settle the rest for us")
   move_handover(tab, "2028-03-31")
   expect deadline(tab) == "Give the go-ahead by Monday 28 February 2028, with 364 days to spare."
+}
+
+test "once the go-ahead has passed, a plan with days in hand gives its last chance" {
+  set_time_limit(180s)
+  var tab = open_tab("/")
+  tab.click("Settle the rest for us")
+  move_handover(tab, "2027-05-07")
+  keep_in_hand(tab, "3")
+  due = "For these dates, the go-ahead was due by Monday 29 March."
+  in_time = "{due} The house can still be emptied in time if it’s given by Monday 5 April."
+  for (days_later, words) in [
+    (28, "Give the go-ahead by Monday 29 March, with not a day to spare."),
+    (1, in_time),
+    (6, in_time),
+    (1, "{due} This plan only holds if it was given by Monday 5 April."),
+  ] {
+    tab = reopen_after(tab, days_later)
+    for is_printing in [true, false] {
+      tab.set_printing(is_printing)
+      expect deadline(tab) == "{words} The last job is on Friday 30 April."
+    }
+  }
+
+  keep_in_hand(tab, "2")
+  expect deadline(tab)
+    == "The go-ahead was due by Monday 5 April. This plan only holds if it was given by then. The last job is on Tuesday 4 May."
+}
+
+test "a plan whose last chance is today is still in time, and can be printed" {
+  tab = open_tab("/")
+  tab.click("Settle the rest for us")
+  move_start(tab, "2027-02-15")
+  keep_in_hand(tab, "3")
+  expect deadline(tab)
+    == "For these dates, the go-ahead was due by Monday 22 February. The house can still be emptied in time if it’s given by Monday 1 March. The last job is on Friday 26 March."
+  expect marked(tab).is_empty() and tab.is_enabled("Print")
+}
+
+test "a pencilled plan gives its last chance too, and each date has its year unless it's this one" {
+  tab = open_tab("/")
+  move_start(tab, "2026-12-01")
+  move_handover(tab, "2027-02-19")
+  expect deadline(tab).starts_with("The go-ahead was due by Monday 4 January.")
+  keep_in_hand(tab, "7")
+  expect deadline(tab).starts_with(
+    "For these dates, the go-ahead was due by Monday 28 December 2026. This plan only holds if it was given by Monday 4 January."
+  )
+  move_handover(tab, "2027-02-12")
+  expect deadline(tab).starts_with(
+    "For these dates, the go-ahead was due by Monday 21 December 2026. This plan only holds if it was given by Monday 28 December 2026."
+  )
 }
 
 // The dates such as "Friday 2 April" in a text, as a reader would take them in 2027.

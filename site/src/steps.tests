@@ -1,7 +1,7 @@
 // What the page tests share. A test's clock starts on Monday 1 March 2027.
 import json
 import random
-import test_tabs { BrowserTab, css }
+import test_tabs { BrowserTab, css, open_tab, wait }
 import ./days_off { DaysOff, Kind }
 import ./estate { Estate }
 import ./helpers { estate_until, houses, random_days_off }
@@ -33,6 +33,13 @@ pub fn choose_saleroom_plan(tab: BrowserTab) {
 pub fn change(tab: BrowserTab, from: Str, to: Str) {
   tab.click(css(".settled", text: from))
   tab.click(css("[role=option]", showing: to))
+}
+
+// Closes the page, and opens it again this many days later.
+pub fn reopen_after(tab: BrowserTab, days: Int) -> BrowserTab {
+  tab.close()
+  wait(24h * days)
+  open_tab("/")
 }
 
 pub fn chosen(tab: BrowserTab) -> List<Text> { tab.texts(css(".settled")) }

@@ -1,9 +1,9 @@
-import test_tabs { BrowserTab, css, open_tab, wait }
+import test_tabs { BrowserTab, css, open_tab }
 import ./days_off { DaysOff }
 import ./helpers { day_off, estate_until, march }
 import ./steps {
   change, choose_online_plan, choose_saleroom_plan, chosen, marked, move_handover, move_start,
-  online_phrases, add_entry, saved_sheet, toggle_holidays,
+  online_phrases, add_entry, reopen_after, saved_sheet, toggle_holidays,
 }
 
 with test_tabs
@@ -211,9 +211,7 @@ test "the days to spare run down, and then the go-ahead is overdue" {
     (4, "Give the go-ahead by Monday 8 March, with not a day to spare."),
     (1, "The go-ahead was due by Monday 8 March. This plan only holds if it was given by then."),
   ] {
-    tab.close()
-    wait(24h * days_later)
-    tab = open_tab("/")
+    tab = reopen_after(tab, days_later)
     expect tab.texts(css(".deadline")) == [deadline]
     expect marked(tab).is_empty() and tab.is_enabled("Print")
     tab.set_printing(true)
