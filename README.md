@@ -35,6 +35,7 @@ The timetable that's drawn and printed leaves the *days in hand* free of jobs, j
 
 - Every day counts, including weekends and days off. The go-ahead, the days to spare and the saleroom's auction follow from the jobs' dates, and the headline and the key stay on the handover.
 - If keeping them all would put the go-ahead before work can begin, the timetable keeps as many as it can, and the sheet says how many. A plan that's too slow anyway is drawn back from the handover itself.
+- The *last chance* is the go-ahead that the same plan would have with no days in hand. If a fitting plan's go-ahead has passed and its last chance is later, the sheet gives both. It says that the house can still be emptied in time, until the last chance has passed too. That goes for a pencilled plan as well as a settled one.
 - They have no part in whether a plan works. So they change no choice, other fact or cost, nor what's struck, marked, offered, pencilled in or printable.
 - The number is saved, and only its own form, Undo and Redo change it. The sample and older saved plans have 0.
 
@@ -49,7 +50,8 @@ The rules in the table are proved for every house and date. A *trade* is an offe
 |-|-|
 | An option is available exactly when some complete plan that works has it, along with the choices on the other topics. | `ways.stet` |
 | An option that isn't chosen is struck through exactly when it isn't available. A chosen one is struck through exactly when it's marked as clashing. | `marks.stet` |
-| The go-ahead that's shown leaves every job its notice. It falls before the day that work can begin exactly when the plan is too slow. That it's as late as the jobs' dates allow is only tested. With days in hand, a later go-ahead may still empty the house in time, and the one that's shown may have passed. | `timetable.stet`, `diary.stet` |
+| The go-ahead that's shown leaves every job its notice. It falls before the day that work can begin exactly when the plan is too slow. That it's as late as the jobs' dates allow is only tested. | `timetable.stet`, `diary.stet` |
+| A go-ahead leaves time for the plan that's drawn exactly when it's given by the last chance. That's never before the go-ahead that's shown, and is the same day if the plan is too slow. Which sentence the sheet gives about them is only tested. | `diary.stet` |
 | No job in a timetable that's drawn, printed or counted as possible is on a day that stops it, and days off stop just the jobs that are listed above. Which days are bank holidays is only tested. | `stoppages.stet`, `timetable.stet` |
 | For a plan that's in time, the timetable leaves the days in hand free of jobs, or as many of them as that plan can. Within that, its working days are as late as they can be. That it shows the right job on each of those days is only tested. | `in_hand.stet`, `diary.stet` |
 | The day that's given for the last job is the timetable's last. The sheet reports too few days in hand exactly when a job falls in them. It then gives the number that are free, and that plan can't keep more. Another plan might. | `diary.stet` |
@@ -83,7 +85,7 @@ The rules in the table are proved for every house and date. A *trade* is an offe
 - The proofs take the invented figures as they find them. Tests give each option's days for every size of house and kind of road, each job's notice and days of the week, each option's money, and how many plans each objection rules out. If you change a figure, change its test too.
 - The bank holidays are compared with a plain list for every year from 1997 to 3000.
 - How the days off are summed up, marked and listed, and which reason a refusal gives. When the dialog blames them, and which entries and handover it offers, are compared with a plain model on 120 random sheets.
-- With every number of days in hand, the jobs' dates and the go-ahead are compared with a plain model on generated plans. On 30 random sheets, the sentences about them are compared with the strip, and changing the number has to leave the choices, marks, costs and Print alone.
+- With every number of days in hand, the jobs' dates and the go-ahead are compared with a plain model on generated plans. So is what's said of the go-ahead, on each day until the last chance has passed. On 30 random sheets, the sentences about them are compared with the strip, and changing the number has to leave the choices, marks, costs and Print alone.
 - Which of two trades that give up the same choices pays better, the sums in the cost ranges, and how the timeline's dates and the reasons are written.
 - When the dialog speaks of the quickest way, and that a swap's line gives all of its objections. What the dialog says is compared with a plain model on 60 random sheets.
 - The dates' years, where the focus goes, what's printed while something is open, and the notice about a plan that couldn't be read. The timeline's labels are measured in Chromium, at six widths from 320 pixels, and at three with 14 days in hand or up to 20 months of days off.
@@ -107,7 +109,7 @@ The rules in the table are proved for every house and date. A *trade* is an offe
 - At the saleroom, the house is free once it's been carted out and cleared. Previews, unsold lots and pickup take no time at the house there, and the commission covers them.
 - Each choice that has to give has a reason. If the dialog's reasons name nothing that goes wrong when just that choice is put back in the trade's plan, a line under the swap does. It says that keeping the choice would take too long, if that's so, and otherwise gives the objections.
 - If no trade helps and time is the obstacle, the dialog explains the quickest plan that has what was asked for, which may not be theirs. So it first says that it's the quickest, and how it sells.
-- **The page can't know whether work began.** So options, clashes, printing and the time for days in hand count from the day that work can begin, even once it has passed. A plan that nobody began is therefore still called in time, and can be printed, after its go-ahead has gone by. The screen and the paper then say that the go-ahead was due, and that the plan only holds if it was given by then. Only the days to spare count from today, when that's later.
+- **The page can't know whether work began.** So options, clashes, printing and the time for days in hand count from the day that work can begin, even once it has passed. A plan that nobody began is therefore still called in time, and can be printed, after its go-ahead has gone by. The screen and the paper then say that the go-ahead was due, and once the last chance has gone by, that the plan only holds if it was given by then. The days to spare count from today, when that's later.
 - A date that's written out has its year, unless that's this year. The timeline's short dates have none.
 - Where the timeline is short of room, it labels every other week, or fewer if days off stretch it past ten weeks. Crowded job numbers slide to the left of their days, or to the right at the strip's start, in their own order and colours. No number is left out.
 - Start over doesn't ask first, since it only reopens the choices, and Undo is beside it. There's one sheet, and Undo doesn't outlast a reload.

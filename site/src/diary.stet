@@ -7,17 +7,19 @@ import ./in_hand { DaysInHand, finish_before, has_time_to_keep }
 import ./jobs { Job }
 import ./plans { Plan }
 import ./timetable
-import ./work { work_for }
+import ./work { go_ahead_by, work_for }
 
 // The timeline leaves off idle days that are further than this from the handover.
 const most_idle_days = 56
 
 pub data Entry { job: Job, days: List<Int> }
 
-// `in_hand` is the aim, which the entries may fall short of.
+// `in_hand` is the aim, which the entries may fall short of. `go_ahead` is for the entries' dates,
+// and `last_chance` is the go-ahead that the plan would have with no days in hand.
 pub data Diary {
   start: Int,
   go_ahead: Int,
+  last_chance: Int,
   entries: List<Entry>,
   handover: Int,
   days_off: DaysOff,
@@ -63,6 +65,15 @@ pub fn diary_for(plan: Plan, estate: Estate, in_hand: DaysInHand) -> Diary {
     every day in entry.days { result.go_ahead + entry.job.notice <= day < result.handover }
   }
 
+  // A go-ahead leaves time to empty the house exactly when it's given by the last chance.
+  claim every day: Int {
+    (day <= result.last_chance)
+      == timetable.can_be_done(needed, day, estate.handover_day(), estate.days_off)
+  }
+
+  claim result.go_ahead <= result.last_chance
+  claim if result.go_ahead < result.start { result.go_ahead == result.last_chance }
+
   work = work_for(plan, estate.house)
   limit = finish_before(work, estate, in_hand)
   go_ahead = timetable.latest_start(work, limit, estate.days_off)
@@ -82,6 +93,7 @@ pub fn diary_for(plan: Plan, estate: Estate, in_hand: DaysInHand) -> Diary {
   Diary {
     start: estate.start_day(),
     go_ahead,
+    last_chance: go_ahead_by(plan, estate),
     entries,
     handover: estate.handover_day(),
     days_off: estate.days_off,
@@ -160,9 +172,24 @@ pub fn Diary.deadline(self, today: time.Date) -> Text {
   }
 
   match @days_to_spare(today.day_number()) {
-    none => "The go-ahead was due by {day}. This plan only holds if it was given by then."
+    none => @overdue(today)
     some(0) => "Give the go-ahead by {day}, with not a day to spare."
     some(spare) => "Give the go-ahead by {day}, with {spare.with_noun("day", "days")} to spare."
+  }
+}
+
+// Once the go-ahead has passed, giving up the days in hand may still leave time.
+fn Diary.overdue(self, today: time.Date) -> Text {
+  (day, last) = (days.full_name(@go_ahead, today), days.full_name(@last_chance, today))
+  if @last_chance == @go_ahead {
+    return "The go-ahead was due by {day}. This plan only holds if it was given by then."
+  }
+
+  due = "For these dates, the go-ahead was due by {day}."
+  if @last_chance < today.day_number() {
+    "{due} This plan only holds if it was given by {last}."
+  } else {
+    "{due} The house can still be emptied in time if it’s given by {last}."
   }
 }
 

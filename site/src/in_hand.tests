@@ -245,7 +245,7 @@ test "the days in hand count from the day that work can begin, even once it has 
   move_start(tab, "2027-02-22")
   keep_in_hand(tab, "3")
   expect deadline(tab)
-    == "The go-ahead was due by Monday 22 February. This plan only holds if it was given by then. The last job is on Friday 26 March."
+    == "For these dates, the go-ahead was due by Monday 22 February. The house can still be emptied in time if it’s given by Monday 1 March. The last job is on Friday 26 March."
   tab.click("Count from today")
   expect deadline(tab).starts_with("Give the go-ahead by Monday 1 March,")
   expect deadline(tab).contains("That leaves only 2 days in hand")

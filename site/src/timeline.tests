@@ -190,6 +190,7 @@ test "the saleroom needs a full week after the last load" {
     dates = Diary {
       start: march(1),
       go_ahead: march(1),
+      last_chance: march(1),
       entries,
       handover: march(5),
       days_off: DaysOff {},
