@@ -1,7 +1,7 @@
-import test_tabs { css, open_tab }
+import test_tabs { css, open_tab, wait }
 import ./steps {
   add_entry, change, choose_online_plan, chosen, entries, move_handover, move_start, online_phrases,
-  toggle_fact,
+  reopen_after, toggle_fact,
 }
 
 with test_tabs
@@ -147,6 +147,38 @@ test "an offer that another tab has just made impossible changes nothing" {
   tab.store(:local, "sheet", newer, is_heard: false)
   tab.click(each("Agree: on site by invitation", "Agree: hand over on Sunday 11 April"))
   expect tab.stored(:local, "sheet") == newer and tab.count(css("dialog")) == 0
+}
+
+test "the keys are never asked to wait for a day that has passed" {
+  var tab = open_tab("/")
+  tab.click("Settle the rest for us")
+  settled = chosen(tab)
+  move_handover(tab, "2027-03-26")
+  for (days_later, offered) in [
+    (0, "Wednesday 31 March"),
+    (30, "Wednesday 31 March"),
+    (1, "Thursday 1 April"),
+    (5, "Tuesday 6 April"),
+  ] {
+    tab = reopen_after(tab, days_later)
+    tab.click("See what has to give")
+    expect tab.texts(css(".later p")) == ["Hand over on {offered}"]
+  }
+
+  tab.click("Agree: hand over on Tuesday 6 April")
+  expect tab.texts(css(".headline .phrase")) == ["Tuesday 6 April"] and chosen(tab) == settled
+  expect tab.texts(css(".deadline"))
+    == ["The go-ahead was due by Monday 1 March. This plan only holds if it was given by then."]
+}
+
+test "an offer that's left open moves on at midnight" {
+  tab = open_tab("/")
+  move_start(tab, "2027-01-04")
+  move_handover(tab, "2027-01-08")
+  tab.click("See what has to give")
+  expect tab.texts(css(".later p")) == ["Hand over on Monday 1 March"]
+  wait(15h + 1m)
+  expect tab.texts(css(".later p")) == ["Hand over on Tuesday 2 March"]
 }
 
 test "a handover that's offered for next year says so" {
