@@ -35,7 +35,7 @@ view Bargain(title: Str, question: Question, children: view()) {
   live trades = offers_for(question, planner.current, planner.possible)
   live shown = if @shows_all { @trades.size } else { min(@trades.size, trades_at_first) }
   live spare_entries = entries_to_give_up(question, planner.current)
-  live later = postponement_for(question, planner.current)
+  live later = postponement_for(question, planner.current, planner.today)
 
   // If no trade helps, the other choices aren't to blame.
   live reasons = reasons_against(

@@ -1,4 +1,5 @@
 // What the page offers to change, each with the trade that agreeing to it makes.
+import time
 import ./days_off { Listed }
 import ./estate { Estate, PlanDate }
 import ./obstacles { Reason, further_reasons, next_possible_handover }
@@ -181,7 +182,9 @@ pub fn Question.granting(self, sheet: Sheet) -> Trade {
 pub data Postponement { handover: PlanDate, trade: Trade }
 
 // The offer to wait for what's wanted, if time is all that's in the way.
-pub fn postponement_for(question: Question, sheet: Sheet) -> Postponement? {
+pub fn postponement_for(question: Question, sheet: Sheet, today: time.Date) -> Postponement? {
+  // The keys can't wait until a day that has passed.
+  claim if result is some(offer) { offer.handover >= today }
   claim if result is some(offer) {
     offer.handover > sheet.estate.handover and offer.trade.is_possible(sheet.choices, Estate {
       ..sheet.estate,
