@@ -15,7 +15,7 @@ It's written in Stet, whose pages are experimental, and has only been tried in C
 - **Enter the days off.** Touch the phrase that sums them up, to add, change or remove an entry, or to shut on bank holidays. The bank holidays are those of England and Wales.
 - **Keep some days in hand.** Touch the phrase about them, and give a whole number from 0 to 14. Unless it's 0, the sheet says when the last job is.
 - **Touch a phrase to choose it.** The paragraph closes up, whatever has become impossible is struck through, and the costs narrow. Touch a choice to change it or leave it open.
-- **Touch a struck phrase to ask why not.** The page gives the reason, the choices that would have to give, any day off that could go instead, and the later handover that would keep them all, if there is one. After Agree, the keyboard's focus is on that phrase, or after a clash on the line that says how the plan stands.
+- **Touch a struck phrase to ask why not.** The page gives the reason, the choices that would have to give, any day off that could go instead, and the first later handover that would keep them all and isn't before today, if there is one. After Agree, the keyboard's focus is on that phrase, or after a clash on the line that says how the plan stands.
 - **Settle the rest for us** takes the remaining plan that leaves most for the estate. That's the one that is hatched on the timeline.
 - **Print** gives a sheet to sign. The browser's own Print leaves out any dialog that's open. Undo takes back up to 1,000 changes since the page was opened, unless another tab has changed the plan.
 
@@ -69,7 +69,7 @@ The rules in the table are proved for every house and date. A *trade* is an offe
 | The plan that's called the quickest has the option that was asked about, and no plan that has it and meets no objection could begin later. | `obstacles.stet` |
 | Accepting a trade removes and adds exactly what it names, and never leads to a dead end. One that's refused changes nothing. | `sheet.stet` |
 | Agreeing to a trade is never refused, unless the sheet has changed since it was offered. It brings in the option that was asked about and makes the swaps that are listed, and no other change. | `offers.stet` |
-| The search for a later handover finds one whenever one would leave time, and it's the first such day. That the dialog always offers that day is only tested. Agreeing to the day that it offers is never refused, and costs no choice but the one that the wanted option replaces. | `obstacles.stet`, `offers.stet` |
+| The search for a later handover finds one whenever a day that isn't before today would leave time, and it's the first such day. That the dialog always offers that day is only tested. Agreeing to the day that it offers is never refused, and costs no choice but the one that the wanted option replaces. | `obstacles.stet`, `offers.stet` |
 | Picking an option is accepted exactly when it's available, and changes only its own topic. | `offers.stet` |
 | While the choices fit, the plan on the timeline keeps them and works, and no such plan is estimated to leave more. The cost ranges are taken from just the plans that are still possible. Settling the rest takes that plan's options for the open topics, and keeps every choice. | `outlook.stet`, `offers.stet` |
 | Choices are marked exactly when they can't all be kept. Each marked one has a part in a clash, and the unmarked ones can all be kept. If no plan at all works, every choice is marked. A choice about a piano that isn't there is never marked. | `marks.stet` |
@@ -109,7 +109,7 @@ The rules in the table are proved for every house and date. A *trade* is an offe
 - At the saleroom, the house is free once it's been carted out and cleared. Previews, unsold lots and pickup take no time at the house there, and the commission covers them.
 - Each choice that has to give has a reason. If the dialog's reasons name nothing that goes wrong when just that choice is put back in the trade's plan, a line under the swap does. It says that keeping the choice would take too long, if that's so, and otherwise gives the objections.
 - If no trade helps and time is the obstacle, the dialog explains the quickest plan that has what was asked for, which may not be theirs. So it first says that it's the quickest, and how it sells.
-- **The page can't know whether work began.** So options, clashes, printing and the time for days in hand count from the day that work can begin, even once it has passed. A plan that nobody began is therefore still called in time, and can be printed, after its go-ahead has gone by. The screen and the paper then say that the go-ahead was due, and once the last chance has gone by, that the plan only holds if it was given by then. The days to spare count from today, when that's later.
+- **The page can't know whether work began.** So options, clashes, printing and the time for days in hand count from the day that work can begin, even once it has passed. A plan that nobody began is therefore still called in time, and can be printed, after its go-ahead has gone by. The screen and the paper then say that the go-ahead was due, and once the last chance has gone by, that the plan only holds if it was given by then. The days to spare count from today, when that's later, and a later handover is never offered before today.
 - A date that's written out has its year, unless that's this year. The timeline's short dates have none.
 - Where the timeline is short of room, it labels every other week, or fewer if days off stretch it past ten weeks. Crowded job numbers slide to the left of their days, or to the right at the strip's start, in their own order and colours. No number is left out.
 - Start over doesn't ask first, since it only reopens the choices, and Undo is beside it. There's one sheet, and Undo doesn't outlast a reload.

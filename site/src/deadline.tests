@@ -152,8 +152,14 @@ test "every date that's written out has its year, unless that's this year" {
       if tab.is_disabled("Print") { tab.click("See what has to give") }
       dates = dates_in(tab.texts(css(".sheet, dialog")).join(" "))
       expect dates.size == count
-      for (name, date) in dates {
-        expect (date.day_number() - march(handover)).abs() <= 40
+      for at, (name, date) in dates {
+        // The dialog's last date is the later handover, which can't have passed.
+        if at == 5 and handover < 0 {
+          expect date.day_number() == march(1)
+        } else {
+          expect (date.day_number() - march(handover)).abs() <= 40
+        }
+
         expect name == days.format("%A %-d %B %Y", date.day_number()).replace(" 2027", "")
       }
     }

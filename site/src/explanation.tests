@@ -172,12 +172,17 @@ test "the keys are never asked to wait for a day that has passed" {
 }
 
 test "an offer that's left open moves on at midnight" {
-  tab = open_tab("/")
+  var tab = open_tab("/")
   move_start(tab, "2027-01-04")
   move_handover(tab, "2027-01-08")
+
+  // The clock starts at nine.
+  tab.close()
+  wait(14h + 55m)
+  tab = open_tab("/")
   tab.click("See what has to give")
   expect tab.texts(css(".later p")) == ["Hand over on Monday 1 March"]
-  wait(15h + 1m)
+  wait(6m)
   expect tab.texts(css(".later p")) == ["Hand over on Tuesday 2 March"]
 }
 

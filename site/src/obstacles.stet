@@ -113,10 +113,10 @@ spec fn has_time(options: [Option], estate: Estate) -> Bool {
   any plan: Plan { plan.has_all(options) and works(plan, estate) }
 }
 
-// The first handover after this estate's that would leave time for these options. It's none if time
-// isn't all that's wrong.
-pub fn next_possible_handover(options: [Option], estate: Estate) -> PlanDate? {
-  claim if result is some(handover) { handover > estate.handover }
+// The first handover after this estate's that isn't before today, and would leave time for these
+// options. It's none if time isn't all that's wrong.
+pub fn next_possible_handover(options: [Option], estate: Estate, today: time.Date) -> PlanDate? {
+  claim if result is some(handover) { handover > estate.handover and handover >= today }
   claim if result is some(handover) {
     any plan: Plan {
       plan.has_all(options) and works(plan, Estate { ..estate, handover })
@@ -126,14 +126,16 @@ pub fn next_possible_handover(options: [Option], estate: Estate) -> PlanDate? {
   // It's only none if no later day would do.
   claim if result is none {
     every handover: PlanDate {
-      if estate.handover < handover { not has_time(options, Estate { ..estate, handover }) }
+      if estate.handover < handover and today <= handover {
+        not has_time(options, Estate { ..estate, handover })
+      }
     }
   }
 
   // No day between the two would do.
   claim if result is some(offered) {
     every handover: PlanDate {
-      if estate.handover < handover < offered {
+      if estate.handover < handover < offered and today <= handover {
         not has_time(options, Estate { ..estate, handover })
       }
     }
@@ -143,13 +145,14 @@ pub fn next_possible_handover(options: [Option], estate: Estate) -> PlanDate? {
     .filter(plan => plan.has_all(options) and objections_to(plan, estate.house).is_empty())
 
   // Days off can put the answer most of two years away, so this halves the gap that it's in.
-  var too_soon = estate.handover_day(), enough = last_plan_day
-  if too_soon == enough or not leaves_time(plans, estate, enough) { return none }
+  first = max(estate.handover_day() + 1, today.day_number())
+  var too_soon = first - 1, enough = last_plan_day
+  if first > enough or not leaves_time(plans, estate, enough) { return none }
   while enough - too_soon > 1 {
-    invariant estate.handover_day() <= too_soon < enough <= last_plan_day
+    invariant first - 1 <= too_soon < enough <= last_plan_day
     invariant leaves_time(plans, estate, enough)
     invariant every handover: PlanDate {
-      if estate.handover_day() < handover.day_number() <= too_soon {
+      if first <= handover.day_number() <= too_soon {
         not has_time(options, Estate { ..estate, handover })
       }
     }

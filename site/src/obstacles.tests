@@ -10,6 +10,7 @@ test "options that can't be had have a reason, and the day that's offered is the
   house: House,
   length: u8,
   seed: u64?,
+  days_passed: u8,
 ) {
   set_time_limit(120s)
   options = topics.map(topic => plan.option(topic))
@@ -17,10 +18,13 @@ test "options that can't be had have a reason, and the day that's offered is the
   handover = Int(length % 40)
   estate = estate_until(handover, house: house, days_off: days_off)
   expect reasons_against(options, estate, estate.start).is_empty() == can_keep(options, estate)
-  if next_possible_handover(options, estate) is some(date) {
-    offered = date.day_number() - march(0)
+  today = 1 + days_passed % 60
+  if next_possible_handover(options, estate, time.Date.from_day_number(march(today)))
+      is some(date) {
+    (first, offered) = (max(handover + 1, today), date.day_number() - march(0))
+    expect offered >= first
     expect can_keep(options, estate_until(offered, house: house, days_off: days_off))
-    expect offered == handover + 1
+    expect offered == first
       or not can_keep(options, estate_until(offered - 1, house: house, days_off: days_off))
   } else {
     expect not can_keep(options, estate_until(365, house: house, days_off: days_off))
@@ -30,7 +34,7 @@ test "options that can't be had have a reason, and the day that's offered is the
 test "a later handover is found beyond twenty months of days off" {
   entries = List.filled_by(20, at => day_off(1 + 31 * at, 31 + 31 * at))
   estate = estate_until(33, days_off: DaysOff { entries })
-  offered = next_possible_handover([], estate) else panic("the house does open again")
+  offered = next_possible_handover([], estate, estate.start) else panic("the house does open again")
   expect offered.day_number() > march(620) and can_keep([], Estate { ..estate, handover: offered })
   day_before = time.Date.from_day_number(offered.day_number() - 1)
   expect not can_keep([], Estate { ..estate, handover: day_before })
@@ -39,8 +43,11 @@ test "a later handover is found beyond twenty months of days off" {
 test "no handover is offered after the last day that a plan can have" {
   last = time.Date { year: 2999, month: 12, day: 31 }
   estate = Estate { ..estate_until(33), start: time.Date { ..last, day: 30 } }
-  expect next_possible_handover([], estate) is none
-  expect next_possible_handover([], Estate { ..estate_until(33), handover: last }) is none
+  today = estate_until(33).start
+  expect next_possible_handover([], estate, today) is none
+  expect next_possible_handover([], Estate { ..estate_until(33), handover: last }, today) is none
   eve = Estate { ..estate_until(33), handover: estate.start }
-  expect next_possible_handover([], eve) == last
+  expect next_possible_handover([], eve, today) == last
+  expect next_possible_handover([], estate_until(2), last) == last
+  expect next_possible_handover([], estate_until(2), time.Date { ..last, year: 3000 }) is none
 }
