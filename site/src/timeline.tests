@@ -114,6 +114,44 @@ test "dragging the key marks clashes on the way, and is one step to undo" {
   expect tab.texts(css(".headline .phrase")) == ["Friday 2 April"] and chosen(tab) == online_phrases
 }
 
+fn handover(tab: BrowserTab) -> Text { tab.texts(css(".headline .phrase")).join("") }
+
+// Presses the key, which is on 2 April, and drags it to a day of March without letting go.
+fn drag_back_to(tab: BrowserTab, day: Int) {
+  tab.point_at(css(".strip"), place_of(tab, 33), 2.0)
+  tab.pointer_down()
+  tab.point_at(css(".strip"), place_of(tab, day), 2.0)
+}
+
+test "Undo in the middle of a drag ends it" {
+  set_time_limit(120s)
+  is_reloaded = each(true, false)
+  tab = open_tab("/")
+  tab.click("Settle the rest for us")
+  if is_reloaded { tab.reload() }
+  drag_back_to(tab, 26)
+  tab.press("ctrl+z")
+  tab.point_at(css(".strip"), place_of(tab, 26) + 1.0, 2.0)
+  tab.point_at(css(".strip"), place_of(tab, 24), 2.0)
+  tab.pointer_up()
+  expect handover(tab) == "Friday 2 April" and marked(tab).is_empty()
+  expect tab.is_disabled("Undo") == is_reloaded
+  tab.click("Redo")
+  expect handover(tab) == "Friday 26 March"
+  tab.click("Undo")
+  expect handover(tab) == "Friday 2 April"
+
+  drag_back_to(tab, 31)
+  tab.pointer_up()
+  expect handover(tab) == "Wednesday 31 March"
+  tab.click("Undo")
+  expect handover(tab) == "Friday 2 April" and chosen(tab).size == 7
+  if not is_reloaded {
+    tab.click("Undo")
+    expect handover(tab) == "Friday 2 April" and chosen(tab).is_empty() and tab.is_disabled("Undo")
+  }
+}
+
 test "a drag that's interrupted doesn't leave the scale stuck" {
   tab = open_tab("/")
   choose_online_plan(tab)
