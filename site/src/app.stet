@@ -18,6 +18,9 @@ claim never uses Sheet.change_entry except [planner.save_entry]
 claim never uses Sheet.remove_entry except [planner.remove_entry]
 claim never uses Sheet.accept_without except [planner.agree_to_give_up]
 
+// Nothing is saved behind Undo's back.
+claim never uses Storage.set except [planner.change, planner.restore]
+
 type Shortcut = undo | redo
 
 const commands: List<shortcuts.Command<Shortcut>> = [

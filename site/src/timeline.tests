@@ -152,6 +152,36 @@ test "Undo in the middle of a drag ends it" {
   }
 }
 
+type Meanwhile = undo | redo | undo_button | arrow_key | choice | other_tab | other_tab_unheard
+
+test "whatever happens while the key is held, the rest of the drag is one Undo, or does nothing" {
+  set_time_limit(240s)
+  (meanwhile, held_at) = (each(Meanwhile.all), each(33, 31))
+  tab = open_tab("/")
+  for label in ["online", "lot by lot", "Undo"] { tab.click(label) }
+  drag_back_to(tab, held_at)
+  renamed = tab.stored(:local, "sheet").map(text => text.replace("Glebe House", "2 Mill End"))
+  match meanwhile {
+    :undo => tab.press("ctrl+z")
+    :redo => tab.press("ctrl+shift+z")
+    :undo_button => tab.press_in("Undo", "enter")
+    :arrow_key => tab.press_in("Handover day", "right")
+    :choice => tab.press_in("no reserves", "enter")
+    :other_tab => tab.store(:local, "sheet", renamed)
+    :other_tab_unheard => tab.store(:local, "sheet", renamed, is_heard: false)
+  }
+
+  before = tab.stored(:local, "sheet")
+  for day in [28, 24] { tab.point_at(css(".strip"), place_of(tab, day), 2.0) }
+  tab.pointer_up()
+  if meanwhile is not :undo | :redo | :undo_button {
+    expect handover(tab) == "Wednesday 24 March"
+    tab.press("ctrl+z")
+  }
+
+  expect tab.stored(:local, "sheet") == before
+}
+
 test "a drag that's interrupted doesn't leave the scale stuck" {
   tab = open_tab("/")
   choose_online_plan(tab)
