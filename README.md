@@ -11,7 +11,7 @@ It's written in Stet, whose pages are experimental, and has only been tried in C
 
 ## Using it
 
-- **Set the facts.** Touch the handover day, the description of the house or the day that work can begin. You can also drag the key along the timeline.
+- **Set the facts.** Touch the handover day, the description of the house or the day that work can begin. You can also drag the key along the timeline. A drag is one step to undo, and Undo or Redo in the middle of one ends it.
 - **Enter the days off.** Touch the phrase that sums them up, to add, change or remove an entry, or to shut on bank holidays. The bank holidays are those of England and Wales.
 - **Keep some days in hand.** Touch the phrase about them, and give a whole number from 0 to 14. Unless it's 0, the sheet says when the last job is.
 - **Touch a phrase to choose it.** The paragraph closes up, whatever has become impossible is struck through, and the costs narrow. Touch a choice to change it or leave it open.
@@ -75,7 +75,7 @@ The rules in the table are proved for every house and date. A *trade* is an offe
 | Choices are marked exactly when they can't all be kept. Each marked one has a part in a clash, and the unmarked ones can all be kept. If no plan at all works, every choice is marked. A choice about a piano that isn't there is never marked. | `marks.stet` |
 | A plan may be printed exactly when every topic is settled and it works. | `sheet.stet` |
 
-**Checked by the compiler:** only `sheet.stet` edits a sheet, and declining a trade never touches the saved one. The handlers in `planner.stet` that change a fact can't save a trade, leave a topic open or start over. Only the handlers for saving, removing and giving up an entry can call the functions that change or remove one.
+**Checked by the compiler:** only `sheet.stet` edits a sheet, and declining a trade never touches the saved one. Nothing saves a sheet but Undo, Redo and the one function that keeps their history. The handlers in `planner.stet` that change a fact can't save a trade, leave a topic open or start over. Only the handlers for saving, removing and giving up an entry can call the functions that change or remove one.
 
 **Checked as the page runs:** a saved sheet has at most one choice for each topic, dates from 2000 to 2999, 0 to 14 days in hand and days off within their limits, or the page starts from the sample. The marks and the offers come from plans that were found for the sheet's own facts.
 
@@ -89,7 +89,7 @@ The rules in the table are proved for every house and date. A *trade* is an offe
 - Which of two trades that give up the same choices pays better, the sums in the cost ranges, and how the timeline's dates and the reasons are written.
 - When the dialog speaks of the quickest way, and that a swap's line gives all of its objections. What the dialog says is compared with a plain model on 60 random sheets.
 - The dates' years, where the focus goes, what's printed while something is open, and the notice about a plan that couldn't be read. The timeline's labels are measured in Chromium, at six widths from 320 pixels, and at three with 14 days in hand or up to 20 months of days off.
-- Undo, and that the key moves just as far as it's dragged. A form saves only what was edited in it, and no control saves an old sheet over another tab's change.
+- Undo, whatever happens during a drag, and that the key moves just as far as it's dragged. A form saves only what was edited in it, and no control saves an old sheet over another tab's change.
 - The timetable and the marked choices are compared with plain models on generated inputs, and so is the whole page, through five sittings of 40 steps, two of them with days off.
 
 **Only tried by hand:** that pressing Print starts the browser's printing, and that the page reads the date again when it comes back into view.
@@ -113,6 +113,7 @@ The rules in the table are proved for every house and date. A *trade* is an offe
 - A date that's written out has its year, unless that's this year. The timeline's short dates have none.
 - Where the timeline is short of room, it labels every other week, or fewer if days off stretch it past ten weeks. Crowded job numbers slide to the left of their days, or to the right at the strip's start, in their own order and colours. No number is left out.
 - Start over doesn't ask first, since it only reopens the choices, and Undo is beside it. There's one sheet, and Undo doesn't outlast a reload.
+- If something else changes the plan during a drag, such as another tab, the drag goes on, and the rest of it is a new step to undo.
 - A saved plan that can't be read gives way to the sample, and the screen says so until something is changed. A first visit has no such notice.
 - Until something is changed, the sample's dates move with the calendar.
 - A plan with an open topic can't be printed either. If no plan at all is quick enough, every choice is marked.

@@ -200,7 +200,8 @@ pub fn postponement_for(question: Question, sheet: Sheet, today: time.Date) -> P
     }
   }
 
-  handover = try next_possible_handover(question.wanted() + question.others(sheet), sheet.estate, today)
+  handover =
+    try next_possible_handover(question.wanted() + question.others(sheet), sheet.estate, today)
   Postponement { handover, trade: question.granting(sheet) }
 }
 

@@ -15,6 +15,10 @@ import ./ways { Ways }
 pub var today = local_today()
 pub var history = undo.History<Sheet>.new()
 
+// Whether the key is being dragged, and whether that drag made Undo's newest step.
+pub var is_dragging = false
+var has_drag_step = false
+
 // What the page is explaining. Asking changes nothing on the sheet.
 pub var question: Question? = none
 
@@ -48,19 +52,24 @@ task follow_the_date_on_waking {
   }
 }
 
-// Makes a change that Undo can take back. One that fails saves nothing.
-fn change<E>(make_change: pure fn(edit Sheet) fails E) fails E {
+// Makes a change that Undo can take back. One that fails saves nothing. A drag's moves share a
+// step, so long as nothing comes between them.
+fn change<E>(make_change: pure fn(edit Sheet) fails E, is_drag: Bool = false) fails E {
   before = @saved.change(it => {
     newest = copy it
     make_change(edit it)
     newest
   })
 
-  if @current != before { @history.record(before) }
+  if @current == before { return }
+  if not (is_drag and @has_drag_step) { @history.record(before) }
+  @has_drag_step = is_drag
 }
 
-// A tab that was asleep may have missed another's change, and reading it clears the history.
 fn restore(step: fn(edit Sheet) -> Bool) {
+  end_drag()
+
+  // A tab that was asleep may have missed another's change, and reading it clears the history.
   @saved.read_again()
   var restored = copy @current
   if step(edit restored) { @saved.set(restored) }
@@ -73,6 +82,7 @@ pub fn redo_change() { restore(it => @history.redo(edit it)) }
 // After another tab's change, Undo would erase its work, and an open question may be out of date.
 fn catch_up() {
   @history.clear()
+  @has_drag_step = false
   @question = none
 }
 
@@ -132,13 +142,19 @@ pub fn move_handover(date: PlanDate) {
   set_facts([:handover(date)])
 }
 
-// Goes on with a move that has begun, so that Undo takes back a whole drag.
-pub fn move_handover_further(date: PlanDate) {
+pub fn begin_drag() {
+  @is_dragging = true
+  @has_drag_step = false
+}
+
+pub fn end_drag() { @is_dragging = false }
+
+pub fn drag_handover(date: PlanDate) {
   claim never uses Sheet.accept
   claim never uses Sheet.reopen
   claim never uses Sheet.reopen_all
 
-  @saved.change(it => it.set_fact(:handover(date)))
+  change(it => it.set_fact(:handover(date)), is_drag: true)
 }
 
 pub fn move_start(date: PlanDate) {

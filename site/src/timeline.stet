@@ -74,20 +74,25 @@ fn plan_date(day: Int) -> PlanDate? { PlanDate.of(time.Date.from_day_number(day)
 // The slider is only for the keyboard and screen readers. Its thumb would jump to wherever it was
 // touched, which on a phone can be days from the handover.
 view Strip(dates: Diary) {
-  var grip: Grip? = none
+  var last_grip: Grip? = none
+
+  // Undo and Redo end a drag while the key is still pressed.
+  live grip = if planner.is_dragging { @last_grip } else { none }
 
   // The scale stays still while the key is being dragged along it.
   live axis = @grip?.axis else dates.axis()
 
   fn take_hold(press: PointerEvent) {
     if press.button != 0 { return }
-    @grip = Grip {
+    @last_grip = Grip {
       pointer: press.id,
       x: press.client_x,
       y: press.client_y,
       handover: dates.handover,
       axis: @axis,
     }
+
+    planner.begin_drag()
   }
 
   fn drag(move: PointerEvent) {
@@ -101,8 +106,8 @@ view Strip(dates: Diary) {
     shift = (across / strip.width * F64(size)).round().to_int_clamped(-size, size)
     date = plan_date((held.handover + shift).clamp(held.axis.first, held.axis.last)) else return
     if date == planner.estate.handover { return }
-    if held.has_moved { planner.move_handover_further(date) } else { planner.move_handover(date) }
-    @grip = Grip { ..held, has_moved: true }
+    planner.drag_handover(date)
+    @last_grip = Grip { ..held, has_moved: true }
   }
 
   <div class="strip">
@@ -123,10 +128,10 @@ view Strip(dates: Diary) {
       on.pointerdown={take_hold(event)}
       on.pointermove={drag(event)}
       on.pointerup={
-        @grip = none
+        planner.end_drag()
         Window.focus("handover-day")
       }
-      on.pointercancel={@grip = none}
+      on.pointercancel={planner.end_drag()}
     ></div>
     <div
       class="days"
