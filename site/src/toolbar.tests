@@ -34,3 +34,17 @@ test "on a narrow phone, the whole toolbar is inside the margins, and as easy to
   tab.resize(width, 640)
   expect_toolbar_to_fit(tab, is_touch_screen)
 }
+
+test "the toolbar fits at any width, with a finger or a mouse" {
+  set_time_limit(240s)
+  is_touch_screen = each(true, false)
+  tab = open_on(is_touch_screen)
+
+  // Each width is a little more than the last, so that most of them are those of phones.
+  var width = 320
+  while width < 2000 {
+    tab.resize(width, 640)
+    expect_toolbar_to_fit(tab, is_touch_screen)
+    width += 1 + (width - 320) / 8
+  }
+}
