@@ -88,7 +88,7 @@ The rules in the table are proved for every house and date. A *trade* is an offe
 - With every number of days in hand, the jobs' dates and the go-ahead are compared with a plain model on generated plans. So is what's said of the go-ahead, on each day until the last chance has passed. On 30 random sheets, the sentences about them are compared with the strip, and changing the number has to leave the choices, marks, costs and Print alone.
 - Which of two trades that give up the same choices pays better, the sums in the cost ranges, and how the timeline's dates and the reasons are written.
 - When the dialog speaks of the quickest way, and that a swap's line gives all of its objections. What the dialog says is compared with a plain model on 60 random sheets.
-- The dates' years, where the focus goes, what's printed while something is open, and the notice about a plan that couldn't be read. The timeline's labels are measured in Chromium, at six widths from 320 pixels, and at three with 14 days in hand or up to 20 months of days off.
+- The dates' years, where the focus goes, what's printed while something is open, and the notice about a plan that couldn't be read. The timeline's labels are measured in Chromium, at six widths from 320 pixels, and at three with 14 days in hand or up to 20 months of days off. So is the toolbar, from 320 pixels to nearly 2,000, with a touch screen and with a mouse.
 - Undo, whatever happens during a drag, and that the key moves just as far as it's dragged. A form saves only what was edited in it, and no control saves an old sheet over another tab's change.
 - The timetable and the marked choices are compared with plain models on generated inputs, and so is the whole page, through five sittings of 40 steps, two of them with days off.
 
@@ -112,6 +112,7 @@ The rules in the table are proved for every house and date. A *trade* is an offe
 - **The page can't know whether work began.** So options, clashes, printing and the time for days in hand count from the day that work can begin, even once it has passed. A plan that nobody began is therefore still called in time, and can be printed, after its go-ahead has gone by. The screen and the paper then say that the go-ahead was due, and once the last chance has gone by, that the plan only holds if it was given by then. The days to spare count from today, when that's later, and a later handover is never offered before today.
 - A date that's written out has its year, unless that's this year. The timeline's short dates have none.
 - Where the timeline is short of room, it labels every other week, or fewer if days off stretch it past ten weeks. Crowded job numbers slide to the left of their days, or to the right at the strip's start, in their own order and colours. No number is left out.
+- Where the toolbar's buttons don't fit beside the page's name, they go on a row below it.
 - Start over doesn't ask first, since it only reopens the choices, and Undo is beside it. There's one sheet, and Undo doesn't outlast a reload.
 - If something else changes the plan during a drag, such as another tab, the drag goes on, and the rest of it is a new step to undo.
 - A saved plan that can't be read gives way to the sample, and the screen says so until something is changed. A first visit has no such notice.

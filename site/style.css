@@ -45,7 +45,9 @@ html, body { background: var(--paper); color: var(--ink) }
   .sheet { grid-template-columns: minmax(0, 1fr) }
 }
 
-.toolbar { display: flex; align-items: center; gap: 0.25rem; margin-bottom: 1.4rem; padding: 0.7rem 0; border-bottom: 1px solid var(--ink) }
-.toolbar button { flex: none }
-.wordmark { margin-right: auto; font: 400 clamp(0.62rem, 2vw, 0.85rem) / 1.25 var(--serif); letter-spacing: 0.16em; text-transform: uppercase }
+/* If there's no room beside the page's name, the buttons all go below it, and keep their size. */
+.toolbar { display: flex; flex-wrap: wrap; align-items: center; gap: 0.25rem; margin-bottom: 1.4rem; padding: 0.7rem 0; border-bottom: 1px solid var(--ink) }
+.tools { display: flex; flex-wrap: wrap; justify-content: end; gap: 0.25rem; margin-left: auto }
+.tools button { flex: none }
+.wordmark { flex: 1; font: 400 clamp(0.62rem, 2vw, 0.85rem) / 1.25 var(--serif); letter-spacing: 0.16em; text-transform: uppercase }
 .unreadable { margin-bottom: 1.4rem }

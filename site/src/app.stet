@@ -65,27 +65,29 @@ view Page() {
 view Toolbar() {
   <header class="toolbar">
     <span class="wordmark">"Empty House Sale Planner"</span>
-    <button
-      class="ghost icon"
-      aria-label="Undo"
-      data-tip="Undo"
-      disabled={not planner.history.can_undo()}
-      on.click={planner.undo_change()}
-    >
-      <Icon name={icons.undo_2}/>
-    </button>
-    <button
-      class="ghost icon"
-      aria-label="Redo"
-      data-tip="Redo"
-      disabled={not planner.history.can_redo()}
-      on.click={planner.redo_change()}
-    >
-      <Icon name={icons.redo_2}/>
-    </button>
-    <button class="ghost" disabled={planner.choices.is_empty()} on.click={planner.reopen_all()}>
-      "Start over"
-    </button>
-    <printing.PrintButton/>
+    <div class="tools">
+      <button
+        class="ghost icon"
+        aria-label="Undo"
+        data-tip="Undo"
+        disabled={not planner.history.can_undo()}
+        on.click={planner.undo_change()}
+      >
+        <Icon name={icons.undo_2}/>
+      </button>
+      <button
+        class="ghost icon"
+        aria-label="Redo"
+        data-tip="Redo"
+        disabled={not planner.history.can_redo()}
+        on.click={planner.redo_change()}
+      >
+        <Icon name={icons.redo_2}/>
+      </button>
+      <button class="ghost" disabled={planner.choices.is_empty()} on.click={planner.reopen_all()}>
+        "Start over"
+      </button>
+      <printing.PrintButton/>
+    </div>
   </header>
 }
