@@ -110,6 +110,8 @@ The rules in the table are proved for every house and date. A *trade* is an offe
 - Each choice that has to give has a reason. If the dialog's reasons name nothing that goes wrong when just that choice is put back in the trade's plan, a line under the swap does. It says that keeping the choice would take too long, if that's so, and otherwise gives the objections.
 - If no trade helps and time is the obstacle, the dialog explains the quickest plan that has what was asked for, which may not be theirs. So it first says that it's the quickest, and how it sells.
 - **The page can't know whether work began.** So options, clashes, printing and the time for days in hand count from the day that work can begin, even once it has passed. A plan that nobody began is therefore still called in time, and can be printed, after its go-ahead has gone by. The screen and the paper then say that the go-ahead was due, and once the last chance has gone by, that the plan only holds if it was given by then. The days to spare count from today, when that's later, and a later handover is never offered before today.
+- A ticked day off can be offered even after it has passed, since the page can't know whether work began.
+- Once the go-ahead has passed, the last job and the auction are still those of the timetable that's drawn.
 - A date that's written out has its year, unless that's this year. The timeline's short dates have none.
 - Where the timeline is short of room, it labels every other week, or fewer if days off stretch it past ten weeks. Crowded job numbers slide to the left of their days, or to the right at the strip's start, in their own order and colours. No number is left out.
 - Where the toolbar's buttons don't fit beside the page's name, they go on a row below it.
