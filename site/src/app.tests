@@ -1,5 +1,7 @@
 import test_tabs { css, open_tab }
-import ./steps { change, choose_online_plan, chosen, online_phrases, standing, struck }
+import ./steps {
+  change, choose_online_plan, chosen, online_phrases, saved_text, standing, store_sheet, struck,
+}
 
 with test_tabs
 
@@ -75,10 +77,10 @@ test "another tab's change withdraws an open offer, and can't be undone from her
 test "Undo doesn't erase what another tab saved while this one was asleep" {
   tab = open_tab("/")
   tab.click("online")
-  saved = tab.stored(:local, "sheet") else panic("the plan wasn't saved")
-  newer = saved.replace(`{"venue":"online"}`, `{"venue":"online"},{"reserves":"few"}`)
+  before = saved_text(tab)
+  newer = before.replace(`{"venue":"online"}`, `{"venue":"online"},{"reserves":"few"}`)
   tab.hide()
-  tab.store(:local, "sheet", newer, is_heard: false)
+  store_sheet(tab, newer, is_heard: false)
   tab.show()
   tab.press("ctrl+z")
   expect chosen(tab) == ["online", "a few reserves"] and tab.is_disabled("Undo")

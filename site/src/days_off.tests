@@ -2,8 +2,8 @@
 // seventh's refusals are in days_off_editor.tests.
 import test_tabs { BrowserTab, css, open_blank_tab, open_tab }
 import ./steps {
-  add_entry, change_entry, chosen, entries, marked, move_handover, standing, struck, submit_entry,
-  toggle_holidays,
+  add_entry, change_entry, chosen, entries, marked, move_handover, open_with_saved, saved, standing,
+  store_sheet, struck, submit_entry, toggle_holidays,
 }
 
 with test_tabs
@@ -88,7 +88,7 @@ test "cataloguing straddles a funeral, at no cost" {
 test "giving up a ticked entry brings in the struck option, as one step" {
   tab = open_tab("/")
   add_entry(tab, "Family staying", "2027-03-25", last: "2027-04-01", is_ticked: true)
-  before = tab.stored(:local, "sheet")
+  before = saved(tab)
   expect standing(tab) == "235 plans still empty the house in time."
     and struck(tab).has("goes to a specialist")
   tab.click("goes to a specialist")
@@ -97,14 +97,13 @@ test "giving up a ticked entry brings in the struck option, as one step" {
   expect tab.texts(css(".freed small"))
     == ["Thursday 25 March – Thursday 1 April. Nothing else has to give."]
   tab.click("Leave the plan as it is")
-  expect tab.stored(:local, "sheet") == before
+  expect saved(tab) == before
   tab.click("goes to a specialist")
   tab.click("Agree: give up Family staying")
   expect chosen(tab) == ["goes to a specialist"] and tab.is_focused("goes to a specialist")
   expect standing(tab) == "188 plans still empty the house in time." and entries(tab).is_empty()
   tab.click("Undo")
-  expect standing(tab) == "235 plans still empty the house in time."
-    and tab.stored(:local, "sheet") == before
+  expect standing(tab) == "235 plans still empty the house in time." and saved(tab) == before
   change_entry(tab, "Family staying", "Kind", "the auctioneer is away")
   expect standing(tab) == "647 plans still empty the house in time."
 }
@@ -136,19 +135,12 @@ test "a month of probate leaves no way of selling" {
 // The page saved this before it had days off.
 const older_sheet = `{"name":"Glebe House","estate":{"house":{"size":"family","has_narrow_lane":true,"has_piano":true},"start":"2027-03-01","handover":"2027-04-02"},"choices":[{"venue":"online"},{"catalogue":"researched"},{"preview":"private"},{"reserves":"unreserved"},{"pickup":"slots"},{"piano":"specialist"},{"leftovers":"charity"}]}`
 
-fn open_older_sheet() -> BrowserTab {
-  tab = open_blank_tab()
-  tab.store(:local, "sheet", older_sheet)
-  tab.visit("/")
-  tab
-}
-
 test "an older saved plan opens as it was, with no days off" {
-  tab = open_older_sheet()
+  tab = open_with_saved(older_sheet)
   expect tab.is_visible("There are no days off.") and tab.is_enabled("Print")
   expect tab.count(css(".unreadable")) == 0
   opened = tab.texts(css(".sheet"))
-  tab.store(:local, "sheet", none)
+  store_sheet(tab, none)
   tab.click("Settle the rest for us")
   expect tab.texts(css(".sheet")) == opened
 }
@@ -157,7 +149,7 @@ fn long_name(day: Int) -> Text { "W".repeat(39) + "ABCDEFGHIJKLMNOPQRST"[day - 1
 
 test "on a small phone, twenty entries with the longest names can be read, changed and removed" {
   set_time_limit(400s)
-  tab = open_older_sheet()
+  tab = open_with_saved(older_sheet)
   tab.resize(320, 640)
   tab.click(css(".days-off"))
   for day in 1..=20 {

@@ -3,17 +3,15 @@ import ./days_off { DaysOff }
 import ./helpers { day_off, estate_until }
 import ./steps {
   add_entry, change_entry, chosen, describe_house, entries, last_day_field, move_handover,
-  move_start, saved_sheet, submit_entry, toggle_holidays,
+  move_start, saved, sheet_json, store_sheet, submit_entry, toggle_holidays,
 }
 
 with test_tabs
 
 fn phrase(tab: BrowserTab) -> Text { tab.texts(css(".days-off")).join("") }
 
-fn saved(tab: BrowserTab) -> Text? { tab.stored(:local, "sheet") }
-
 fn sheet_with(listed: List<DayOff>) -> Text {
-  saved_sheet(estate_until(33, days_off: DaysOff { entries: listed }), [])
+  sheet_json(estate_until(33, days_off: DaysOff { entries: listed }), [])
 }
 
 test "the phrase sums up the days off, and counts an overlap once" {
@@ -86,7 +84,7 @@ test "a refusal is in sight on a short screen" {
 
 test "a twenty-first entry is refused, as soon as its form opens and again at Save" {
   tab = open_tab("/")
-  tab.store(:local, "sheet", sheet_with(List.filled(19, day_off(9, 9))))
+  store_sheet(tab, sheet_with(List.filled(19, day_off(9, 9))))
   add_entry(tab, "Twentieth", "2027-03-10")
   before = saved(tab)
   tab.click(css(".days-off"))
@@ -159,7 +157,7 @@ test "Start over, the other facts and a reload leave the days off alone" {
 
 test "the focus stays in the list as entries come, move and go" {
   tab = open_tab("/")
-  tab.store(:local, "sheet", sheet_with([day_off(9, 9), day_off(12, 12, name: "Survey")]))
+  store_sheet(tab, sheet_with([day_off(9, 9), day_off(12, 12, name: "Survey")]))
   tab.press_in(css(".days-off"), "enter")
   tab.press_in("Change Funeral", "enter")
   expect tab.is_focused("Name")
@@ -180,11 +178,7 @@ test "the focus stays in the list as entries come, move and go" {
 
 test "a double click on Remove takes one entry" {
   tab = open_tab("/")
-  tab.store(
-    :local,
-    "sheet",
-    sheet_with(List.filled_by(20, at => day_off(at + 1, at + 1, name: "Day {at}"))),
-  )
+  store_sheet(tab, sheet_with(List.filled_by(20, at => day_off(at + 1, at + 1, name: "Day {at}"))))
   tab.click(css(".days-off"))
   tab.double_click("Remove Day 1")
   expect tab.count(css(".entries li")) == 19
@@ -202,10 +196,10 @@ test "while another tab changes the list, a form only ever changes its own entry
       sheet_with([funeral, day_off(13, 13, name: "Survey")]),
     ),
   ] {
-    tab.store(:local, "sheet", sheet_with([funeral, survey]))
+    store_sheet(tab, sheet_with([funeral, survey]))
     tab.click(css(".days-off"))
     tab.click("Change Survey")
-    tab.store(:local, "sheet", theirs, is_heard: is_heard)
+    store_sheet(tab, theirs, is_heard: is_heard)
     tab.type("Name", "Wake")
     tab.click("Save")
     expect saved(tab) == expected
@@ -217,10 +211,10 @@ test "while another tab changes the list, a form only ever changes its own entry
 
 test "Remove doesn't take an entry that another tab has just put in that place" {
   tab = open_tab("/")
-  tab.store(:local, "sheet", sheet_with([day_off(9, 9)]))
+  store_sheet(tab, sheet_with([day_off(9, 9)]))
   tab.click(css(".days-off"))
   theirs = sheet_with([day_off(12, 12, name: "Survey")])
-  tab.store(:local, "sheet", theirs, is_heard: false)
+  store_sheet(tab, theirs, is_heard: false)
   tab.click("Remove Funeral")
   expect saved(tab) == theirs and tab.texts(css(".entries p")) == ["Survey"]
 }

@@ -6,16 +6,12 @@ import ./estate { Estate }
 import ./helpers { estate_until, march, online_plan }
 import ./options { Topic }
 import ./plans { Plan }
-import ./steps { keep_in_hand, marked, move_handover, move_start, reopen_after, saved_sheet }
+import ./steps { keep_in_hand, marked, move_handover, move_start, reopen_after, store_plan }
 import ./work { go_ahead_by }
 
 with test_tabs
 
 fn deadline(tab: BrowserTab) -> Text { tab.texts(css(".deadline")).join("") }
-
-fn save(tab: BrowserTab, plan: Plan, estate: Estate) {
-  tab.store(:local, "sheet", saved_sheet(estate, Topic.all.map(topic => plan.option(topic))))
-}
 
 test "a day is spare only if it hasn't passed, work can begin on it, and the go-ahead is later" {
   set_time_limit(120s)
@@ -25,7 +21,7 @@ test "a day is spare only if it hasn't passed, work can begin on it, and the go-
     for handover in [-2, 26, 33, 40] {
       for plan in [online_plan, Plan { ..online_plan, catalogue: :researched }] {
         estate = Estate { ..estate_until(handover), start: time.Date.from_day_number(start) }
-        save(tab, plan, estate)
+        store_plan(tab, plan, estate)
         go_ahead = go_ahead_by(plan, estate)
         day = days.long_name(go_ahead)
         var spare = 0
@@ -52,7 +48,7 @@ test "a day is spare only if it hasn't passed, work can begin on it, and the go-
 // The page opens half a minute after nine. There are no clicks, since each moves the page's clock.
 test "a page that's left open loses a day to spare on the stroke of midnight" {
   tab = open_tab("/")
-  save(tab, online_plan, estate_until(33))
+  store_plan(tab, online_plan, estate_until(33))
   wait(30s)
   tab.reload()
   wait(15h - 35s)
@@ -148,7 +144,7 @@ test "every date that's written out has its year, unless that's this year" {
     // With 10 days, the plan clashes, and the dialog has two more dates.
     for (length, count) in [(40, 4), (10, 6)] {
       start = time.Date.from_day_number(march(handover - length))
-      save(tab, plan, Estate { ..estate_until(handover), start })
+      store_plan(tab, plan, Estate { ..estate_until(handover), start })
       if tab.is_disabled("Print") { tab.click("See what has to give") }
       dates = dates_in(tab.texts(css(".sheet, dialog")).join(" "))
       expect dates.size == count

@@ -1,7 +1,7 @@
 import test_tabs { css, open_tab, wait }
 import ./steps {
   add_entry, change, choose_online_plan, chosen, entries, move_handover, move_start, online_phrases,
-  reopen_after, toggle_fact,
+  reopen_after, saved, saved_text, store_sheet, toggle_fact,
 }
 
 with test_tabs
@@ -36,12 +36,12 @@ test "a trade names every choice that has to give, and changes just those" {
 test "declining leaves the plan as it was" {
   tab = open_tab("/")
   choose_online_plan(tab)
-  before = tab.stored(:local, "sheet")
+  before = saved(tab)
   change(tab, "to a clearance firm", "to relatives")
   expect tab.count(css("dialog")) == 1
   if each(true, false) { tab.press("escape") } else { tab.click("Leave the plan as it is") }
   expect tab.count(css("dialog")) == 0
-  expect chosen(tab) == online_phrases and tab.stored(:local, "sheet") == before
+  expect chosen(tab) == online_phrases and saved(tab) == before
 }
 
 test "an option that's only short of time can be had by waiting" {
@@ -142,11 +142,11 @@ test "an offer that another tab has just made impossible changes nothing" {
   tab = open_tab("/")
   choose_online_plan(tab)
   change(tab, "to a clearance firm", "to relatives")
-  saved = tab.stored(:local, "sheet") else panic("the plan wasn't saved")
-  newer = saved.replace("2027-03-01", "2027-04-01")
-  tab.store(:local, "sheet", newer, is_heard: false)
+  before = saved_text(tab)
+  newer = before.replace("2027-03-01", "2027-04-01")
+  store_sheet(tab, newer, is_heard: false)
   tab.click(each("Agree: on site by invitation", "Agree: hand over on Sunday 11 April"))
-  expect tab.stored(:local, "sheet") == newer and tab.count(css("dialog")) == 0
+  expect saved(tab) == newer and tab.count(css("dialog")) == 0
 }
 
 test "the keys are never asked to wait for a day that has passed" {
@@ -293,15 +293,15 @@ test "an entry isn't given up if another tab has just changed it, or made its go
   tab = open_tab("/")
   add_entry(tab, "Family staying", "2027-03-25", last: "2027-04-01", is_ticked: true)
   tab.click("goes to a specialist")
-  saved = tab.stored(:local, "sheet") else panic("the entry wasn't saved")
+  before = saved_text(tab)
   (was, now) = each(
     (`given_up":true`, `given_up":false`),
     ("Family staying", "Wedding"),
     ("2027-03-01", "2027-03-15"),
   )
-  tab.store(:local, "sheet", saved.replace(was, now), is_heard: false)
+  store_sheet(tab, before.replace(was, now), is_heard: false)
   tab.click("Agree: give up Family staying")
-  expect tab.stored(:local, "sheet") == saved.replace(was, now) and tab.count(css("dialog")) == 0
+  expect saved(tab) == before.replace(was, now) and tab.count(css("dialog")) == 0
 }
 
 test "the days off aren't blamed for what would be too slow without them" {

@@ -1,7 +1,7 @@
 import test_tabs { BrowserTab, css, open_tab, wait }
 import ./steps {
   change, choose_online_plan, chosen, describe_house, keep_in_hand, marked, move_handover,
-  move_start, online_phrases, standing, struck, toggle_fact,
+  move_start, online_phrases, saved, saved_text, standing, store_sheet, struck, toggle_fact,
 }
 
 with test_tabs
@@ -115,7 +115,7 @@ test "each change of a fact saves that fact alone, and every choice stays" {
   set_time_limit(180s)
   tab = open_tab("/")
   choose_online_plan(tab)
-  before = tab.stored(:local, "sheet") else panic("the plan wasn't saved")
+  before = saved_text(tab)
   (was, now) = match each(FactChange.all) {
     :earlier_start => {
       move_start(tab, "2027-02-10")
@@ -164,9 +164,9 @@ test "each change of a fact saves that fact alone, and every choice stays" {
     }
   }
 
-  expect before.contains(was) and tab.stored(:local, "sheet") == before.replace(was, now)
+  expect before.contains(was) and saved(tab) == before.replace(was, now)
   tab.click("Undo")
-  expect tab.stored(:local, "sheet") == before
+  expect saved(tab) == before
 }
 
 test "a start after the last day for the go-ahead marks the clash, and loses no choice" {
@@ -223,21 +223,21 @@ test "the house's form saves just what was edited in it, whatever changes while 
   tab.click(css(".house"))
   theirs.edit_in(tab)
   tab.click("Save")
-  newer = tab.stored(:local, "sheet") else panic("the house wasn't saved")
+  newer = saved_text(tab)
   tab.click("Undo")
 
   tab.click(css(".house"))
   ours.edit_in(tab)
   match meanwhile {
-    :other_tab => tab.store(:local, "sheet", newer)
-    :other_tab_unheard => tab.store(:local, "sheet", newer, is_heard: false)
+    :other_tab => store_sheet(tab, newer)
+    :other_tab_unheard => store_sheet(tab, newer, is_heard: false)
     :redo => tab.press_in("Save", "ctrl+shift+z")
   }
 
   shows_theirs = theirs.is_edited_in(tab)
   tab.click("Save")
   expect newer.contains(theirs.now) and newer.contains(ours.was)
-  expect tab.stored(:local, "sheet") == newer.replace(ours.was, ours.now)
+  expect saved(tab) == newer.replace(ours.was, ours.now)
   expect shows_theirs == (meanwhile != :other_tab_unheard)
 }
 

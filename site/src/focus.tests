@@ -1,6 +1,6 @@
 // Where the keyboard's focus goes when the control that had it is gone.
 import test_tabs { css, open_tab }
-import ./steps { ask_at_random, move_start }
+import ./steps { ask_at_random, move_start, saved_text, store_sheet }
 
 with test_tabs
 
@@ -40,8 +40,8 @@ test "an Agree that another tab has made impossible still leaves the focus on th
   tab = open_tab("/")
   tab.click("online")
   tab.click("by the roomful")
-  saved = tab.stored(:local, "sheet") else panic("the plan wasn't saved")
-  tab.store(:local, "sheet", saved.replace("2027-03-01", "2027-04-01"), is_heard: false)
+  before = saved_text(tab)
+  store_sheet(tab, before.replace("2027-03-01", "2027-04-01"), is_heard: false)
   tab.click("Agree: on site by invitation")
   expect tab.is_focused(css(".struck", text: "by the roomful"))
 }

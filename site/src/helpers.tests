@@ -4,6 +4,7 @@ import ./days_off { DayOff, DaysOff, Kind }
 import ./estate { Estate, House, HouseSize }
 import ./holidays { holiday_on }
 import ./jobs { Job }
+import ./options { Option, Topic }
 import ./plans { Plan }
 
 // A day of March 2027, which begins on a Monday. 32 is 1 April, and 0 is 28 February.
@@ -88,3 +89,5 @@ pub const online_plan = Plan {
   piano: :sold,
   leftovers: :cleared,
 }
+
+pub fn options_of(plan: Plan) -> List<Option> { Topic.all.map(topic => plan.option(topic)) }

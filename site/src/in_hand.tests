@@ -1,15 +1,14 @@
 import test_tabs { BrowserTab, css, open_blank_tab, open_tab }
 import ./days
 import ./steps {
-  add_entry, ask_at_random, change_entry, choose_saleroom_plan, chosen, entries, describe_house,
-  in_hand_field, keep_in_hand, move_handover, move_start, toggle_holidays,
+  add_entry, ask_at_random, change_entry, choose_saleroom_plan, chosen, describe_house, entries,
+  in_hand_field, keep_in_hand, move_handover, move_start, open_with_saved, saved, store_sheet,
+  toggle_holidays,
 }
 
 with test_tabs
 
 fn phrase(tab: BrowserTab) -> Text { tab.texts(css(".in-hand")).join("") }
-
-fn saved(tab: BrowserTab) -> Text? { tab.stored(:local, "sheet") }
 
 test "the phrase gives the number, and Undo takes back each change of it" {
   tab = open_tab("/")
@@ -71,7 +70,7 @@ test "a form that wasn't edited doesn't put back the number that another tab has
   keep_in_hand(tab, "3")
   newer = saved(tab).map(text => text.replace(`"days_in_hand":3`, `"days_in_hand":5`))
   tab.click(css(".in-hand"))
-  tab.store(:local, "sheet", newer, is_heard: is_heard)
+  store_sheet(tab, newer, is_heard: is_heard)
   expect tab.value(in_hand_field) == if is_heard { "5" } else { "3" }
   tab.click("Save")
   expect saved(tab) == newer
@@ -183,9 +182,7 @@ test "a pencilled plan keeps the days in hand too" {
 const older_sheet = `{"name":"Glebe House","estate":{"house":{"size":"family","has_narrow_lane":true,"has_piano":true},"start":"2027-03-01","handover":"2027-05-07","days_off":{"entries":[{"name":"Survey","first":20938,"last":20938,"kind":"shut","can_be_given_up":true}],"is_shut_on_holidays":true}},"choices":[{"venue":"online"},{"catalogue":"researched"},{"preview":"private"},{"reserves":"unreserved"},{"pickup":"slots"},{"piano":"specialist"},{"leftovers":"charity"}]}`
 
 test "an older saved plan opens as it was, with no days in hand" {
-  tab = open_blank_tab()
-  tab.store(:local, "sheet", older_sheet)
-  tab.visit("/")
+  tab = open_with_saved(older_sheet)
   expect phrase(tab) == "No days are kept in hand." and tab.is_enabled("Print")
   expect tab.count(css(".unreadable")) == 0
   expect chosen(tab) == [

@@ -4,7 +4,7 @@ import ./days_off { DaysOff }
 import ./helpers { day_off, estate_until, houses, lane_house, online_plan }
 import ./options { Topic }
 import ./plans { Plan }
-import ./steps { keep_in_hand, move_handover, saved_sheet }
+import ./steps { keep_in_hand, move_handover, store_plan }
 
 with test_tabs
 
@@ -62,9 +62,8 @@ test "at any width, every job has its number, and the labels are apart and on th
   (plan, house) =
     each((hurried_plan, houses()[0]), (online_plan, lane_house), (slowest_plan, houses()[5]))
   tab = open_tab("/")
-  choices = Topic.all.map(topic => plan.option(topic))
   for handover in [12, 24, 40, 100, 101, 105] {
-    tab.store(:local, "sheet", saved_sheet(estate_until(handover, house: house), choices))
+    store_plan(tab, plan, estate_until(handover, house: house))
     for width in [320, 390, 560, 768, 930, 1280] {
       tab.resize(width, 800)
       expect tab.texts(css(".monday")).size >= tab.count(css(".day")) / 14
@@ -87,7 +86,7 @@ test "however far days off stretch the strip, its labels are apart and the key i
     (hurried_plan, 9),
   ] {
     estate = estate_until(40 + 31 * months + days_after, house: houses()[1], days_off: days_off)
-    tab.store(:local, "sheet", saved_sheet(estate, Topic.all.map(topic => plan.option(topic))))
+    store_plan(tab, plan, estate)
     for width in [320, 560, 1280] {
       tab.resize(width, 800)
       expect_clear_labels(tab)
@@ -104,9 +103,8 @@ test "the labels are still apart when days in hand stretch the strip" {
   set_time_limit(240s)
   tab = open_tab("/")
   for (plan, house) in [(hurried_plan, houses()[0]), (slowest_plan, houses()[5])] {
-    choices = Topic.all.map(topic => plan.option(topic))
     for handover in [40, 101] {
-      tab.store(:local, "sheet", saved_sheet(estate_until(handover, house: house), choices))
+      store_plan(tab, plan, estate_until(handover, house: house))
       keep_in_hand(tab, "14")
       for width in [320, 560, 1280] {
         tab.resize(width, 800)

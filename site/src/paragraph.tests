@@ -1,7 +1,5 @@
 import test_tabs { BrowserTab, css, open_tab }
-import ./steps {
-  change, choose_online_plan, chosen, marked, move_handover, online_phrases, standing, toggle_fact,
-}
+import ./steps { change, choose_online_plan, chosen, marked, move_handover, standing, toggle_fact }
 
 with test_tabs
 

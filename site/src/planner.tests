@@ -37,9 +37,7 @@ fn expect_page_to_match(tab: BrowserTab, model: Model) {
   expect steps.struck(tab) == ruled_out.map(option => option.phrase())
   expect steps.marked(tab).is_empty() == (model.fits() or settled.is_empty())
   expect tab.is_enabled("Print") == (model.fits() and open.is_empty())
-  if tab.stored(:local, "sheet") is some(text) {
-    expect json.decode<Sheet>(text).estate == model.estate
-  }
+  if steps.saved(tab) is some(text) { expect json.decode<Sheet>(text).estate == model.estate }
 }
 
 // If the option is struck, this agrees to the first trade that's shown, or else declines.
@@ -157,8 +155,8 @@ test "no control, nor any Undo after it, loses a save that this tab hadn't heard
   set_time_limit(180s)
   tab = open_tab("/")
   for label in ["online", "lot by lot", "Undo"] { tab.click(label) }
-  before = tab.stored(:local, "sheet") else panic("the plan wasn't saved")
-  tab.store(:local, "sheet", before.replace("Glebe House", "2 Mill End"), is_heard: false)
+  before = steps.saved_text(tab)
+  steps.store_sheet(tab, before.replace("Glebe House", "2 Mill End"), is_heard: false)
   match each(Control.all) {
     :undo => tab.click("Undo")
     :redo => tab.click("Redo")

@@ -11,7 +11,7 @@ import ./offers { offers_for }
 import ./options { Option, Topic }
 import ./plans { Plan, all_plans }
 import ./sheet { Sheet }
-import ./steps { ask_at_random }
+import ./steps { ask_at_random, saved_text }
 import ./ways { Ways }
 import ./work { go_ahead_by, work_for }
 
@@ -140,7 +140,7 @@ test "the dialog blames the days off, and offers one or a later handover, just w
 
     name = names.last() else continue
     tab.click("Agree: give up {name}")
-    agreed = json.decode<Sheet>(tab.stored(:local, "sheet") else panic("the sheet wasn't saved"))
+    agreed = json.decode<Sheet>(saved_text(tab))
     expect agreed.estate == without(estate, name)
     expect agreed.choices.size == all.size and all.all(option => agreed.choices.has(option))
   }

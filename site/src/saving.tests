@@ -1,21 +1,14 @@
 // What the page makes of what it finds saved.
 import test_tabs { BrowserTab, css, open_blank_tab }
 import ./helpers { estate_until }
-import ./steps { chosen, describe_house, move_handover, saved_sheet }
+import ./steps { chosen, describe_house, move_handover, open_with_saved, sheet_json, store_sheet }
 
 with test_tabs
 
 const notice = "The saved plan couldn’t be read, so this is the sample."
 
-fn open_on(saved: Str?) -> BrowserTab {
-  tab = open_blank_tab()
-  tab.store(:local, "sheet", saved)
-  tab.visit("/")
-  tab
-}
-
 test "a saved plan that can't be read is reported, until something is chosen" {
-  tab = open_on("broken")
+  tab = open_with_saved("broken")
   expect tab.is_visible("Glebe House must be empty by Friday 2 April.") and chosen(tab).is_empty()
   expect tab.is_visible(notice)
   tab.click("online")
@@ -26,24 +19,24 @@ test "a saved plan that can't be read is reported, until something is chosen" {
 
 test "the notice shows exactly when something was saved and the sample has taken its place" {
   set_time_limit(120s)
-  good = saved_sheet(estate_until(40), [:venue(:online)])
-  tab = open_on(none)
+  good = sheet_json(estate_until(40), [:venue(:online)])
+  tab = open_with_saved(none)
   expect not tab.is_visible(notice)
-  for saved in [
+  for text in [
     "",
     "null",
     `{}`,
     good[..good.size - 1],
     good.replace("online", "by_post"),
     good.replace("2027-04", "1999-04"),
-    saved_sheet(estate_until(40), [:venue(:online), :venue(:saleroom)]),
+    sheet_json(estate_until(40), [:venue(:online), :venue(:saleroom)]),
     good,
   ] {
-    tab.store(:local, "sheet", saved)
-    expect tab.is_visible(notice) == (saved != good)
+    store_sheet(tab, text)
+    expect tab.is_visible(notice) == (text != good)
     tab.reload()
-    expect tab.is_visible(notice) == (saved != good)
-    expect chosen(tab).is_empty() == (saved != good)
+    expect tab.is_visible(notice) == (text != good)
+    expect chosen(tab).is_empty() == (text != good)
   }
 }
 
@@ -61,10 +54,10 @@ table Step   | is_change: Bool {
 test "the notice lasts until something is changed, whether or not that can be saved" {
   set_time_limit(120s)
   is_full = each(false, true)
-  tab = open_on(none)
+  tab = open_with_saved(none)
   for step in Step.all {
     tab.set_storage_full(false)
-    tab.store(:local, "sheet", "broken")
+    store_sheet(tab, "broken")
     tab.reload()
     tab.set_storage_full(is_full)
     match step {
@@ -85,7 +78,7 @@ test "the notice lasts until something is changed, whether or not that can be sa
 }
 
 test "the notice isn't printed" {
-  tab = open_on("broken")
+  tab = open_with_saved("broken")
   tab.set_printing(true)
   expect tab.texts(css("body")) == tab.texts(css(".refusal"))
 }

@@ -1,13 +1,13 @@
 // What the page tests share. A test's clock starts on Monday 1 March 2027.
 import json
 import random
-import test_tabs { BrowserTab, css, open_tab, wait }
+import test_tabs { BrowserTab, css, open_blank_tab, open_tab, wait }
 import ./days_off { DaysOff, Kind }
 import ./estate { Estate }
-import ./helpers { estate_until, houses, random_days_off }
+import ./helpers { estate_until, houses, options_of, random_days_off }
 import ./offers { Question }
 import ./options { Option, Topic, choice_for }
-import ./plans { all_plans }
+import ./plans { Plan, all_plans }
 import ./sheet { Sheet }
 import ./ways { can_keep }
 
@@ -85,13 +85,34 @@ pub fn keep_in_hand(tab: BrowserTab, typed: Str) {
 pub fn standing(tab: BrowserTab) -> Text { tab.texts(css(".standing p")).join("") }
 
 // The text that the page saves for a sheet.
-pub fn saved_sheet(estate: Estate, choices: [Option]) -> Text {
+pub fn sheet_json(estate: Estate, choices: [Option]) -> Text {
   listed = choices.map(choice => json.encode(choice)).join(",")
   `{"name":"Glebe House","estate":`
     + json.encode(estate)
     + `,"choices":[`
     + listed
     + `],"days_in_hand":0}`
+}
+
+// It's none until the page has saved something.
+pub fn saved(tab: BrowserTab) -> Text? { tab.stored(:local, "sheet") }
+
+pub fn saved_text(tab: BrowserTab) -> Text { saved(tab) else panic("the sheet wasn't saved") }
+
+// Saves this as another tab would. A page that's asleep doesn't hear of it.
+pub fn store_sheet(tab: BrowserTab, text: Str?, is_heard: Bool = true) {
+  tab.store(:local, "sheet", text, is_heard: is_heard)
+}
+
+pub fn store_plan(tab: BrowserTab, plan: Plan, estate: Estate) {
+  store_sheet(tab, sheet_json(estate, options_of(plan)))
+}
+
+pub fn open_with_saved(text: Str?) -> BrowserTab {
+  tab = open_blank_tab()
+  store_sheet(tab, text)
+  tab.visit("/")
+  tab
 }
 
 // Saves a random sheet, and opens the dialog on something that it rules out.
@@ -104,8 +125,8 @@ pub fn ask_at_random(tab: BrowserTab, seed: u64, has_days_off: Bool = false) -> 
     topics = Topic.all.filter(topic => estate.house.has_piano or topic != :piano)
     plan = all_plans()[rng.below(all_plans().size)]
     choices = topics.filter(_ => rng.below(3) > 0).map(topic => plan.option(topic))
-    saved = saved_sheet(estate, choices)
-    sheet = json.decode<Sheet>(saved)
+    text = sheet_json(estate, choices)
+    sheet = json.decode<Sheet>(text)
     options = topics.flat_map(topic => topic.options())
     option = options[rng.below(options.size)]
     question: Question = if choices.has(option) { :clash } else { :why_not(option) }
@@ -119,7 +140,7 @@ pub fn ask_at_random(tab: BrowserTab, seed: u64, has_days_off: Bool = false) -> 
       continue
     }
 
-    tab.store(:local, "sheet", saved)
+    store_sheet(tab, text)
     if question == :clash {
       tab.click("See what has to give")
     } else if choice_for(choices, option.topic()) is some(choice) {

@@ -2,8 +2,9 @@ import test_tabs { BrowserTab, css, open_tab }
 import ./days_off { DaysOff }
 import ./helpers { day_off, estate_until, march }
 import ./steps {
-  change, choose_online_plan, choose_saleroom_plan, chosen, marked, move_handover, move_start,
-  online_phrases, add_entry, reopen_after, saved_sheet, toggle_holidays,
+  add_entry, change, choose_online_plan, choose_saleroom_plan, chosen, marked, move_handover,
+  move_start, online_phrases, reopen_after, saved, saved_text, sheet_json, store_sheet,
+  toggle_holidays,
 }
 
 with test_tabs
@@ -97,7 +98,7 @@ test "dragging the key marks clashes on the way, and is one step to undo" {
   set_time_limit(120s)
   tab = open_tab("/")
   choose_online_plan(tab)
-  before = tab.stored(:local, "sheet") else panic("the plan wasn't saved")
+  before = saved_text(tab)
   tab.point_at(css(".strip"), place_of(tab, 33), 2.0)
   tab.pointer_down()
   for day in [31, 28, 24, 26] {
@@ -106,7 +107,7 @@ test "dragging the key marks clashes on the way, and is one step to undo" {
   }
 
   tab.pointer_up()
-  expect tab.stored(:local, "sheet") == before.replace("2027-04-02", "2027-03-26")
+  expect saved(tab) == before.replace("2027-04-02", "2027-03-26")
   expect tab.texts(css(".headline .phrase")) == ["Friday 26 March"]
     and chosen(tab) == online_phrases
   expect tab.count(css(".too-soon")) == 3
@@ -160,18 +161,18 @@ test "whatever happens while the key is held, the rest of the drag is one Undo, 
   tab = open_tab("/")
   for label in ["online", "lot by lot", "Undo"] { tab.click(label) }
   drag_back_to(tab, held_at)
-  renamed = tab.stored(:local, "sheet").map(text => text.replace("Glebe House", "2 Mill End"))
+  renamed = saved(tab).map(text => text.replace("Glebe House", "2 Mill End"))
   match meanwhile {
     :undo => tab.press("ctrl+z")
     :redo => tab.press("ctrl+shift+z")
     :undo_button => tab.press_in("Undo", "enter")
     :arrow_key => tab.press_in("Handover day", "right")
     :choice => tab.press_in("no reserves", "enter")
-    :other_tab => tab.store(:local, "sheet", renamed)
-    :other_tab_unheard => tab.store(:local, "sheet", renamed, is_heard: false)
+    :other_tab => store_sheet(tab, renamed)
+    :other_tab_unheard => store_sheet(tab, renamed, is_heard: false)
   }
 
-  before = tab.stored(:local, "sheet")
+  before = saved(tab)
   for day in [28, 24] { tab.point_at(css(".strip"), place_of(tab, day), 2.0) }
   tab.pointer_up()
   if meanwhile is not :undo | :redo | :undo_button {
@@ -179,7 +180,7 @@ test "whatever happens while the key is held, the rest of the drag is one Undo, 
     tab.press("ctrl+z")
   }
 
-  expect tab.stored(:local, "sheet") == before
+  expect saved(tab) == before
 }
 
 test "a drag that's interrupted doesn't leave the scale stuck" {
@@ -308,7 +309,7 @@ test "the days off that the timeline reaches are marked on it, and listed in dat
     day_off(0, 0, name: "Too early"),
   ]
   days_off = DaysOff { entries, is_shut_on_holidays: true }
-  tab.store(:local, "sheet", saved_sheet(estate_until(33, days_off: days_off), []))
+  store_sheet(tab, sheet_json(estate_until(33, days_off: days_off), []))
   expect days_marked_off(tab) == [1, 17, 26, 27, 29, 42]
   expect tab.texts(css(".absences li")) == [
     "First Thursday 25 February – Monday 1 March, the auctioneer is away",

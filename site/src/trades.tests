@@ -1,8 +1,6 @@
 import ./estate { House }
-import ./helpers { estate_until }
+import ./helpers { estate_until, options_of }
 import ./options { Topic }
-
-fn options_of(plan: Plan) -> List<Option> { Topic.all.map(topic => plan.option(topic)) }
 
 test "a trade leaves alone the choices that aren't in the way" {
   choices: List<Option> = [:venue(:online), :reserves(:few), :leftovers(:charity)]
