@@ -1,6 +1,7 @@
 import test_tabs { css, open_tab }
 import ./steps {
-  change, choose_online_plan, chosen, online_phrases, saved_text, standing, store_sheet, struck,
+  change, choose_online_plan, chosen, online_phrases, proceeds, saved_text, standing, store_sheet,
+  struck,
 }
 
 with test_tabs
@@ -57,11 +58,11 @@ test "Undo takes back a whole trade, or starting over, as one step" {
 test "settling the rest keeps what's chosen, and takes the top of the range" {
   tab = open_tab("/")
   for phrase in online_phrases[..5] { tab.click(phrase) }
-  range = tab.texts(css(".proceeds dd"))[0]
+  range = proceeds(tab)
   tab.click("Settle the rest for us")
   expect chosen(tab)[..5] == online_phrases[..5]
   expect standing(tab) == "It’s all settled, and the house is empty in time."
-  expect range.ends_with(" – {tab.texts(css(".proceeds dd"))[0]}")
+  expect range.ends_with(" – {proceeds(tab)}")
 }
 
 test "another tab's change withdraws an open offer, and can't be undone from here" {

@@ -1,5 +1,5 @@
 import test_tabs { css, open_tab }
-import ./steps { change, choose_online_plan, move_handover }
+import ./steps { change, choose_online_plan, handover, move_handover }
 
 with test_tabs
 
@@ -29,7 +29,7 @@ test "with months in hand, the best plan has every trimming" {
   tab = open_tab("/")
   move_handover(tab, "2028-03-25")
   tab.click("Settle the rest for us")
-  expect tab.texts(css(".headline .phrase")) == ["Saturday 25 March 2028"]
+  expect handover(tab) == "Saturday 25 March 2028"
 
   // Online, the contents fetch 133% of £16,000, and the specialist gets £2,400 for the piano.
   expect tab.texts(css(".costs td:last-child"))

@@ -2,17 +2,11 @@
 // seventh's refusals are in days_off_editor.tests.
 import test_tabs { BrowserTab, css, open_blank_tab, open_tab }
 import ./steps {
-  add_entry, change_entry, chosen, entries, marked, move_handover, open_with_saved, saved, standing,
-  store_sheet, struck, submit_entry, toggle_holidays,
+  add_entry, change_entry, chosen, deadline, entries, jobs, marked, move_handover, open_settled,
+  open_with_saved, proceeds, saved, standing, store_sheet, struck, submit_entry, toggle_holidays,
 }
 
 with test_tabs
-
-fn open_settled() -> BrowserTab {
-  tab = open_tab("/")
-  tab.click("Settle the rest for us")
-  tab
-}
 
 fn reason(tab: BrowserTab) -> Text { tab.texts(css(".reason")).join(" ") }
 
@@ -46,7 +40,7 @@ test "shutting on bank holidays rules plans out, and moves the charity van off G
   expect other_offers(tab) == ["Hand over on Saturday 3 April"]
     and not tab.is_visible("If a day off could go")
   tab.click("Agree: hand over on Saturday 3 April")
-  expect tab.texts(css(".diary li")).last() == "Charity van Tue 30 Mar – Fri 2 Apr, 2 days"
+  expect jobs(tab).last() == "Charity van Tue 30 Mar – Fri 2 Apr, 2 days"
   expect listed(tab) == [
     "Good Friday Friday 26 March, the house is shut",
     "Easter Monday Monday 29 March, the house is shut",
@@ -55,9 +49,9 @@ test "shutting on bank holidays rules plans out, and moves the charity van off G
 
 test "bidding goes on through a funeral, cataloguing doesn't, and the later handover counts it all" {
   tab = open_settled()
-  jobs = tab.texts(css(".diary li"))
+  before = jobs(tab)
   add_entry(tab, "Funeral", "2027-03-17")
-  expect tab.texts(css(".diary li")) == jobs and tab.count(css(".off .topic-venue")) == 1
+  expect jobs(tab) == before and tab.count(css(".off .topic-venue")) == 1
   tab.set_printing(true)
   expect listed(tab) == ["Funeral Wednesday 17 March, the house is shut"]
   tab.set_printing(false)
@@ -75,10 +69,9 @@ test "cataloguing straddles a funeral, at no cost" {
   tab = open_settled()
   move_handover(tab, "2027-04-09")
   add_entry(tab, "Funeral", "2027-03-09")
-  expect tab.texts(css(".diary li"))[0] == "Cataloguing Fri 5 – Wed 17 Mar, 8 days"
-  expect tab.texts(css(".deadline"))
-    == ["Give the go-ahead by Friday 5 March, with 4 days to spare."]
-  expect tab.texts(css(".proceeds dd")) == ["£15,274"]
+  expect jobs(tab)[0] == "Cataloguing Fri 5 – Wed 17 Mar, 8 days"
+  expect deadline(tab) == "Give the go-ahead by Friday 5 March, with 4 days to spare."
+  expect proceeds(tab) == "£15,274"
   tab.click("Start over")
   expect listed(tab) == ["Funeral Tuesday 9 March, the house is shut"]
   tab.reload()
@@ -145,7 +138,7 @@ test "an older saved plan opens as it was, with no days off" {
   expect tab.texts(css(".sheet")) == opened
 }
 
-fn long_name(day: Int) -> Text { "W".repeat(39) + "ABCDEFGHIJKLMNOPQRST"[day - 1..day] }
+fn longest_name(day: Int) -> Text { "W".repeat(39) + "ABCDEFGHIJKLMNOPQRST"[day - 1..day] }
 
 test "on a small phone, twenty entries with the longest names can be read, changed and removed" {
   set_time_limit(400s)
@@ -153,10 +146,10 @@ test "on a small phone, twenty entries with the longest names can be read, chang
   tab.resize(320, 640)
   tab.click(css(".days-off"))
   for day in 1..=20 {
-    submit_entry(tab, long_name(day), "2027-03-{day.zero_pad(2)}")
+    submit_entry(tab, longest_name(day), "2027-03-{day.zero_pad(2)}")
   }
 
-  expect tab.texts(css(".entries p")) == List.filled_by(20, at => long_name(at + 1))
+  expect tab.texts(css(".entries p")) == List.filled_by(20, at => longest_name(at + 1))
   expect tab.count(css(".absences li")) == 20
   expect not tab.overflows_horizontally(
     css("html, dialog, .entries, .entries p, .absences, .absences li")
@@ -169,13 +162,13 @@ test "on a small phone, twenty entries with the longest names can be read, chang
   done = tab.bounding_box("Done")
   expect done.y + done.height <= 640.0
   for day in 1..=20 {
-    tab.click("Change {long_name(day)}")
+    tab.click("Change {longest_name(day)}")
     tab.click("Could be given up")
     tab.click("Save")
   }
 
   expect tab.texts(css(".entries small")).all(text => text.ends_with("could be given up"))
-  for day in 1..=20 { tab.click("Remove {long_name(day)}") }
+  for day in 1..=20 { tab.click("Remove {longest_name(day)}") }
   tab.click("Done")
   expect tab.is_visible("There are no days off.") and tab.is_enabled("Print")
 }

@@ -3,27 +3,27 @@ import ./days_off { DaysOff }
 import ./helpers { day_off, estate_until }
 import ./steps {
   add_entry, change_entry, chosen, describe_house, entries, last_day_field, move_handover,
-  move_start, saved, sheet_json, store_sheet, submit_entry, toggle_holidays,
+  move_start, open_settled, saved, sheet_json, store_sheet, submit_entry, toggle_holidays,
 }
 
 with test_tabs
 
-fn phrase(tab: BrowserTab) -> Text { tab.texts(css(".days-off")).join("") }
+fn days_off_phrase(tab: BrowserTab) -> Text { tab.texts(css(".days-off")).join("") }
 
-fn sheet_with(listed: List<DayOff>) -> Text {
+fn json_with(listed: List<DayOff>) -> Text {
   sheet_json(estate_until(33, days_off: DaysOff { entries: listed }), [])
 }
 
 test "the phrase sums up the days off, and counts an overlap once" {
   tab = open_tab("/")
-  expect phrase(tab) == "There are no days off."
+  expect days_off_phrase(tab) == "There are no days off."
   toggle_holidays(tab)
-  expect phrase(tab) == "The only days off are bank holidays."
+  expect days_off_phrase(tab) == "The only days off are bank holidays."
   add_entry(tab, "Funeral", "2027-03-09")
-  expect phrase(tab) == "There’s 1 day off, as well as bank holidays."
+  expect days_off_phrase(tab) == "There’s 1 day off, as well as bank holidays."
   toggle_holidays(tab)
   add_entry(tab, "Farm sale", "2027-03-08", last: "2027-03-10", kind: :away)
-  expect phrase(tab) == "There are 3 days off."
+  expect days_off_phrase(tab) == "There are 3 days off."
 }
 
 test "entries are listed by first day, then as entered, and a change keeps an entry's turn" {
@@ -84,7 +84,7 @@ test "a refusal is in sight on a short screen" {
 
 test "a twenty-first entry is refused, as soon as its form opens and again at Save" {
   tab = open_tab("/")
-  store_sheet(tab, sheet_with(List.filled(19, day_off(9, 9))))
+  store_sheet(tab, json_with(List.filled(19, day_off(9, 9))))
   add_entry(tab, "Twentieth", "2027-03-10")
   before = saved(tab)
   tab.click(css(".days-off"))
@@ -114,8 +114,7 @@ test "a change that's refused or abandoned leaves the entry as it was" {
 
 test "each change to the days off is one step for Undo and Redo, and keeps every choice" {
   set_time_limit(120s)
-  tab = open_tab("/")
-  tab.click("Settle the rest for us")
+  tab = open_settled()
   settled = chosen(tab)
   var sheets: List<Text?> = [saved(tab)]
   for step in 0..4 {
@@ -123,7 +122,7 @@ test "each change to the days off is one step for Undo and Redo, and keeps every
       0 => toggle_holidays(tab)
       1 => add_entry(tab, "Funeral", "2027-03-09")
       2 => change_entry(tab, "Funeral", "Name", "Wake")
-      else => for label in [phrase(tab), "Remove Wake", "Done"] { tab.click(label) }
+      else => for label in [days_off_phrase(tab), "Remove Wake", "Done"] { tab.click(label) }
     }
 
     expect chosen(tab) == settled and saved(tab) != sheets[step]
@@ -152,12 +151,12 @@ test "Start over, the other facts and a reload leave the days off alone" {
   describe_house(tab, "Size", "a cottage")
   tab.reload()
   expect entries(tab) == ["Funeral Tuesday 9 March, the house is shut"]
-  expect phrase(tab) == "There’s 1 day off, as well as bank holidays."
+  expect days_off_phrase(tab) == "There’s 1 day off, as well as bank holidays."
 }
 
 test "the focus stays in the list as entries come, move and go" {
   tab = open_tab("/")
-  store_sheet(tab, sheet_with([day_off(9, 9), day_off(12, 12, name: "Survey")]))
+  store_sheet(tab, json_with([day_off(9, 9), day_off(12, 12, name: "Survey")]))
   tab.press_in(css(".days-off"), "enter")
   tab.press_in("Change Funeral", "enter")
   expect tab.is_focused("Name")
@@ -178,7 +177,7 @@ test "the focus stays in the list as entries come, move and go" {
 
 test "a double click on Remove takes one entry" {
   tab = open_tab("/")
-  store_sheet(tab, sheet_with(List.filled_by(20, at => day_off(at + 1, at + 1, name: "Day {at}"))))
+  store_sheet(tab, json_with(List.filled_by(20, at => day_off(at + 1, at + 1, name: "Day {at}"))))
   tab.click(css(".days-off"))
   tab.double_click("Remove Day 1")
   expect tab.count(css(".entries li")) == 19
@@ -189,14 +188,14 @@ test "while another tab changes the list, a form only ever changes its own entry
   is_heard = each(true, false)
   tab = open_tab("/")
   for (theirs, expected) in [
-    (sheet_with([survey]), sheet_with([day_off(12, 12, name: "Wake")])),
-    (sheet_with([funeral, funeral]), sheet_with([funeral, funeral])),
+    (json_with([survey]), json_with([day_off(12, 12, name: "Wake")])),
+    (json_with([funeral, funeral]), json_with([funeral, funeral])),
     (
-      sheet_with([funeral, day_off(13, 13, name: "Survey")]),
-      sheet_with([funeral, day_off(13, 13, name: "Survey")]),
+      json_with([funeral, day_off(13, 13, name: "Survey")]),
+      json_with([funeral, day_off(13, 13, name: "Survey")]),
     ),
   ] {
-    store_sheet(tab, sheet_with([funeral, survey]))
+    store_sheet(tab, json_with([funeral, survey]))
     tab.click(css(".days-off"))
     tab.click("Change Survey")
     store_sheet(tab, theirs, is_heard: is_heard)
@@ -211,9 +210,9 @@ test "while another tab changes the list, a form only ever changes its own entry
 
 test "Remove doesn't take an entry that another tab has just put in that place" {
   tab = open_tab("/")
-  store_sheet(tab, sheet_with([day_off(9, 9)]))
+  store_sheet(tab, json_with([day_off(9, 9)]))
   tab.click(css(".days-off"))
-  theirs = sheet_with([day_off(12, 12, name: "Survey")])
+  theirs = json_with([day_off(12, 12, name: "Survey")])
   store_sheet(tab, theirs, is_heard: false)
   tab.click("Remove Funeral")
   expect saved(tab) == theirs and tab.texts(css(".entries p")) == ["Survey"]

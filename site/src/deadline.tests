@@ -3,15 +3,15 @@ import test_tabs { BrowserTab, css, open_tab, wait }
 import time
 import ./days
 import ./estate { Estate }
-import ./helpers { estate_until, march, online_plan }
+import ./helpers { estate_until, march, march_date, online_plan }
 import ./options { Topic }
 import ./plans { Plan }
-import ./steps { keep_in_hand, marked, move_handover, move_start, reopen_after, store_plan }
+import ./steps {
+  deadline, keep_in_hand, marked, move_handover, move_start, open_settled, reopen_after, store_plan,
+}
 import ./work { go_ahead_by }
 
 with test_tabs
-
-fn deadline(tab: BrowserTab) -> Text { tab.texts(css(".deadline")).join("") }
 
 test "a day is spare only if it hasn't passed, work can begin on it, and the go-ahead is later" {
   set_time_limit(120s)
@@ -58,17 +58,13 @@ test "a page that's left open loses a day to spare on the stroke of midnight" {
 }
 
 test "a go-ahead in another year says so" {
-  tab = open_tab("/")
-  tab.click("Settle the rest for us")
-  move_handover(tab, "2028-03-31")
+  tab = open_settled(handover: "2028-03-31")
   expect deadline(tab) == "Give the go-ahead by Monday 28 February 2028, with 364 days to spare."
 }
 
 test "once the go-ahead has passed, a plan with days in hand gives its last chance" {
   set_time_limit(180s)
-  var tab = open_tab("/")
-  tab.click("Settle the rest for us")
-  move_handover(tab, "2027-05-07")
+  var tab = open_settled(handover: "2027-05-07")
   keep_in_hand(tab, "3")
   due = "For these dates, the go-ahead was due by Monday 29 March."
   in_time = "{due} The house can still be emptied in time if it’s given by Monday 5 April."
@@ -91,8 +87,7 @@ test "once the go-ahead has passed, a plan with days in hand gives its last chan
 }
 
 test "a plan whose last chance is today is still in time, and can be printed" {
-  tab = open_tab("/")
-  tab.click("Settle the rest for us")
+  tab = open_settled()
   move_start(tab, "2027-02-15")
   keep_in_hand(tab, "3")
   expect deadline(tab)
@@ -143,7 +138,7 @@ test "every date that's written out has its year, unless that's this year" {
   for handover in [-200, -57, 33, 306, 320, 500] {
     // With 10 days, the plan clashes, and the dialog has two more dates.
     for (length, count) in [(40, 4), (10, 6)] {
-      start = time.Date.from_day_number(march(handover - length))
+      start = march_date(handover - length)
       store_plan(tab, plan, Estate { ..estate_until(handover), start })
       if tab.is_disabled("Print") { tab.click("See what has to give") }
       dates = dates_in(tab.texts(css(".sheet, dialog")).join(" "))

@@ -1,7 +1,8 @@
 import test_tabs { css, open_tab, wait }
 import ./steps {
-  add_entry, change, choose_online_plan, chosen, entries, move_handover, move_start, online_phrases,
-  reopen_after, saved, saved_text, store_sheet, toggle_fact,
+  add_entry, change, choose_online_plan, chosen, deadline, entries, handover, move_handover,
+  move_start, online_phrases, open_settled, reopen_after, saved, saved_text, store_sheet,
+  toggle_fact,
 }
 
 with test_tabs
@@ -134,7 +135,7 @@ test "waiting ends a clash, and keeps every choice" {
   move_handover(tab, each("2027-03-26", "2026-03-26"))
   tab.click("See what has to give")
   tab.click("Agree: hand over on Wednesday 31 March")
-  expect tab.texts(css(".headline .phrase")) == ["Wednesday 31 March"]
+  expect handover(tab) == "Wednesday 31 March"
   expect chosen(tab) == online_phrases and tab.is_enabled("Print")
 }
 
@@ -150,8 +151,7 @@ test "an offer that another tab has just made impossible changes nothing" {
 }
 
 test "the keys are never asked to wait for a day that has passed" {
-  var tab = open_tab("/")
-  tab.click("Settle the rest for us")
+  var tab = open_settled()
   settled = chosen(tab)
   move_handover(tab, "2027-03-26")
   for (days_later, offered) in [
@@ -166,9 +166,9 @@ test "the keys are never asked to wait for a day that has passed" {
   }
 
   tab.click("Agree: hand over on Tuesday 6 April")
-  expect tab.texts(css(".headline .phrase")) == ["Tuesday 6 April"] and chosen(tab) == settled
-  expect tab.texts(css(".deadline"))
-    == ["The go-ahead was due by Monday 1 March. This plan only holds if it was given by then."]
+  expect handover(tab) == "Tuesday 6 April" and chosen(tab) == settled
+  expect deadline(tab)
+    == "The go-ahead was due by Monday 1 March. This plan only holds if it was given by then."
 }
 
 test "an offer that's left open moves on at midnight" {
@@ -202,7 +202,7 @@ test "an offer and the slider name the handover just as the headline does, in an
   tab.click("See what has to give")
   offered = tab.texts(css(".later p"))
   tab.click(css(".later button"))
-  agreed = tab.texts(css(".headline .phrase"))[0]
+  agreed = handover(tab)
   expect offered == ["Hand over on {agreed}"]
   expect tab.attribute("Handover day", "aria-valuetext") == agreed
 }
@@ -246,14 +246,11 @@ test "if nothing is quick enough, the dialog explains the quickest plan, and the
   expect reasons[1].ends_with("begin by Friday 26 February, 3 days before we can.")
   expect tab.texts(css(".trades p")) == ["Hand over on Saturday 20 March"]
   tab.click("Leave the plan as it is")
-  expect tab.texts(css(".deadline"))
-    == ["We’d have to begin by Tuesday 16 February, 13 days before we can."]
+  expect deadline(tab) == "We’d have to begin by Tuesday 16 February, 13 days before we can."
 }
 
 test "a clash of time needs no more reasons, and waiting puts the focus on how the plan stands" {
-  tab = open_tab("/")
-  tab.click("Settle the rest for us")
-  move_handover(tab, "2027-03-26")
+  tab = open_settled(handover: "2027-03-26")
   tab.click("See what has to give")
   tab.click("Show 2 more")
   expect tab.has_text(css(".reason"), "before we can.")
@@ -266,9 +263,7 @@ test "a clash of time needs no more reasons, and waiting puts the focus on how t
 }
 
 test "the days off that could go are listed by first day, and each goes by itself" {
-  tab = open_tab("/")
-  tab.click("Settle the rest for us")
-  move_handover(tab, "2027-04-09")
+  tab = open_settled(handover: "2027-04-09")
 
   // Cataloguing has five days to spare, and these take six. The first isn't ticked.
   add_entry(tab, "Funeral", "2027-03-02")

@@ -1,6 +1,6 @@
 import test_tabs { BrowserTab, css, open_tab, wait }
 import ./steps {
-  change, choose_online_plan, chosen, describe_house, keep_in_hand, marked, move_handover,
+  change, choose_online_plan, chosen, deadline, describe_house, keep_in_hand, marked, move_handover,
   move_start, online_phrases, saved, saved_text, standing, store_sheet, struck, toggle_fact,
 }
 
@@ -52,8 +52,7 @@ test "a wide road allows a crowd, which clashes if the road turns out to be a la
   tab.click("no reserves")
   toggle_fact(tab, "It’s down a narrow lane")
   expect marked(tab) == ["on site to all comers"]
-  expect tab.texts(css(".deadline"))
-    == ["There’s time for this, but it can’t go ahead while the choices clash."]
+  expect deadline(tab) == "There’s time for this, but it can’t go ahead while the choices clash."
 
   // A choice that has no part in the clash isn't struck through in its own list.
   tab.click("no reserves")
@@ -213,11 +212,11 @@ fn Field.is_edited_in(self, tab: BrowserTab) -> Bool {
   }
 }
 
-type Meanwhile = other_tab | other_tab_unheard | redo
+type WhileOpen = other_tab | other_tab_unheard | redo
 
 test "the house's form saves just what was edited in it, whatever changes while it's open" {
   set_time_limit(180s)
-  (ours, theirs, meanwhile) = (each(Field.all), each(Field.all), each(Meanwhile.all))
+  (ours, theirs, meanwhile) = (each(Field.all), each(Field.all), each(WhileOpen.all))
   if ours == theirs { return }
   tab = open_tab("/")
   tab.click(css(".house"))

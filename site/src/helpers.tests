@@ -12,6 +12,8 @@ pub fn march(day: Int) -> Int {
   time.Date { year: 2027, month: 3, day: 1 }.day_number() + day - 1
 }
 
+pub fn march_date(day: Int) -> time.Date { time.Date.from_day_number(march(day)) }
+
 pub const lane_house = House { size: :family, has_narrow_lane: true, has_piano: true }
 
 // A cottage, a family house and a large house on a wide road, and then the same down a lane.
@@ -27,12 +29,7 @@ pub fn estate_until(
   house: House = lane_house,
   days_off: DaysOff = DaysOff {},
 ) -> Estate {
-  Estate {
-    house,
-    days_off,
-    start: time.Date.from_day_number(march(1)),
-    handover: time.Date.from_day_number(march(handover)),
-  }
+  Estate { house, days_off, start: march_date(1), handover: march_date(handover) }
 }
 
 // `first` and `last` are days of March.

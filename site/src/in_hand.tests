@@ -1,14 +1,14 @@
 import test_tabs { BrowserTab, css, open_blank_tab, open_tab }
 import ./days
 import ./steps {
-  add_entry, ask_at_random, change_entry, choose_saleroom_plan, chosen, describe_house, entries,
-  in_hand_field, keep_in_hand, move_handover, move_start, open_with_saved, saved, store_sheet,
-  toggle_holidays,
+  add_entry, ask_at_random, change_entry, choose_saleroom_plan, chosen, deadline, describe_house,
+  entries, in_hand_field, jobs, keep_in_hand, move_handover, move_start, open_settled,
+  open_with_saved, proceeds, saved, store_sheet, toggle_holidays,
 }
 
 with test_tabs
 
-fn phrase(tab: BrowserTab) -> Text { tab.texts(css(".in-hand")).join("") }
+fn in_hand_phrase(tab: BrowserTab) -> Text { tab.texts(css(".in-hand")).join("") }
 
 test "the phrase gives the number, and Undo takes back each change of it" {
   tab = open_tab("/")
@@ -18,11 +18,11 @@ test "the phrase gives the number, and Undo takes back each change of it" {
     "We aim to keep 14 days in hand.",
     "We aim to keep 1 day in hand.",
   ] {
-    expect phrase(tab) == was
+    expect in_hand_phrase(tab) == was
     tab.click("Undo")
   }
 
-  expect phrase(tab) == "No days are kept in hand." and tab.is_disabled("Undo")
+  expect in_hand_phrase(tab) == "No days are kept in hand." and tab.is_disabled("Undo")
 }
 
 test "anything but a whole number from 0 to 14 is refused with its reason, and nothing is saved" {
@@ -61,7 +61,7 @@ test "the other facts and the trades leave the number alone" {
   add_entry(tab, "Probate", "2027-03-01", last: "2027-03-31", is_ticked: true)
   tab.click("See what has to give")
   tab.click("Agree: give up Probate")
-  expect phrase(tab) == "We aim to keep 3 days in hand."
+  expect in_hand_phrase(tab) == "We aim to keep 3 days in hand."
 }
 
 test "a form that wasn't edited doesn't put back the number that another tab has changed" {
@@ -92,20 +92,9 @@ test "the facts, the form and its refusal fit a small phone" {
   }
 }
 
-fn deadline(tab: BrowserTab) -> Text { tab.texts(css(".deadline")).join("") }
-
-fn jobs(tab: BrowserTab) -> List<Text> { tab.texts(css(".diary li")) }
-
-fn open_settled(handover: Str) -> BrowserTab {
-  tab = open_tab("/")
-  tab.click("Settle the rest for us")
-  move_handover(tab, handover)
-  tab
-}
-
 // The next six tests are the ticket's cases. The sixth's refusals are above.
 test "the charity van only moves once it's in the days in hand, on the screen and on paper" {
-  tab = open_settled("2027-05-07")
+  tab = open_settled(handover: "2027-05-07")
   before = jobs(tab)
   expect before.last() == "Charity van Fri 30 Apr – Tue 4 May, 2 days"
   expect deadline(tab) == "Give the go-ahead by Monday 5 April, with 35 days to spare."
@@ -114,7 +103,7 @@ test "the charity van only moves once it's in the days in hand, on the screen an
   keep_in_hand(tab, "3")
   for is_printing in [true, false] {
     tab.set_printing(is_printing)
-    expect phrase(tab) == "We aim to keep 3 days in hand."
+    expect in_hand_phrase(tab) == "We aim to keep 3 days in hand."
     expect jobs(tab).last() == "Charity van Tue 27 – Fri 30 Apr, 2 days"
     expect deadline(tab)
       == "Give the go-ahead by Monday 29 March, with 28 days to spare. The last job is on Friday 30 April."
@@ -122,13 +111,13 @@ test "the charity van only moves once it's in the days in hand, on the screen an
 
   expect tab.texts(css(".headline")) == ["Glebe House must be empty by Friday 7 May."]
   expect tab.attribute("Handover day", "aria-valuetext") == "Friday 7 May"
-  expect tab.texts(css(".proceeds dd")) == ["£15,274"]
+  expect proceeds(tab) == "£15,274"
   tab.click("Undo")
-  expect phrase(tab) == "We aim to keep 2 days in hand." and jobs(tab) == before
+  expect in_hand_phrase(tab) == "We aim to keep 2 days in hand." and jobs(tab) == before
 }
 
 test "a day off counts as a day in hand" {
-  tab = open_settled("2027-05-07")
+  tab = open_settled(handover: "2027-05-07")
   keep_in_hand(tab, "3")
   before = jobs(tab)
   add_entry(tab, "Survey", "2027-05-05")
@@ -139,7 +128,7 @@ test "a day off counts as a day in hand" {
 }
 
 test "the days in hand follow the handover, and outlast Start over and a reload" {
-  tab = open_settled("2027-05-07")
+  tab = open_settled(handover: "2027-05-07")
   keep_in_hand(tab, "14")
   expect deadline(tab)
     == "Give the go-ahead by Monday 22 March, with 21 days to spare. The last job is on Tuesday 20 April."
@@ -148,9 +137,9 @@ test "the days in hand follow the handover, and outlast Start over and a reload"
   expect deadline(tab)
     == "Give the go-ahead by Monday 5 April, with 35 days to spare. The last job is on Friday 7 May."
   tab.click("Start over")
-  expect phrase(tab) == "We aim to keep 3 days in hand."
+  expect in_hand_phrase(tab) == "We aim to keep 3 days in hand."
   tab.reload()
-  expect phrase(tab) == "We aim to keep 3 days in hand."
+  expect in_hand_phrase(tab) == "We aim to keep 3 days in hand."
 }
 
 test "the clearance firm and the saleroom's auction come forward" {
@@ -183,7 +172,7 @@ const older_sheet = `{"name":"Glebe House","estate":{"house":{"size":"family","h
 
 test "an older saved plan opens as it was, with no days in hand" {
   tab = open_with_saved(older_sheet)
-  expect phrase(tab) == "No days are kept in hand." and tab.is_enabled("Print")
+  expect in_hand_phrase(tab) == "No days are kept in hand." and tab.is_enabled("Print")
   expect tab.count(css(".unreadable")) == 0
   expect chosen(tab) == [
     "online", "with full research", "private previews", "no reserves", "collect in timed slots",
@@ -203,7 +192,7 @@ test "an older saved plan opens as it was, with no days in hand" {
 }
 
 test "the last job has its year, unless that's this year" {
-  tab = open_settled("2028-01-07")
+  tab = open_settled(handover: "2028-01-07")
   keep_in_hand(tab, "2")
   expect deadline(tab).ends_with("The last job is on Tuesday 4 January 2028.")
   keep_in_hand(tab, "3")
@@ -218,7 +207,7 @@ test "a plan with no time for all the days in hand says how many it keeps, and c
     ("2027-04-02", "only 2 days"),
     ("2027-04-07", "only 7 days"),
   )
-  tab = open_settled(handover)
+  tab = open_settled(handover: handover)
   keep_in_hand(tab, "8")
   expect tab.is_enabled("Print")
   for is_printing in [false, true] {
@@ -229,7 +218,7 @@ test "a plan with no time for all the days in hand says how many it keeps, and c
 }
 
 test "a plan that's too slow anyway is as many days short as the dialog says" {
-  tab = open_settled("2027-03-29")
+  tab = open_settled(handover: "2027-03-29")
   keep_in_hand(tab, "7")
   expect deadline(tab)
     == "We’d have to begin by Monday 22 February, 7 days before we can. The last job is on Friday 26 March. That leaves only 2 days in hand, and this plan can’t finish any sooner."
@@ -238,7 +227,7 @@ test "a plan that's too slow anyway is as many days short as the dialog says" {
 }
 
 test "the days in hand count from the day that work can begin, even once it has passed" {
-  tab = open_settled("2027-04-02")
+  tab = open_settled(handover: "2027-04-02")
   move_start(tab, "2027-02-22")
   keep_in_hand(tab, "3")
   expect deadline(tab)

@@ -4,7 +4,7 @@ import ./days_off { DaysOff }
 import ./helpers { day_off, estate_until, houses, lane_house, online_plan }
 import ./options { Topic }
 import ./plans { Plan }
-import ./steps { keep_in_hand, move_handover, store_plan }
+import ./steps { keep_in_hand, open_settled, store_plan }
 
 with test_tabs
 
@@ -23,9 +23,7 @@ fn least_gap(tab: BrowserTab, selector: Str) -> F64 {
 const clear_gap = 5.0
 
 test "a long timeline's labels stay apart on a phone" {
-  tab = open_tab("/")
-  tab.click("Settle the rest for us")
-  move_handover(tab, "2027-05-14")
+  tab = open_settled(handover: "2027-05-14")
   for width in [390, 320] {
     tab.resize(width, 800)
     expect least_gap(tab, ".monday") >= clear_gap

@@ -1,6 +1,6 @@
 import ./days_off { DaysOff }
 import ./estate { House }
-import ./helpers { day_off, estate_until, march, random_days_off }
+import ./helpers { day_off, estate_until, march, march_date, random_days_off }
 import ./options { Topic }
 import ./ways { can_keep }
 
@@ -19,8 +19,7 @@ test "options that can't be had have a reason, and the day that's offered is the
   estate = estate_until(handover, house: house, days_off: days_off)
   expect reasons_against(options, estate, estate.start).is_empty() == can_keep(options, estate)
   today = 1 + days_passed % 60
-  if next_possible_handover(options, estate, time.Date.from_day_number(march(today)))
-      is some(date) {
+  if next_possible_handover(options, estate, march_date(today)) is some(date) {
     (first, offered) = (max(handover + 1, today), date.day_number() - march(0))
     expect offered >= first
     expect can_keep(options, estate_until(offered, house: house, days_off: days_off))
@@ -43,7 +42,7 @@ test "a later handover is found beyond twenty months of days off" {
 test "no handover is offered after the last day that a plan can have" {
   last = time.Date { year: 2999, month: 12, day: 31 }
   estate = Estate { ..estate_until(33), start: time.Date { ..last, day: 30 } }
-  today = estate_until(33).start
+  today = march_date(1)
   expect next_possible_handover([], estate, today) is none
   expect next_possible_handover([], Estate { ..estate_until(33), handover: last }, today) is none
   eve = Estate { ..estate_until(33), handover: estate.start }

@@ -4,7 +4,7 @@ import random
 import test_tabs { BrowserTab, css, open_tab }
 import ./days_off { Kind }
 import ./estate { Estate }
-import ./helpers { day_off, estate_until }
+import ./helpers { day_off, estate_until, march_date }
 import ./plans { all_plans }
 import ./steps
 import ./work { works }
@@ -91,7 +91,7 @@ fn change_days_off_in_both(tab: BrowserTab, edit model: Model, edit rng: random.
         (1 + rng.below(35), Kind.all[rng.below(2)], "No. {rng.below(1_000_000)}")
       last = first + rng.below(3)
       days_off.entries.push(day_off(first, last, kind: kind, name: name, is_ticked: true))
-      (from, to) = (estate_until(first).handover, estate_until(last).handover)
+      (from, to) = (march_date(first), march_date(last))
       steps.add_entry(tab, name, "{from}", last: "{to}", kind: kind, is_ticked: true)
     }
   }
@@ -107,11 +107,11 @@ test "through a long sitting, the page changes only as it's asked, and strikes w
     topic = model.topics()[rng.below(model.topics().size)]
     match rng.below(if has_days_off { 16 } else { 12 }) {
       0 | 1 => {
-        model.estate.handover = estate_until(14 + rng.below(26)).handover
+        model.estate.handover = march_date(14 + rng.below(26))
         steps.move_handover(tab, "{model.estate.handover}")
       }
       2 => {
-        model.estate.start = estate_until(rng.below(8)).handover
+        model.estate.start = march_date(rng.below(8))
         steps.move_start(tab, "{model.estate.start}")
       }
       3 => {

@@ -1,5 +1,7 @@
 import test_tabs { BoundingBox, BrowserTab, becomes_true, css, open_tab }
-import ./steps { change, choose_online_plan, marked, move_handover, move_start }
+import ./steps {
+  change, choose_online_plan, deadline, marked, move_handover, move_start, open_settled,
+}
 
 with test_tabs
 
@@ -36,8 +38,8 @@ test "a printed plan says so if it counts from a day that has passed" {
   move_start(tab, "2027-02-01")
   move_handover(tab, "2027-03-05")
   tab.set_printing(true)
-  expect tab.texts(css(".deadline"))
-    == ["The go-ahead was due by Friday 5 February. This plan only holds if it was given by then."]
+  expect deadline(tab)
+    == "The go-ahead was due by Friday 5 February. This plan only holds if it was given by then."
   expect tab.texts(css(".stale")) == ["That day has passed, and the plan still counts from it."]
 }
 
@@ -62,9 +64,7 @@ test "the paper has every word of the sheet on the screen, apart from its prompt
 }
 
 test "with a dialog open, the browser's Print still gives the sheet to sign" {
-  tab = open_tab("/")
-  tab.click("Settle the rest for us")
-  move_handover(tab, "2028-03-31")
+  tab = open_settled(handover: "2028-03-31")
   change(tab, "online", "on site to all comers")
   tab.set_printing(true)
   expect [".paragraph", ".timeline", ".costs", ".signatures"].all(part => tab.is_visible(css(part)))
@@ -87,8 +87,7 @@ type Overlay = dialog | list | date_form | house_form | days_off | in_hand_form 
 
 test "whatever is open on the screen, the paper is the same, and it's still open afterward" {
   set_time_limit(240s)
-  tab = open_tab("/")
-  tab.click("Settle the rest for us")
+  tab = open_settled()
   move_handover(tab, each("2027-04-09", "2027-03-26"))
   expected = paper(tab)
   for overlay in Overlay.all {

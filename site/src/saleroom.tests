@@ -5,7 +5,10 @@ import ./days_off { DaysOff }
 import ./estate { House }
 import ./helpers { estate_until, random_days_off }
 import ./holidays { holiday_on }
-import ./steps { add_entry, change, choose_saleroom_plan, keep_in_hand, move_handover, toggle_fact }
+import ./steps {
+  add_entry, change, choose_saleroom_plan, deadline, jobs, keep_in_hand, move_handover, proceeds,
+  toggle_fact,
+}
 
 fn open_saleroom_plan(handover: Str) -> BrowserTab {
   tab = open_tab("/")
@@ -19,10 +22,8 @@ fn add_holiday(tab: BrowserTab, first: Str, last: Str) {
 }
 
 fn auction(tab: BrowserTab) -> Text {
-  tab.texts(css(".deadline"))[0].cut_text("The saleroom’s auction is on ").1 else "no day"
+  deadline(tab).cut_text("The saleroom’s auction is on ").1 else "no day"
 }
-
-fn jobs(tab: BrowserTab) -> List<Text> { tab.texts(css(".diary li")) }
 
 test "the auction waits for a piano that sells with the rest, on the screen and on paper"
     with test_tabs {
@@ -32,10 +33,9 @@ test "the auction waits for a piano that sells with the rest, on the screen and 
   for is_printing in [false, true] {
     tab.set_printing(is_printing)
     expect jobs(tab)[1].ends_with("Tue 20 Apr, 6 days") and jobs(tab)[2] == "Piano movers Wed 5 May"
-    expect tab.texts(css(".proceeds dd")) == ["£8,260"]
-    expect tab.texts(css(".deadline")) == [
-      "Give the go-ahead by Tuesday 6 April, with 36 days to spare. The saleroom’s auction is on Wednesday 12 May.",
-    ]
+    expect proceeds(tab) == "£8,260"
+    expect deadline(tab)
+      == "Give the go-ahead by Tuesday 6 April, with 36 days to spare. The saleroom’s auction is on Wednesday 12 May."
   }
 }
 

@@ -1,6 +1,6 @@
 import json
 import ./days_off { DaysOff, Listed, Refusal }
-import ./helpers { day_off, estate_until, march }
+import ./helpers { day_off, estate_until, march, march_date }
 
 fn online_sheet() -> Sheet {
   Sheet { name: "Glebe House", estate: estate_until(33), choices: [:venue(:online)] }
@@ -31,7 +31,7 @@ test "a saved sheet reads back, unless it has two choices on one topic" {
 }
 
 test "the sample can be sold at the house, online or at the saleroom, whichever day it's opened" {
-  estate = sample_sheet(estate_until(each(1..=7)).handover).estate
+  estate = sample_sheet(march_date(each(1..=7))).estate
   venues: List<Option> = [:venue(:invited), :venue(:online), :venue(:saleroom)]
   expect venues.all(venue => can_keep([venue], estate))
 }

@@ -16,6 +16,14 @@ pub const online_phrases: List<Text> = [
   "sells with the rest", "to a clearance firm",
 ]
 
+// Opens the sample and settles it. Given a handover, it then moves to that day.
+pub fn open_settled(handover: Str? = none) -> BrowserTab {
+  tab = open_tab("/")
+  tab.click("Settle the rest for us")
+  if handover is some(date) { move_handover(tab, date) }
+  tab
+}
+
 pub fn choose_online_plan(tab: BrowserTab) {
   for phrase in online_phrases { tab.click(phrase) }
 }
@@ -47,6 +55,16 @@ pub fn chosen(tab: BrowserTab) -> List<Text> { tab.texts(css(".settled")) }
 pub fn struck(tab: BrowserTab) -> List<Text> { tab.texts(css(".paragraph .struck")) }
 
 pub fn marked(tab: BrowserTab) -> List<Text> { tab.texts(css(".clashing")) }
+
+pub fn standing(tab: BrowserTab) -> Text { tab.texts(css(".standing p")).join("") }
+
+pub fn handover(tab: BrowserTab) -> Text { tab.texts(css(".headline .phrase")).join("") }
+
+pub fn jobs(tab: BrowserTab) -> List<Text> { tab.texts(css(".diary li")) }
+
+pub fn deadline(tab: BrowserTab) -> Text { tab.texts(css(".deadline")).join("") }
+
+pub fn proceeds(tab: BrowserTab) -> Text { tab.texts(css(".proceeds dd")).join("") }
 
 pub fn move_handover(tab: BrowserTab, date: Str) {
   tab.click(css(".headline .phrase"))
@@ -81,8 +99,6 @@ pub fn keep_in_hand(tab: BrowserTab, typed: Str) {
   tab.type(in_hand_field, typed)
   tab.click("Save")
 }
-
-pub fn standing(tab: BrowserTab) -> Text { tab.texts(css(".standing p")).join("") }
 
 // The text that the page saves for a sheet.
 pub fn sheet_json(estate: Estate, choices: [Option]) -> Text {

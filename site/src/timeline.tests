@@ -2,9 +2,9 @@ import test_tabs { BrowserTab, css, open_tab }
 import ./days_off { DaysOff }
 import ./helpers { day_off, estate_until, march }
 import ./steps {
-  add_entry, change, choose_online_plan, choose_saleroom_plan, chosen, marked, move_handover,
-  move_start, online_phrases, reopen_after, saved, saved_text, sheet_json, store_sheet,
-  toggle_holidays,
+  add_entry, change, choose_online_plan, choose_saleroom_plan, chosen, deadline, handover, jobs,
+  marked, move_handover, move_start, online_phrases, open_settled, reopen_after, saved, saved_text,
+  sheet_json, store_sheet, toggle_holidays,
 }
 
 with test_tabs
@@ -31,7 +31,7 @@ test "the timeline shows each job on its days" {
   expect strip(tab) == "....c..cccvvv.sssssss...uuu.hhplK........."
   expect tab.texts(css(".work b")).join("") == "12345678"
   expect tab.texts(css(".monday")) == ["1 Mar", "8 Mar", "15 Mar", "22 Mar", "29 Mar", "5 Apr"]
-  expect tab.texts(css(".diary li")) == [
+  expect jobs(tab) == [
     "Cataloguing Fri 5 – Wed 10 Mar, 4 days",
     "Private previews Thu 11 – Sat 13 Mar, 3 days",
     "Online bidding Mon 15 – Sat 20 Mar, 6 days",
@@ -41,8 +41,7 @@ test "the timeline shows each job on its days" {
     "Piano movers Wed 31 Mar",
     "Clearance firm Thu 1 Apr",
   ]
-  expect tab.texts(css(".deadline"))
-    == ["Give the go-ahead by Friday 5 March, with 4 days to spare."]
+  expect deadline(tab) == "Give the go-ahead by Friday 5 March, with 4 days to spare."
   expect tab.count(css(".day:nth-child(5) .go-ahead")) == 1
   expect tab.count(css(".pencilled")) == 0
 }
@@ -66,8 +65,7 @@ test "a plan that has to begin on the first day isn't called late" {
   tab = open_tab("/")
   choose_online_plan(tab)
   move_start(tab, "2027-03-05")
-  expect tab.texts(css(".deadline"))
-    == ["Give the go-ahead by Friday 5 March, with not a day to spare."]
+  expect deadline(tab) == "Give the go-ahead by Friday 5 March, with not a day to spare."
 }
 
 test "a plan that's too slow runs back past the first day" {
@@ -75,8 +73,7 @@ test "a plan that's too slow runs back past the first day" {
   choose_online_plan(tab)
   move_handover(tab, "2027-03-26")
   expect tab.count(css(".too-soon")) == 3
-  expect tab.texts(css(".deadline"))
-    == ["We’d have to begin by Friday 26 February, 3 days before we can."]
+  expect deadline(tab) == "We’d have to begin by Friday 26 February, 3 days before we can."
 }
 
 test "the saleroom may sell after the keys have gone" {
@@ -84,9 +81,8 @@ test "the saleroom may sell after the keys have gone" {
   choose_online_plan(tab)
   change(tab, "online", "at the saleroom")
   expect strip(tab) == "................ccc..cssss..ssplK........."
-  expect tab.texts(css(".deadline")) == [
-    "Give the go-ahead by Tuesday 16 March, with 15 days to spare. The saleroom’s auction is on Wednesday 7 April.",
-  ]
+  expect deadline(tab)
+    == "Give the go-ahead by Tuesday 16 March, with 15 days to spare. The saleroom’s auction is on Wednesday 7 April."
 }
 
 // How far along the strip a day of March begins, while the strip has its first 42 days.
@@ -108,14 +104,11 @@ test "dragging the key marks clashes on the way, and is one step to undo" {
 
   tab.pointer_up()
   expect saved(tab) == before.replace("2027-04-02", "2027-03-26")
-  expect tab.texts(css(".headline .phrase")) == ["Friday 26 March"]
-    and chosen(tab) == online_phrases
+  expect handover(tab) == "Friday 26 March" and chosen(tab) == online_phrases
   expect tab.count(css(".too-soon")) == 3
   tab.click("Undo")
-  expect tab.texts(css(".headline .phrase")) == ["Friday 2 April"] and chosen(tab) == online_phrases
+  expect handover(tab) == "Friday 2 April" and chosen(tab) == online_phrases
 }
-
-fn handover(tab: BrowserTab) -> Text { tab.texts(css(".headline .phrase")).join("") }
 
 // Presses the key, which is on 2 April, and drags it to a day of March without letting go.
 fn drag_back_to(tab: BrowserTab, day: Int) {
@@ -127,8 +120,7 @@ fn drag_back_to(tab: BrowserTab, day: Int) {
 test "Undo in the middle of a drag ends it" {
   set_time_limit(120s)
   is_reloaded = each(true, false)
-  tab = open_tab("/")
-  tab.click("Settle the rest for us")
+  tab = open_settled()
   if is_reloaded { tab.reload() }
   drag_back_to(tab, 26)
   tab.press("ctrl+z")
@@ -153,11 +145,11 @@ test "Undo in the middle of a drag ends it" {
   }
 }
 
-type Meanwhile = undo | redo | undo_button | arrow_key | choice | other_tab | other_tab_unheard
+type WhileHeld = undo | redo | undo_button | arrow_key | choice | other_tab | other_tab_unheard
 
 test "whatever happens while the key is held, the rest of the drag is one Undo, or does nothing" {
   set_time_limit(240s)
-  (meanwhile, held_at) = (each(Meanwhile.all), each(33, 31))
+  (meanwhile, held_at) = (each(WhileHeld.all), each(33, 31))
   tab = open_tab("/")
   for label in ["online", "lot by lot", "Undo"] { tab.click(label) }
   drag_back_to(tab, held_at)
@@ -189,7 +181,7 @@ test "a drag that's interrupted doesn't leave the scale stuck" {
   tab.finger_down(css(".strip"), place_of(tab, 33), 2.0)
   tab.finger_move(css(".strip"), place_of(tab, 26), 2.0)
   tab.cancel_touch()
-  expect tab.texts(css(".headline .phrase")) == ["Friday 26 March"]
+  expect handover(tab) == "Friday 26 March"
   expect tab.count(css(".too-soon")) == 3
 }
 
@@ -198,7 +190,7 @@ test "a tap on the edge of the key leaves the handover alone" {
   tab.resize(390, 800)
   tab.finger_down(css(".strip"), place_of(tab, 33) + 14.0, -30.0)
   tab.finger_up()
-  expect tab.texts(css(".headline .phrase")) == ["Friday 2 April"]
+  expect handover(tab) == "Friday 2 April"
 }
 
 type Hand = mouse | finger
@@ -239,7 +231,7 @@ test "wherever the key is held, the handover moves just as many days as it's dra
   for off_center in [-18.0, 0.0, 18.0] {
     for (across, down, moved) in strokes {
       stroke(tab, hand, place_of(tab, 33) + off_center, across, down)
-      expect tab.texts(css(".headline .phrase")) == [days.long_name(march(33 + moved))]
+      expect handover(tab) == days.long_name(march(33 + moved))
       if moved != 0 { tab.press("ctrl+z") }
       expect tab.is_disabled("Undo")
     }
@@ -250,7 +242,7 @@ test "the arrow keys move the handover a day at a time" {
   tab = open_tab("/")
   move_handover(tab, "2027-08-01")
   for _ in 0..3 { tab.press_in("Handover day", "right") }
-  expect tab.texts(css(".headline .phrase")) == ["Wednesday 4 August"]
+  expect handover(tab) == "Wednesday 4 August"
 }
 
 test "the saleroom needs a full week after the last load" {
@@ -272,20 +264,18 @@ test "the saleroom needs a full week after the last load" {
 }
 
 test "the days to spare run down, and then the go-ahead is overdue" {
-  var tab = open_tab("/")
-  tab.click("Settle the rest for us")
-  move_handover(tab, "2027-04-09")
-  for (days_later, deadline) in [
+  var tab = open_settled(handover: "2027-04-09")
+  for (days_later, words) in [
     (0, "Give the go-ahead by Monday 8 March, with 7 days to spare."),
     (3, "Give the go-ahead by Monday 8 March, with 4 days to spare."),
     (4, "Give the go-ahead by Monday 8 March, with not a day to spare."),
     (1, "The go-ahead was due by Monday 8 March. This plan only holds if it was given by then."),
   ] {
     tab = reopen_after(tab, days_later)
-    expect tab.texts(css(".deadline")) == [deadline]
+    expect deadline(tab) == words
     expect marked(tab).is_empty() and tab.is_enabled("Print")
     tab.set_printing(true)
-    expect tab.texts(css(".deadline")) == [deadline]
+    expect deadline(tab) == words
     tab.set_printing(false)
   }
 }
@@ -326,8 +316,7 @@ test "the saleroom's auction ignores entries, and waits for a Wednesday that isn
   choose_saleroom_plan(tab)
   toggle_holidays(tab)
   move_handover(tab, "2027-12-29")
-  expect tab.texts(css(".diary li"))[2..]
-    == ["Piano movers Thu 23 Dec", "Clearance firm Fri 24 Dec"]
+  expect jobs(tab)[2..] == ["Piano movers Thu 23 Dec", "Clearance firm Fri 24 Dec"]
   expect tab.has_text(css(".deadline"), "Give the go-ahead by Wednesday 8 December,")
   expect tab.texts(css(".absences small"))[..4].map(text => text.cut(',').0)
     == ["Saturday 25 December", "Sunday 26 December", "Monday 27 December", "Tuesday 28 December"]

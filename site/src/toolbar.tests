@@ -3,7 +3,7 @@ import test_tabs { BoundingBox, BrowserTab, css, open_blank_tab }
 
 with test_tabs
 
-fn open_on(is_touch_screen: Bool) -> BrowserTab {
+fn open_on_screen(is_touch_screen: Bool) -> BrowserTab {
   tab = open_blank_tab()
   if is_touch_screen { tab.add_touch_screen() }
   tab.visit("/")
@@ -30,7 +30,7 @@ fn expect_toolbar_to_fit(tab: BrowserTab, is_touch_screen: Bool) {
 test "on a narrow phone, the whole toolbar is inside the margins, and as easy to tap" {
   set_time_limit(120s)
   (is_touch_screen, width) = each((true, 320), (true, 344), (true, 360), (false, 320))
-  tab = open_on(is_touch_screen)
+  tab = open_on_screen(is_touch_screen)
   tab.resize(width, 640)
   expect_toolbar_to_fit(tab, is_touch_screen)
 }
@@ -38,7 +38,7 @@ test "on a narrow phone, the whole toolbar is inside the margins, and as easy to
 test "the toolbar fits at any width, with a finger or a mouse" {
   set_time_limit(240s)
   is_touch_screen = each(true, false)
-  tab = open_on(is_touch_screen)
+  tab = open_on_screen(is_touch_screen)
 
   // Each width is a little more than the last, so that most of them are those of phones.
   var width = 320

@@ -2,7 +2,7 @@ import ./days_off { DaysOff }
 import ./helpers { day_off, estate_until }
 import ./options { Topic }
 
-fn struck(handover: Int, choices: [Option]) -> List<Text> {
+fn unavailable(handover: Int, choices: [Option]) -> List<Text> {
   ways = Ways(estate_until(handover))
   Topic.all
     .flat_map(topic => topic.options())
@@ -11,18 +11,18 @@ fn struck(handover: Int, choices: [Option]) -> List<Text> {
 }
 
 test "with plenty of time, only the lane rules anything out" {
-  expect struck(100, []) == ["on site to all comers"]
+  expect unavailable(100, []) == ["on site to all comers"]
 }
 
 test "a choice narrows the other topics, but not its own" {
-  expect struck(100, [:venue(:online)])
+  expect unavailable(100, [:venue(:online)])
     == ["on site to all comers", "by the roomful", "an open preview", "collect in one day"]
 }
 
 test "the specialist goes when there's no Thursday left after three weeks' notice" {
   // The movers come on the 25th, and the leftovers need a day after that.
-  expect not struck(27, []).has("goes to a specialist")
-  expect struck(26, []).has("goes to a specialist")
+  expect not unavailable(27, []).has("goes to a specialist")
+  expect unavailable(26, []).has("goes to a specialist")
 }
 
 test "with no time, there's no way at all" {
