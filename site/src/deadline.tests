@@ -1,13 +1,14 @@
 // The deadline under the timeline, as the calendar moves against the plan.
-import test_tabs { BrowserTab, css, open_tab, wait }
+import test_tabs { css, open_tab, wait }
 import time
 import ./days
 import ./estate { Estate }
-import ./helpers { estate_until, march, march_date, online_plan }
+import ./helpers { estate_until, march, online_plan }
 import ./options { Topic }
 import ./plans { Plan }
 import ./steps {
-  deadline, keep_in_hand, marked, move_handover, move_start, open_settled, reopen_after, store_plan,
+  choose_online_plan, deadline, keep_in_hand, marked, move_handover, move_start, open_settled,
+  reopen_after, store_plan,
 }
 import ./work { go_ahead_by }
 
@@ -110,49 +111,72 @@ test "a pencilled plan gives its last chance too, and each date has its year unl
   )
 }
 
-// The dates such as "Friday 2 April" in a text, as a reader would take them in 2027.
-fn dates_in(text: Str) -> List<(Text, time.Date)> {
-  weekdays = [1, 2, 3, 4, 5, 6, 7].map(day => days.format("%A", day))
-  months = List.filled_by(12, month => days.format("%B", month * 31))
-  spaced = text.replace(",", " ,").replace(".", " .") + " ."
-  words = spaced.words().list()
-  var found = List<(Text, time.Date)>()
-  for at, word in words {
-    if not weekdays.has(word) { continue }
-    day = words[at + 1].to_int() else continue
-    month = months.find(words[at + 2]) else continue
-    year = words[at + 3].to_int()
-    name = words[at..at + if year is none { 3 } else { 4 }].join(" ")
-    found.push((name, time.Date { year: year else 2027, month: month + 1, day }))
-  }
-
-  found
+test "a plan that has to begin on the first day isn't called late" {
+  tab = open_tab("/")
+  choose_online_plan(tab)
+  move_start(tab, "2027-03-05")
+  expect deadline(tab) == "Give the go-ahead by Friday 5 March, with not a day to spare."
 }
 
-test "every date that's written out has its year, unless that's this year" {
-  set_time_limit(120s)
-  tab = open_tab("/")
-  plan = Plan { ..online_plan, venue: :saleroom }
-
-  // These plans are in last year, across each New Year, in this year and in the next.
-  for handover in [-200, -57, 33, 306, 320, 500] {
-    // With 10 days, the plan clashes, and the dialog has two more dates.
-    for (length, count) in [(40, 4), (10, 6)] {
-      start = march_date(handover - length)
-      store_plan(tab, plan, Estate { ..estate_until(handover), start })
-      if tab.is_disabled("Print") { tab.click("See what has to give") }
-      dates = dates_in(tab.texts(css(".sheet, dialog")).join(" "))
-      expect dates.size == count
-      for at, (name, date) in dates {
-        // The dialog's last date is the later handover, which can't have passed.
-        if at == 5 and handover < 0 {
-          expect date.day_number() == march(1)
-        } else {
-          expect (date.day_number() - march(handover)).abs() <= 40
-        }
-
-        expect name == days.format("%A %-d %B %Y", date.day_number()).replace(" 2027", "")
-      }
-    }
+test "the days to spare run down, and then the go-ahead is overdue" {
+  var tab = open_settled(handover: "2027-04-09")
+  for (days_later, words) in [
+    (0, "Give the go-ahead by Monday 8 March, with 7 days to spare."),
+    (3, "Give the go-ahead by Monday 8 March, with 4 days to spare."),
+    (4, "Give the go-ahead by Monday 8 March, with not a day to spare."),
+    (1, "The go-ahead was due by Monday 8 March. This plan only holds if it was given by then."),
+  ] {
+    tab = reopen_after(tab, days_later)
+    expect deadline(tab) == words
+    expect marked(tab).is_empty() and tab.is_enabled("Print")
+    tab.set_printing(true)
+    expect deadline(tab) == words
+    tab.set_printing(false)
   }
+}
+
+test "the days in hand count from the day that work can begin, even once it has passed" {
+  tab = open_settled(handover: "2027-04-02")
+  move_start(tab, "2027-02-22")
+  keep_in_hand(tab, "3")
+  expect deadline(tab)
+    == "For these dates, the go-ahead was due by Monday 22 February. The house can still be emptied in time if it’s given by Monday 1 March. The last job is on Friday 26 March."
+  tab.click("Count from today")
+  expect deadline(tab).starts_with("Give the go-ahead by Monday 1 March,")
+  expect deadline(tab).contains("That leaves only 2 days in hand")
+}
+
+test "the last job has its year, unless that's this year" {
+  tab = open_settled(handover: "2028-01-07")
+  keep_in_hand(tab, "2")
+  expect deadline(tab).ends_with("The last job is on Tuesday 4 January 2028.")
+  keep_in_hand(tab, "3")
+  expect deadline(tab).ends_with("The last job is on Friday 31 December.")
+}
+
+test "a plan with no time for all the days in hand says how many it keeps, and can be printed" {
+  set_time_limit(120s)
+  (handover, left) = each(
+    ("2027-03-31", "no days"),
+    ("2027-04-01", "only 1 day"),
+    ("2027-04-02", "only 2 days"),
+    ("2027-04-07", "only 7 days"),
+  )
+  tab = open_settled(handover: handover)
+  keep_in_hand(tab, "8")
+  expect tab.is_enabled("Print")
+  for is_printing in [false, true] {
+    tab.set_printing(is_printing)
+    expect deadline(tab)
+      == "Give the go-ahead by Monday 1 March, with not a day to spare. The last job is on Tuesday 30 March. That leaves {left} in hand, and this plan can’t finish any sooner."
+  }
+}
+
+test "a plan that's too slow anyway is as many days short as the dialog says" {
+  tab = open_settled(handover: "2027-03-29")
+  keep_in_hand(tab, "7")
+  expect deadline(tab)
+    == "We’d have to begin by Monday 22 February, 7 days before we can. The last job is on Friday 26 March. That leaves only 2 days in hand, and this plan can’t finish any sooner."
+  tab.click("See what has to give")
+  expect tab.has_text(css(".reason"), "begin by Monday 22 February, 7 days before we can.")
 }

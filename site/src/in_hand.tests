@@ -92,7 +92,6 @@ test "the facts, the form and its refusal fit a small phone" {
   }
 }
 
-// The next six tests are the ticket's cases. The sixth's refusals are above.
 test "the charity van only moves once it's in the days in hand, on the screen and on paper" {
   tab = open_settled(handover: "2027-05-07")
   before = jobs(tab)
@@ -189,52 +188,6 @@ test "an older saved plan opens as it was, with no days in hand" {
     "Charity van Tue 27 Apr – Tue 4 May, 2 days",
   ]
   expect deadline(tab) == "Give the go-ahead by Thursday 25 March, with 24 days to spare."
-}
-
-test "the last job has its year, unless that's this year" {
-  tab = open_settled(handover: "2028-01-07")
-  keep_in_hand(tab, "2")
-  expect deadline(tab).ends_with("The last job is on Tuesday 4 January 2028.")
-  keep_in_hand(tab, "3")
-  expect deadline(tab).ends_with("The last job is on Friday 31 December.")
-}
-
-test "a plan with no time for all the days in hand says how many it keeps, and can be printed" {
-  set_time_limit(120s)
-  (handover, left) = each(
-    ("2027-03-31", "no days"),
-    ("2027-04-01", "only 1 day"),
-    ("2027-04-02", "only 2 days"),
-    ("2027-04-07", "only 7 days"),
-  )
-  tab = open_settled(handover: handover)
-  keep_in_hand(tab, "8")
-  expect tab.is_enabled("Print")
-  for is_printing in [false, true] {
-    tab.set_printing(is_printing)
-    expect deadline(tab)
-      == "Give the go-ahead by Monday 1 March, with not a day to spare. The last job is on Tuesday 30 March. That leaves {left} in hand, and this plan can’t finish any sooner."
-  }
-}
-
-test "a plan that's too slow anyway is as many days short as the dialog says" {
-  tab = open_settled(handover: "2027-03-29")
-  keep_in_hand(tab, "7")
-  expect deadline(tab)
-    == "We’d have to begin by Monday 22 February, 7 days before we can. The last job is on Friday 26 March. That leaves only 2 days in hand, and this plan can’t finish any sooner."
-  tab.click("See what has to give")
-  expect tab.has_text(css(".reason"), "begin by Monday 22 February, 7 days before we can.")
-}
-
-test "the days in hand count from the day that work can begin, even once it has passed" {
-  tab = open_settled(handover: "2027-04-02")
-  move_start(tab, "2027-02-22")
-  keep_in_hand(tab, "3")
-  expect deadline(tab)
-    == "For these dates, the go-ahead was due by Monday 22 February. The house can still be emptied in time if it’s given by Monday 1 March. The last job is on Friday 26 March."
-  tab.click("Count from today")
-  expect deadline(tab).starts_with("Give the go-ahead by Monday 1 March,")
-  expect deadline(tab).contains("That leaves only 2 days in hand")
 }
 
 // All that the days in hand have to leave alone.

@@ -1,13 +1,14 @@
-// The day of the saleroom's auction, when there's a piano.
+// The day of the saleroom's auction.
 import test_tabs { BrowserTab, css, open_tab }
 import ./days
 import ./days_off { DaysOff }
+import ./diary { Diary, Entry }
 import ./estate { House }
-import ./helpers { estate_until, random_days_off }
+import ./helpers { estate_until, march, random_days_off }
 import ./holidays { holiday_on }
 import ./steps {
-  add_entry, change, choose_saleroom_plan, deadline, jobs, keep_in_hand, move_handover, proceeds,
-  toggle_fact,
+  add_entry, change, choose_online_plan, choose_saleroom_plan, deadline, jobs, keep_in_hand,
+  move_handover, proceeds, strip, toggle_fact, toggle_holidays,
 }
 
 fn open_saleroom_plan(handover: Str) -> BrowserTab {
@@ -64,6 +65,51 @@ test "the auction waits for the piano when days in hand bring the carting forwar
   add_holiday(tab, "2027-04-12", "2027-04-30")
   expect jobs(tab)[2] == "Piano movers Fri 30 Apr"
   expect auction(tab) == "Wednesday 12 May."
+}
+
+test "the saleroom may sell after the keys have gone" with test_tabs {
+  tab = open_tab("/")
+  choose_online_plan(tab)
+  change(tab, "online", "at the saleroom")
+  expect strip(tab) == "................ccc..cssss..ssplK........."
+  expect deadline(tab)
+    == "Give the go-ahead by Tuesday 16 March, with 15 days to spare. The saleroom’s auction is on Wednesday 7 April."
+}
+
+test "the saleroom's auction ignores entries, and waits for a Wednesday that isn't a bank holiday"
+    with test_tabs {
+  tab = open_tab("/")
+  choose_saleroom_plan(tab)
+  toggle_holidays(tab)
+  move_handover(tab, "2027-12-29")
+  expect jobs(tab)[2..] == ["Piano movers Thu 23 Dec", "Clearance firm Fri 24 Dec"]
+  expect tab.has_text(css(".deadline"), "Give the go-ahead by Wednesday 8 December,")
+  expect tab.texts(css(".absences small"))[..4].map(text => text.cut(',').0)
+    == ["Saturday 25 December", "Sunday 26 December", "Monday 27 December", "Tuesday 28 December"]
+
+  move_handover(tab, "2030-12-20")
+  add_entry(tab, "Stocktaking", "2030-12-25", last: "2031-01-20")
+  expect tab.has_text(css(".deadline"), "The saleroom’s auction is on Wednesday 8 January 2031.")
+  toggle_holidays(tab)
+  expect tab.has_text(css(".deadline"), "The saleroom’s auction is on Wednesday 25 December 2030.")
+}
+
+test "the saleroom needs a full week after the last load" {
+  for (last_load, sale) in [(3, 10), (4, 17)] {
+    entries: List<Entry> = [Entry { job: :carting, days: [march(last_load)] }]
+    dates = Diary {
+      start: march(1),
+      go_ahead: march(1),
+      last_chance: march(1),
+      entries,
+      handover: march(5),
+      days_off: DaysOff {},
+      in_hand: 0,
+      is_piano_sold_with_rest: false,
+    }
+
+    expect dates.saleroom_day() == march(sale)
+  }
 }
 
 test "the auction is on the first Wednesday that gives all its lots a week, and isn't a holiday" (

@@ -62,6 +62,22 @@ pub fn handover(tab: BrowserTab) -> Text { tab.texts(css(".headline .phrase")).j
 
 pub fn jobs(tab: BrowserTab) -> List<Text> { tab.texts(css(".diary li")) }
 
+// The strip, with a character for each day.
+pub fn strip(tab: BrowserTab) -> Text {
+  marks = [
+    (":has(.keys)", "K"), (":has(.topic-catalogue)", "c"), (":has(.topic-preview)", "v"),
+    (":has(.topic-venue)", "s"), (":has(.topic-pickup)", "u"), (":has(.topic-reserves)", "h"),
+    (":has(.topic-piano)", "p"), (":has(.topic-leftovers)", "l"),
+  ]
+  var drawn = ""
+  for n in 1..=tab.count(css(".day")) {
+    found = marks.first_where(mark => tab.count(css(".day:nth-child({n}){mark.0}")) == 1)
+    drawn.add(if found is some((_, letter)) { letter } else { "." })
+  }
+
+  drawn
+}
+
 pub fn deadline(tab: BrowserTab) -> Text { tab.texts(css(".deadline")).join("") }
 
 pub fn proceeds(tab: BrowserTab) -> Text { tab.texts(css(".proceeds dd")).join("") }

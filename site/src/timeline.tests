@@ -2,28 +2,11 @@ import test_tabs { BrowserTab, css, open_tab }
 import ./days_off { DaysOff }
 import ./helpers { day_off, estate_until, march }
 import ./steps {
-  add_entry, change, choose_online_plan, choose_saleroom_plan, chosen, deadline, handover, jobs,
-  marked, move_handover, move_start, online_phrases, open_settled, reopen_after, saved, saved_text,
-  sheet_json, store_sheet, toggle_holidays,
+  change, choose_online_plan, chosen, deadline, handover, jobs, marked, move_handover,
+  online_phrases, open_settled, saved, saved_text, sheet_json, store_sheet, strip,
 }
 
 with test_tabs
-
-// The strip, with a character for each day.
-fn strip(tab: BrowserTab) -> Text {
-  marks = [
-    (":has(.keys)", "K"), (":has(.topic-catalogue)", "c"), (":has(.topic-preview)", "v"),
-    (":has(.topic-venue)", "s"), (":has(.topic-pickup)", "u"), (":has(.topic-reserves)", "h"),
-    (":has(.topic-piano)", "p"), (":has(.topic-leftovers)", "l"),
-  ]
-  var drawn = ""
-  for n in 1..=tab.count(css(".day")) {
-    found = marks.first_where(mark => tab.count(css(".day:nth-child({n}){mark.0}")) == 1)
-    drawn.add(if found is some((_, letter)) { letter } else { "." })
-  }
-
-  drawn
-}
 
 test "the timeline shows each job on its days" {
   tab = open_tab("/")
@@ -61,28 +44,12 @@ test "the strip shades the weekends, and the days from the handover on" {
   expect tab.count(css(".afterward")) == 10 and tab.count(css(".afterward .keys")) == 1
 }
 
-test "a plan that has to begin on the first day isn't called late" {
-  tab = open_tab("/")
-  choose_online_plan(tab)
-  move_start(tab, "2027-03-05")
-  expect deadline(tab) == "Give the go-ahead by Friday 5 March, with not a day to spare."
-}
-
 test "a plan that's too slow runs back past the first day" {
   tab = open_tab("/")
   choose_online_plan(tab)
   move_handover(tab, "2027-03-26")
   expect tab.count(css(".too-soon")) == 3
   expect deadline(tab) == "We’d have to begin by Friday 26 February, 3 days before we can."
-}
-
-test "the saleroom may sell after the keys have gone" {
-  tab = open_tab("/")
-  choose_online_plan(tab)
-  change(tab, "online", "at the saleroom")
-  expect strip(tab) == "................ccc..cssss..ssplK........."
-  expect deadline(tab)
-    == "Give the go-ahead by Tuesday 16 March, with 15 days to spare. The saleroom’s auction is on Wednesday 7 April."
 }
 
 // How far along the strip a day of March begins, while the strip has its first 42 days.
@@ -245,41 +212,6 @@ test "the arrow keys move the handover a day at a time" {
   expect handover(tab) == "Wednesday 4 August"
 }
 
-test "the saleroom needs a full week after the last load" {
-  for (last_load, sale) in [(3, 10), (4, 17)] {
-    entries: List<Entry> = [Entry { job: :carting, days: [march(last_load)] }]
-    dates = Diary {
-      start: march(1),
-      go_ahead: march(1),
-      last_chance: march(1),
-      entries,
-      handover: march(5),
-      days_off: DaysOff {},
-      in_hand: 0,
-      is_piano_sold_with_rest: false,
-    }
-
-    expect dates.saleroom_day() == march(sale)
-  }
-}
-
-test "the days to spare run down, and then the go-ahead is overdue" {
-  var tab = open_settled(handover: "2027-04-09")
-  for (days_later, words) in [
-    (0, "Give the go-ahead by Monday 8 March, with 7 days to spare."),
-    (3, "Give the go-ahead by Monday 8 March, with 4 days to spare."),
-    (4, "Give the go-ahead by Monday 8 March, with not a day to spare."),
-    (1, "The go-ahead was due by Monday 8 March. This plan only holds if it was given by then."),
-  ] {
-    tab = reopen_after(tab, days_later)
-    expect deadline(tab) == words
-    expect marked(tab).is_empty() and tab.is_enabled("Print")
-    tab.set_printing(true)
-    expect deadline(tab) == words
-    tab.set_printing(false)
-  }
-}
-
 // The days of March that are marked as off, while the strip begins on the 1st.
 fn days_marked_off(tab: BrowserTab) -> List<Int> {
   List
@@ -309,21 +241,4 @@ test "the days off that the timeline reaches are marked on it, and listed in dat
     "Easter Monday Monday 29 March, the house is shut",
     "Last Sunday 11 April – Wednesday 14 April, the house is shut",
   ]
-}
-
-test "the saleroom's auction ignores entries, and waits for a Wednesday that isn't a bank holiday" {
-  tab = open_tab("/")
-  choose_saleroom_plan(tab)
-  toggle_holidays(tab)
-  move_handover(tab, "2027-12-29")
-  expect jobs(tab)[2..] == ["Piano movers Thu 23 Dec", "Clearance firm Fri 24 Dec"]
-  expect tab.has_text(css(".deadline"), "Give the go-ahead by Wednesday 8 December,")
-  expect tab.texts(css(".absences small"))[..4].map(text => text.cut(',').0)
-    == ["Saturday 25 December", "Sunday 26 December", "Monday 27 December", "Tuesday 28 December"]
-
-  move_handover(tab, "2030-12-20")
-  add_entry(tab, "Stocktaking", "2030-12-25", last: "2031-01-20")
-  expect tab.has_text(css(".deadline"), "The saleroom’s auction is on Wednesday 8 January 2031.")
-  toggle_holidays(tab)
-  expect tab.has_text(css(".deadline"), "The saleroom’s auction is on Wednesday 25 December 2030.")
 }
