@@ -1,9 +1,8 @@
-// The cases from the ticket "Plan around days off". The sixth is in timeline.tests, and the
-// seventh's refusals are in days_off_editor.tests.
-import test_tabs { BrowserTab, css, open_blank_tab, open_tab }
+// What days off do to a plan. The form for entering them has days_off_editor.tests.
+import test_tabs { BrowserTab, css, open_tab }
 import ./steps {
   add_entry, change_entry, chosen, deadline, entries, jobs, marked, move_handover, open_settled,
-  open_with_saved, proceeds, saved, standing, store_sheet, struck, submit_entry, toggle_holidays,
+  proceeds, saved, standing, struck, toggle_holidays,
 }
 
 with test_tabs
@@ -123,52 +122,4 @@ test "a month of probate leaves no way of selling" {
   expect standing(tab) == "No way of selling can empty the house by then."
   tab.click("See what has to give")
   expect other_offers(tab) == ["Hand over on Thursday 8 April"]
-}
-
-// The page saved this before it had days off.
-const older_sheet = `{"name":"Glebe House","estate":{"house":{"size":"family","has_narrow_lane":true,"has_piano":true},"start":"2027-03-01","handover":"2027-04-02"},"choices":[{"venue":"online"},{"catalogue":"researched"},{"preview":"private"},{"reserves":"unreserved"},{"pickup":"slots"},{"piano":"specialist"},{"leftovers":"charity"}]}`
-
-test "an older saved plan opens as it was, with no days off" {
-  tab = open_with_saved(older_sheet)
-  expect tab.is_visible("There are no days off.") and tab.is_enabled("Print")
-  expect tab.count(css(".unreadable")) == 0
-  opened = tab.texts(css(".sheet"))
-  store_sheet(tab, none)
-  tab.click("Settle the rest for us")
-  expect tab.texts(css(".sheet")) == opened
-}
-
-fn longest_name(day: Int) -> Text { "W".repeat(39) + "ABCDEFGHIJKLMNOPQRST"[day - 1..day] }
-
-test "on a small phone, twenty entries with the longest names can be read, changed and removed" {
-  set_time_limit(400s)
-  tab = open_with_saved(older_sheet)
-  tab.resize(320, 640)
-  tab.click(css(".days-off"))
-  for day in 1..=20 {
-    submit_entry(tab, longest_name(day), "2027-03-{day.zero_pad(2)}")
-  }
-
-  expect tab.texts(css(".entries p")) == List.filled_by(20, at => longest_name(at + 1))
-  expect tab.count(css(".absences li")) == 20
-  expect not tab.overflows_horizontally(
-    css("html, dialog, .entries, .entries p, .absences, .absences li")
-  )
-  for box in tab.bounding_boxes(css("dialog, .entries :is(p, small, button), .absences span")) {
-    expect 0.0 <= box.x and box.x + box.width <= 320.0
-  }
-
-  tab.scroll_by(css("dialog"), 0.0, -10_000.0)
-  done = tab.bounding_box("Done")
-  expect done.y + done.height <= 640.0
-  for day in 1..=20 {
-    tab.click("Change {longest_name(day)}")
-    tab.click("Could be given up")
-    tab.click("Save")
-  }
-
-  expect tab.texts(css(".entries small")).all(text => text.ends_with("could be given up"))
-  for day in 1..=20 { tab.click("Remove {longest_name(day)}") }
-  tab.click("Done")
-  expect tab.is_visible("There are no days off.") and tab.is_enabled("Print")
 }

@@ -3,7 +3,8 @@ import ./days_off { DaysOff }
 import ./helpers { day_off, estate_until }
 import ./steps {
   add_entry, change_entry, chosen, describe_house, entries, last_day_field, move_handover,
-  move_start, open_settled, saved, sheet_json, store_sheet, submit_entry, toggle_holidays,
+  move_start, open_settled, open_with_saved, saved, sheet_before_days_off, sheet_json, store_sheet,
+  submit_entry, toggle_holidays,
 }
 
 with test_tabs
@@ -216,4 +217,39 @@ test "Remove doesn't take an entry that another tab has just put in that place" 
   store_sheet(tab, theirs, is_heard: false)
   tab.click("Remove Funeral")
   expect saved(tab) == theirs and tab.texts(css(".entries p")) == ["Survey"]
+}
+
+fn longest_name(day: Int) -> Text { "W".repeat(39) + "ABCDEFGHIJKLMNOPQRST"[day - 1..day] }
+
+test "on a small phone, twenty entries with the longest names can be read, changed and removed" {
+  set_time_limit(400s)
+  tab = open_with_saved(sheet_before_days_off)
+  tab.resize(320, 640)
+  tab.click(css(".days-off"))
+  for day in 1..=20 {
+    submit_entry(tab, longest_name(day), "2027-03-{day.zero_pad(2)}")
+  }
+
+  expect tab.texts(css(".entries p")) == List.filled_by(20, at => longest_name(at + 1))
+  expect tab.count(css(".absences li")) == 20
+  expect not tab.overflows_horizontally(
+    css("html, dialog, .entries, .entries p, .absences, .absences li")
+  )
+  for box in tab.bounding_boxes(css("dialog, .entries :is(p, small, button), .absences span")) {
+    expect 0.0 <= box.x and box.x + box.width <= 320.0
+  }
+
+  tab.scroll_by(css("dialog"), 0.0, -10_000.0)
+  done = tab.bounding_box("Done")
+  expect done.y + done.height <= 640.0
+  for day in 1..=20 {
+    tab.click("Change {longest_name(day)}")
+    tab.click("Could be given up")
+    tab.click("Save")
+  }
+
+  expect tab.texts(css(".entries small")).all(text => text.ends_with("could be given up"))
+  for day in 1..=20 { tab.click("Remove {longest_name(day)}") }
+  tab.click("Done")
+  expect tab.is_visible("There are no days off.") and tab.is_enabled("Print")
 }

@@ -4,7 +4,6 @@ import time
 import ./days
 import ./estate { Estate }
 import ./helpers { estate_until, march, online_plan }
-import ./options { Topic }
 import ./plans { Plan }
 import ./steps {
   choose_online_plan, deadline, keep_in_hand, marked, move_handover, move_start, open_settled,

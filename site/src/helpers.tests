@@ -64,7 +64,7 @@ pub fn random_days_off(seed: u64) -> DaysOff {
   days_off
 }
 
-// A plain model of what days off stop, in the ticket's words.
+// A plain model of what days off stop, written from README.md's rules.
 pub fn is_stopped(job: Job, day: Int, days_off: DaysOff) -> Bool {
   kinds =
     days_off.entries.filter(entry => entry.first <= day <= entry.last).map(entry => entry.kind)

@@ -49,7 +49,7 @@ fn mondays_of(year: Int, month: Int) -> List<Int> {
   List.filled_by(31, at => day_of(year, month, at + 1)).filter(day => weekday(day) == 1)
 }
 
-// A plain model, in the ticket's words.
+// A plain model, which lists the eight holidays and then adds their substitutes.
 fn listed_holidays(year: Int) -> List<Int> {
   (easter, may, august) = (easter_by_meeus(year), mondays_of(year, 5), mondays_of(year, 8))
   named = [
@@ -68,6 +68,6 @@ fn listed_holidays(year: Int) -> List<Int> {
   all.sorted()
 }
 
-test "every year that a plan can reach has just the holidays that the ticket lists" {
+test "every year that a plan can reach has just the eight holidays and their substitutes" {
   for year in 1997..=3000 { expect holidays_in(year) == listed_holidays(year) }
 }

@@ -1,9 +1,9 @@
-import test_tabs { BrowserTab, css, open_blank_tab, open_tab }
+import test_tabs { BrowserTab, css, open_tab }
 import ./days
 import ./steps {
-  add_entry, ask_at_random, change_entry, choose_saleroom_plan, chosen, deadline, describe_house,
-  entries, in_hand_field, jobs, keep_in_hand, move_handover, move_start, open_settled,
-  open_with_saved, proceeds, saved, store_sheet, toggle_holidays,
+  add_entry, ask_at_random, change_entry, choose_saleroom_plan, deadline, describe_house,
+  in_hand_field, jobs, keep_in_hand, move_handover, move_start, open_settled, proceeds, saved,
+  store_sheet, toggle_holidays,
 }
 
 with test_tabs
@@ -164,30 +164,6 @@ test "a pencilled plan keeps the days in hand too" {
   keep_in_hand(tab, "7")
   expect deadline(tab)
     == "Give the go-ahead by Monday 15 March, with 14 days to spare. The last job is on Tuesday 27 April."
-}
-
-// The page saved this before it had days in hand, and showed the dates that are expected below.
-const older_sheet = `{"name":"Glebe House","estate":{"house":{"size":"family","has_narrow_lane":true,"has_piano":true},"start":"2027-03-01","handover":"2027-05-07","days_off":{"entries":[{"name":"Survey","first":20938,"last":20938,"kind":"shut","can_be_given_up":true}],"is_shut_on_holidays":true}},"choices":[{"venue":"online"},{"catalogue":"researched"},{"preview":"private"},{"reserves":"unreserved"},{"pickup":"slots"},{"piano":"specialist"},{"leftovers":"charity"}]}`
-
-test "an older saved plan opens as it was, with no days in hand" {
-  tab = open_with_saved(older_sheet)
-  expect in_hand_phrase(tab) == "No days are kept in hand." and tab.is_enabled("Print")
-  expect tab.count(css(".unreadable")) == 0
-  expect chosen(tab) == [
-    "online", "with full research", "private previews", "no reserves", "collect in timed slots",
-    "goes to a specialist", "to charity",
-  ]
-  expect entries(tab) == ["Survey Friday 30 April, the house is shut, could be given up"]
-  expect jobs(tab) == [
-    "Cataloguing Thu 25 Mar – Wed 7 Apr, 8 days",
-    "Private previews Thu 8 – Sat 10 Apr, 3 days",
-    "Online bidding Mon 12 – Sat 17 Apr, 6 days",
-    "Bidding closes Sun 18 Apr",
-    "Buyers collect Mon 19 – Wed 21 Apr, 3 days",
-    "Specialist’s piano movers Thu 22 Apr",
-    "Charity van Tue 27 Apr – Tue 4 May, 2 days",
-  ]
-  expect deadline(tab) == "Give the go-ahead by Thursday 25 March, with 24 days to spare."
 }
 
 // All that the days in hand have to leave alone.

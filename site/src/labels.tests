@@ -2,7 +2,6 @@
 import test_tabs { BrowserTab, css, open_tab }
 import ./days_off { DaysOff }
 import ./helpers { day_off, estate_until, houses, lane_house, online_plan }
-import ./options { Topic }
 import ./plans { Plan }
 import ./steps { keep_in_hand, open_settled, store_plan }
 

@@ -1,7 +1,10 @@
 // What the page makes of what it finds saved.
-import test_tabs { BrowserTab, css, open_blank_tab }
+import test_tabs { css }
 import ./helpers { estate_until }
-import ./steps { chosen, describe_house, move_handover, open_with_saved, sheet_json, store_sheet }
+import ./steps {
+  chosen, deadline, describe_house, entries, jobs, move_handover, open_with_saved,
+  sheet_before_days_off, sheet_json, store_sheet,
+}
 
 with test_tabs
 
@@ -81,4 +84,38 @@ test "the notice isn't printed" {
   tab = open_with_saved("broken")
   tab.set_printing(true)
   expect tab.texts(css("body")) == tab.texts(css(".refusal"))
+}
+
+test "an older saved plan opens as it was, with no days off" {
+  tab = open_with_saved(sheet_before_days_off)
+  expect tab.is_visible("There are no days off.") and tab.is_enabled("Print")
+  expect tab.count(css(".unreadable")) == 0
+  opened = tab.texts(css(".sheet"))
+  store_sheet(tab, none)
+  tab.click("Settle the rest for us")
+  expect tab.texts(css(".sheet")) == opened
+}
+
+// The page saved this before it had days in hand, and showed the dates that are expected below.
+const sheet_before_days_in_hand = `{"name":"Glebe House","estate":{"house":{"size":"family","has_narrow_lane":true,"has_piano":true},"start":"2027-03-01","handover":"2027-05-07","days_off":{"entries":[{"name":"Survey","first":20938,"last":20938,"kind":"shut","can_be_given_up":true}],"is_shut_on_holidays":true}},"choices":[{"venue":"online"},{"catalogue":"researched"},{"preview":"private"},{"reserves":"unreserved"},{"pickup":"slots"},{"piano":"specialist"},{"leftovers":"charity"}]}`
+
+test "an older saved plan opens as it was, with no days in hand" {
+  tab = open_with_saved(sheet_before_days_in_hand)
+  expect tab.texts(css(".in-hand")) == ["No days are kept in hand."] and tab.is_enabled("Print")
+  expect tab.count(css(".unreadable")) == 0
+  expect chosen(tab) == [
+    "online", "with full research", "private previews", "no reserves", "collect in timed slots",
+    "goes to a specialist", "to charity",
+  ]
+  expect entries(tab) == ["Survey Friday 30 April, the house is shut, could be given up"]
+  expect jobs(tab) == [
+    "Cataloguing Thu 25 Mar – Wed 7 Apr, 8 days",
+    "Private previews Thu 8 – Sat 10 Apr, 3 days",
+    "Online bidding Mon 12 – Sat 17 Apr, 6 days",
+    "Bidding closes Sun 18 Apr",
+    "Buyers collect Mon 19 – Wed 21 Apr, 3 days",
+    "Specialist’s piano movers Thu 22 Apr",
+    "Charity van Tue 27 Apr – Tue 4 May, 2 days",
+  ]
+  expect deadline(tab) == "Give the go-ahead by Thursday 25 March, with 24 days to spare."
 }

@@ -126,6 +126,9 @@ pub fn sheet_json(estate: Estate, choices: [Option]) -> Text {
     + `],"days_in_hand":0}`
 }
 
+// The page saved this before it had days off.
+pub const sheet_before_days_off = `{"name":"Glebe House","estate":{"house":{"size":"family","has_narrow_lane":true,"has_piano":true},"start":"2027-03-01","handover":"2027-04-02"},"choices":[{"venue":"online"},{"catalogue":"researched"},{"preview":"private"},{"reserves":"unreserved"},{"pickup":"slots"},{"piano":"specialist"},{"leftovers":"charity"}]}`
+
 // It's none until the page has saved something.
 pub fn saved(tab: BrowserTab) -> Text? { tab.stored(:local, "sheet") }
 

@@ -1,6 +1,5 @@
 import ./estate { House }
 import ./helpers { estate_until, options_of }
-import ./options { Topic }
 
 test "a trade leaves alone the choices that aren't in the way" {
   choices: List<Option> = [:venue(:online), :reserves(:few), :leftovers(:charity)]
