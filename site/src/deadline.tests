@@ -6,8 +6,8 @@ import ./estate { Estate }
 import ./helpers { estate_until, march, online_plan }
 import ./plans { Plan }
 import ./steps {
-  choose_online_plan, deadline, keep_in_hand, marked, move_handover, move_start, open_settled,
-  reopen_after, store_plan,
+  change, choose_online_plan, deadline, describe_house, jobs, keep_in_hand, marked, move_handover,
+  move_start, open_saleroom_plan, open_settled, reopen_after, store_plan, toggle_fact,
 }
 import ./work { go_ahead_by }
 
@@ -178,4 +178,46 @@ test "a plan that's too slow anyway is as many days short as the dialog says" {
     == "We’d have to begin by Monday 22 February, 7 days before we can. The last job is on Friday 26 March. That leaves only 2 days in hand, and this plan can’t finish any sooner."
   tab.click("See what has to give")
   expect tab.has_text(css(".reason"), "begin by Monday 22 February, 7 days before we can.")
+}
+
+test "a saleroom plan on its last chance has every sentence, and can be printed" {
+  var tab = open_saleroom_plan("2027-05-07")
+  move_start(tab, "2027-04-14")
+  keep_in_hand(tab, "14")
+  tab = reopen_after(tab, 46)
+  expect deadline(tab)
+    == "For these dates, the go-ahead was due by Wednesday 14 April. The house can still be emptied in time if it’s given by Tuesday 20 April. The last job is on Friday 30 April. That leaves only 6 days in hand, and this plan can’t finish any sooner. The saleroom’s auction is on Wednesday 12 May."
+  expect tab.is_enabled("Print")
+}
+
+test "a clash that isn't about time has its dates but no go-ahead, and waiting isn't offered" {
+  tab = open_saleroom_plan("2027-05-07")
+  toggle_fact(tab, "It has a piano")
+  change(tab, "private previews", "no preview")
+  keep_in_hand(tab, "3")
+  toggle_fact(tab, "It has a piano")
+  expect marked(tab) == ["no preview", "sells with the rest"]
+  expect deadline(tab)
+    == "There’s time for this, but it can’t go ahead while the choices clash. The last job is on Monday 3 May. The saleroom’s auction is on Wednesday 12 May."
+  tab.click("See what has to give")
+  expect tab.texts(css(".trades :is(p, small)")) == [
+    "Preview no preview → an open preview",
+    "Leaves up to £8,772 for the estate.",
+    "Piano sells with the rest → goes to a specialist",
+    "Leaves up to £8,020 for the estate.",
+  ]
+}
+
+test "a job's notice can put the go-ahead days before the first job" {
+  tab = open_tab("/")
+  describe_house(tab, "Size", "a cottage")
+  for fact in ["It’s down a narrow lane", "It has a piano"] { toggle_fact(tab, fact) }
+  move_handover(tab, "2027-03-26")
+  tab.click("Settle the rest for us")
+  expect tab.texts(css(".paragraph")) == [
+    "We sell online, catalogued with full research, with an open preview and reserves throughout. Buyers take delivery. What’s left goes to a clearance firm.",
+  ]
+  expect jobs(tab)[0].starts_with("Cataloguing Tue 9 –")
+  expect deadline(tab) == "Give the go-ahead by Wednesday 3 March, with 2 days to spare."
+  expect tab.texts(css(".costs dd")) == ["£3,850", "£9,590", "£5,740"]
 }

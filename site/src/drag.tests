@@ -34,11 +34,25 @@ test "dragging the key marks clashes on the way, and is one step to undo" {
   expect handover(tab) == "Friday 2 April" and chosen(tab) == online_phrases
 }
 
-// Presses the key, which is on 2 April, and drags it to a day of March without letting go.
-fn drag_back_to(tab: BrowserTab, day: Int) {
-  tab.point_at(css(".strip"), place_of(tab, 33), 2.0)
+// Presses the key and drags it, without letting go. Both days are days of March.
+fn drag_to(tab: BrowserTab, day: Int, from: Int = 33) {
+  tab.point_at(css(".strip"), place_of(tab, from), 2.0)
   tab.pointer_down()
   tab.point_at(css(".strip"), place_of(tab, day), 2.0)
+}
+
+test "each drag is a step of its own" {
+  tab = open_settled()
+  tab.reload()
+  drag_to(tab, 36)
+  tab.pointer_up()
+  drag_to(tab, 40, from: 36)
+  tab.pointer_up()
+  expect handover(tab) == "Friday 9 April"
+  tab.click("Undo")
+  expect handover(tab) == "Monday 5 April"
+  tab.click("Undo")
+  expect handover(tab) == "Friday 2 April" and tab.is_disabled("Undo")
 }
 
 test "Undo in the middle of a drag ends it" {
@@ -46,7 +60,7 @@ test "Undo in the middle of a drag ends it" {
   is_reloaded = each(true, false)
   tab = open_settled()
   if is_reloaded { tab.reload() }
-  drag_back_to(tab, 26)
+  drag_to(tab, 26)
   tab.press("ctrl+z")
   tab.point_at(css(".strip"), place_of(tab, 26) + 1.0, 2.0)
   tab.point_at(css(".strip"), place_of(tab, 24), 2.0)
@@ -58,7 +72,7 @@ test "Undo in the middle of a drag ends it" {
   tab.click("Undo")
   expect handover(tab) == "Friday 2 April"
 
-  drag_back_to(tab, 31)
+  drag_to(tab, 31)
   tab.pointer_up()
   expect handover(tab) == "Wednesday 31 March"
   tab.click("Undo")
@@ -76,7 +90,7 @@ test "whatever happens while the key is held, the rest of the drag is one Undo, 
   (meanwhile, held_at) = (each(WhileHeld.all), each(33, 31))
   tab = open_tab("/")
   for label in ["online", "lot by lot", "Undo"] { tab.click(label) }
-  drag_back_to(tab, held_at)
+  drag_to(tab, held_at)
   renamed = saved(tab).map(text => text.replace("Glebe House", "2 Mill End"))
   match meanwhile {
     :undo => tab.press("ctrl+z")

@@ -1,8 +1,8 @@
 import test_tabs { css, open_tab, wait }
 import ./steps {
-  add_entry, change, choose_online_plan, chosen, deadline, entries, handover, move_handover,
-  move_start, online_phrases, open_settled, reopen_after, saved, saved_text, store_sheet,
-  toggle_fact,
+  add_entry, change, choose_online_plan, choose_saleroom_plan, chosen, deadline, entries, handover,
+  move_handover, move_start, online_phrases, open_settled, proceeds, reopen_after, saved,
+  saved_text, store_sheet, toggle_fact,
 }
 
 with test_tabs
@@ -314,4 +314,42 @@ test "an offer with the longest name fits a small phone" {
   tab.click("goes to a specialist")
   expect tab.count(css(".freed li")) == 1
     and not tab.overflows_horizontally(css("dialog, .freed li"))
+}
+
+test "all three kinds of offer come in order, and giving up a day off swaps only what was asked" {
+  tab = open_tab("/")
+  choose_saleroom_plan(tab)
+  change(tab, "at the saleroom", "online")
+  add_entry(tab, "Farm sale", "2027-03-04", kind: :away, is_ticked: true)
+  (choices, days_off) = (chosen(tab), entries(tab))
+  change(tab, "lot by lot", "with full research")
+  expect tab.has_text(css("dialog"), "It would replace “lot by lot”.")
+  expect tab.texts(css(".reason"))
+    .join(" ")
+    .ends_with(
+      "begin by Friday 26 February, 3 days before we can. It would fit but for the days off."
+    )
+  expect tab.texts(css(".trades li > div")) == [
+    "Sale online → on site by invitation Leaves up to £12,353 for the estate.",
+    "Preview private previews → no preview Piano sells with the rest → goes to a specialist Nobody buys a piano that they haven’t been allowed to play. Leaves up to £13,576 for the estate.",
+    "Give up “Farm sale” Thursday 4 March. Nothing else has to give.",
+    "Hand over on Saturday 3 April Nothing else has to give.",
+  ]
+  tab.click("Agree: give up Farm sale")
+  expect chosen(tab) == choices.map(it => it.replace("lot by lot", "with full research"))
+  expect tab.is_visible("There are no days off.") and proceeds(tab) == "£13,554"
+  tab.click("Undo")
+  expect chosen(tab) == choices and entries(tab) == days_off
+}
+
+test "a ticked day off is still offered once it has passed" {
+  var tab = open_settled()
+  settled = chosen(tab)
+  add_entry(tab, "Funeral", "2027-03-09", is_ticked: true)
+  tab = reopen_after(tab, 19)
+  tab.click("See what has to give")
+  tab.click("Agree: give up Funeral")
+  expect chosen(tab) == settled
+  expect deadline(tab)
+    == "The go-ahead was due by Monday 1 March. This plan only holds if it was given by then."
 }

@@ -1,9 +1,9 @@
 import test_tabs { BrowserTab, css, open_tab }
 import ./days
 import ./steps {
-  add_entry, ask_at_random, change_entry, choose_saleroom_plan, deadline, describe_house,
-  in_hand_field, jobs, keep_in_hand, move_handover, move_start, open_settled, proceeds, saved,
-  store_sheet, toggle_holidays,
+  add_entry, ask_at_random, change, change_entry, choose_saleroom_plan, chosen, deadline,
+  describe_house, in_hand_field, jobs, keep_in_hand, move_handover, move_start, open_settled,
+  proceeds, saved, store_sheet, toggle_holidays,
 }
 
 with test_tabs
@@ -164,6 +164,18 @@ test "a pencilled plan keeps the days in hand too" {
   keep_in_hand(tab, "7")
   expect deadline(tab)
     == "Give the go-ahead by Monday 15 March, with 14 days to spare. The last job is on Tuesday 27 April."
+}
+
+test "settling takes the plan that leaves most, though another would keep all the days in hand" {
+  tab = open_tab("/")
+  keep_in_hand(tab, "3")
+  tab.click("Settle the rest for us")
+  expect chosen(tab).last() == "to charity" and proceeds(tab) == "£15,274"
+  expect deadline(tab)
+    .ends_with("That leaves only 2 days in hand, and this plan can’t finish any sooner.")
+  change(tab, "to charity", "to a clearance firm")
+  expect deadline(tab).ends_with("The last job is on Monday 29 March.")
+    and proceeds(tab) == "£14,714"
 }
 
 // All that the days in hand have to leave alone.

@@ -8,14 +8,7 @@ import ./helpers { estate_until, march, random_days_off }
 import ./holidays { holiday_on }
 import ./steps {
   add_entry, change, choose_online_plan, choose_saleroom_plan, deadline, jobs, keep_in_hand,
-  move_handover, proceeds, strip, toggle_fact, toggle_holidays,
-}
-
-fn open_saleroom_plan(handover: Str) -> BrowserTab {
-  tab = open_tab("/")
-  move_handover(tab, handover)
-  choose_saleroom_plan(tab)
-  tab
+  move_handover, open_saleroom_plan, proceeds, strip, toggle_fact, toggle_holidays,
 }
 
 fn add_holiday(tab: BrowserTab, first: Str, last: Str) {

@@ -37,6 +37,13 @@ pub fn choose_saleroom_plan(tab: BrowserTab) {
   }
 }
 
+pub fn open_saleroom_plan(handover: Str) -> BrowserTab {
+  tab = open_tab("/")
+  move_handover(tab, handover)
+  choose_saleroom_plan(tab)
+  tab
+}
+
 // Opens a settled phrase, and touches another of its options.
 pub fn change(tab: BrowserTab, from: Str, to: Str) {
   tab.click(css(".settled", text: from))
