@@ -9,7 +9,7 @@ import ./steps {
   change, choose_online_plan, deadline, describe_house, jobs, keep_in_hand, marked, move_handover,
   move_start, open_saleroom_plan, open_settled, reopen_after, store_plan, toggle_fact,
 }
-import ./work { go_ahead_by }
+import ./work { last_chance_for }
 
 with test_tabs
 
@@ -22,7 +22,7 @@ test "a day is spare only if it hasn't passed, work can begin on it, and the go-
       for plan in [online_plan, Plan { ..online_plan, catalogue: :researched }] {
         estate = Estate { ..estate_until(handover), start: time.Date.from_day_number(start) }
         store_plan(tab, plan, estate)
-        go_ahead = go_ahead_by(plan, estate)
+        go_ahead = last_chance_for(plan, estate)  // No days are kept in hand.
         day = days.long_name(go_ahead)
         var spare = 0
         for idle in start..go_ahead {

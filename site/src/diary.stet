@@ -7,20 +7,21 @@ import ./in_hand { DaysInHand, finish_before, has_time_to_keep }
 import ./jobs { Job }
 import ./plans { Plan }
 import ./timetable
-import ./work { go_ahead_by, work_for }
+import ./work { last_chance_for, work_for }
 
 // The timeline leaves off idle days that are further than this from the handover.
 const most_idle_days = 56
 
-pub data Entry { job: Job, days: List<Int> }
+// A job, and the days that the timetable gives it.
+pub data Booking { job: Job, days: List<Int> }
 
-// `in_hand` is the aim, which the entries may fall short of. `go_ahead` is for the entries' dates,
-// and `last_chance` is the go-ahead that the plan would have with no days in hand.
+// `in_hand` is the aim, which the bookings may fall short of. `go_ahead` is for the bookings'
+// dates, and `last_chance` is the go-ahead that the plan would have with no days in hand.
 pub data Diary {
   start: Int,
   go_ahead: Int,
   last_chance: Int,
-  entries: List<Entry>,
+  bookings: List<Booking>,
   handover: Int,
   days_off: DaysOff,
   in_hand: DaysInHand,
@@ -37,32 +38,34 @@ pub fn Axis.size(self) -> Int { @last + 1 - @first }
 pub fn Axis.scale(self) -> Int { @size().ceil_div(72) }
 
 pub fn diary_for(plan: Plan, estate: Estate, in_hand: DaysInHand) -> Diary {
-  claim every entry in result.entries {
-    every day in entry.days { not estate.days_off.stops(entry.job, day) }
+  claim every booking in result.bookings {
+    every day in booking.days { not estate.days_off.stops(booking.job, day) }
   }
 
   spec needed = work_for(plan, estate.house)
   claim result.start == estate.start_day() and result.handover == estate.handover_day()
   claim result.in_hand == in_hand and result.is_piano_sold_with_rest == (plan.piano == :sold)
-  claim every entry in result.entries { needed.has(entry.job) }
+  claim every booking in result.bookings { needed.has(booking.job) }
 
   // The days in hand are free of jobs, or else as many of them as any timetable could keep.
   claim every kept in 0..=in_hand {
     if has_time_to_keep(kept, needed, estate) {
-      every entry in result.entries {
-        every day in entry.days { day < estate.handover_day() - kept }
+      every booking in result.bookings {
+        every day in booking.days { day < estate.handover_day() - kept }
       }
     }
   }
 
   // Otherwise each job is as late as it can be.
-  claim result.entries.flat_map(entry => entry.days)
+  claim result.bookings.flat_map(booking => booking.days)
     == timetable.latest_days(needed, finish_before(needed, estate, in_hand), estate.days_off)
 
   // They never make a plan look late that empties the house in time, or cut a job's notice short.
   claim (result.start <= result.go_ahead) == has_time_to_keep(0, needed, estate)
-  claim every entry in result.entries {
-    every day in entry.days { result.go_ahead + entry.job.notice <= day < result.handover }
+  claim every booking in result.bookings {
+    every day in booking.days {
+      result.go_ahead + booking.job.notice <= day < result.handover
+    }
   }
 
   // A go-ahead leaves time to empty the house exactly when it's given by the last chance.
@@ -77,24 +80,24 @@ pub fn diary_for(plan: Plan, estate: Estate, in_hand: DaysInHand) -> Diary {
   work = work_for(plan, estate.house)
   limit = finish_before(work, estate, in_hand)
   go_ahead = timetable.latest_start(work, limit, estate.days_off)
-  var entries = List<Entry>()
+  var bookings = List<Booking>()
   for at, day in timetable.latest_days(work, limit, estate.days_off) {
-    invariant at == 0 or entries.last()?.job == work[at - 1]
-    invariant entries.flat_map(entry => entry.days)
+    invariant at == 0 or bookings.last()?.job == work[at - 1]
+    invariant bookings.flat_map(booking => booking.days)
       == timetable.latest_days(work, limit, estate.days_off)[..at]
-    invariant every entry in entries {
-      every booked in entry.days { go_ahead + entry.job.notice <= booked }
+    invariant every booking in bookings {
+      every booked in booking.days { go_ahead + booking.job.notice <= booked }
     }
 
-    if at == 0 or work[at] != work[at - 1] { entries.push(Entry { job: work[at], days: [] }) }
-    entries[entries.size - 1].days.push(day)
+    if at == 0 or work[at] != work[at - 1] { bookings.push(Booking { job: work[at], days: [] }) }
+    bookings[bookings.size - 1].days.push(day)
   }
 
   Diary {
     start: estate.start_day(),
     go_ahead,
-    last_chance: go_ahead_by(plan, estate),
-    entries,
+    last_chance: last_chance_for(plan, estate),
+    bookings,
     handover: estate.handover_day(),
     days_off: estate.days_off,
     in_hand,
@@ -112,15 +115,15 @@ fn Diary.is_load(self, job: Job) -> Bool {
 pub fn Diary.saleroom_day(self) -> Int? {
   claim if result is some(day) { days.weekday(day) == 3 and not @days_off.is_holiday(day) }
   claim if result is some(day) {
-    every entry in @entries {
-      every loaded in entry.days { not @is_load(entry.job) or loaded + 7 <= day }
+    every booking in @bookings {
+      every loaded in booking.days { not @is_load(booking.job) or loaded + 7 <= day }
     }
   }
 
-  if not @entries.any(entry => entry.job == :carting) { return none }
-  loads = @entries.filter(entry => @is_load(entry.job)).flat_map(entry => entry.days)
-  prove every entry in @entries {
-    every loaded in entry.days { not @is_load(entry.job) or loads.has(loaded) }
+  if not @bookings.any(booking => booking.job == :carting) { return none }
+  loads = @bookings.filter(booking => @is_load(booking.job)).flat_map(booking => booking.days)
+  prove every booking in @bookings {
+    every loaded in booking.days { not @is_load(booking.job) or loads.has(loaded) }
   }
 
   var day = (try loads.max()) + 7
@@ -145,9 +148,9 @@ pub fn Diary.absences(self) -> List<Absence> { @days_off.between(@axis().first, 
 // room for all that come after it.
 pub fn Diary.crowding(self, at: Int, scale: Int) -> Int {
   var place = @handover + scale
-  for entry in reverse @entries[at..] { place = min(entry.days[0], place - 3 * scale) }
+  for booking in reverse @bookings[at..] { place = min(booking.days[0], place - 3 * scale) }
 
-  @entries[at].days[0] - place
+  @bookings[at].days[0] - place
 }
 
 // It's none once the go-ahead can no longer be given in time.
@@ -194,18 +197,18 @@ fn Diary.overdue(self, today: time.Date) -> Text {
 }
 
 pub fn Diary.last_day(self) -> Int {
-  claim any entry in @entries { entry.days.has(result) }
-  claim every entry in @entries {
-    every day in entry.days { day <= result }
+  claim any booking in @bookings { booking.days.has(result) }
+  claim every booking in @bookings {
+    every day in booking.days { day <= result }
   }
 
-  @entries.flat_map(entry => entry.days).max() else panic("every plan has work")
+  @bookings.flat_map(booking => booking.days).max() else panic("every plan has work")
 }
 
 // How many days are free before the handover, if that's fewer than the aim.
 pub fn Diary.too_few_in_hand(self) -> Int? {
-  claim (result is none) == every entry in @entries {
-    every day in entry.days { day < @handover - @in_hand }
+  claim (result is none) == every booking in @bookings {
+    every day in booking.days { day < @handover - @in_hand }
   }
 
   claim if result is some(free) { @last_day() + free + 1 == @handover }
@@ -232,7 +235,7 @@ pub fn Diary.ending(self, today: time.Date) -> Text? {
 }
 
 // For example, "Fri 5 – Wed 10 Mar, 4 days".
-pub fn Entry.dates(self) -> Text {
+pub fn Booking.dates(self) -> Text {
   (first, last) = (@days[0], @days[@days.size - 1])
   if first == last { return days.short_name(first) }
   is_one_month = days.format("%b %Y", first) == days.format("%b %Y", last)
@@ -240,5 +243,5 @@ pub fn Entry.dates(self) -> Text {
   "{from} – {days.short_name(last)}, {@days.size} days"
 }
 
-expect Entry { job: :bidding, days: [30, 31] }.dates() == "Sat 31 Jan – Sun 1 Feb, 2 days"
-expect Entry { job: :carting, days: [30, 370] }.dates() == "Sat 31 Jan – Wed 6 Jan, 2 days"
+expect Booking { job: :bidding, days: [30, 31] }.dates() == "Sat 31 Jan – Sun 1 Feb, 2 days"
+expect Booking { job: :carting, days: [30, 370] }.dates() == "Sat 31 Jan – Wed 6 Jan, 2 days"

@@ -1,7 +1,7 @@
 import ./days_off { DaysOff }
 import ./estate { House }
 import ./helpers { estate_until, is_stopped, march, online_plan, random_days_off }
-import ./work { go_ahead_by }
+import ./work { last_chance_for }
 
 test "the diary has all of a plan's work, each job on a day of its own that the strip shows" (
   plan: Plan,
@@ -12,7 +12,7 @@ test "the diary has all of a plan's work, each job on a day of its own that the 
 ) {
   estate = estate_until(handover, house: house, days_off: each(DaysOff {}, random_days_off(seed)))
   diary = diary_for(plan, estate, in_hand)
-  booked = diary.entries.flat_map(entry => entry.days.map(day => (entry.job, day)))
+  booked = diary.bookings.flat_map(booking => booking.days.map(day => (booking.job, day)))
   expect booked.map(it => it.0) == work_for(plan, house)
   for at, (job, day) in booked {
     expect job.rota.allows(day) and diary.go_ahead + job.notice <= day < estate.handover_day()
@@ -33,14 +33,14 @@ test "the narrowest strip has room for any plan's numbers" (
   // The styles count on a day being 4 pixels wide, of the 288 that a small phone has.
   expect diary.axis().size() <= 72
   places =
-    List.filled_by(diary.entries.size, at => diary.entries[at].days[0] - diary.crowding(at, 1))
+    List.filled_by(diary.bookings.size, at => diary.bookings[at].days[0] - diary.crowding(at, 1))
   for at, place in places {
     room = (places.get(at + 1) else (diary.handover + 1)) - place
     expect room == 3 or (room > 3 and diary.crowding(at, 1) == 0)
   }
 }
 
-fn booked_days(diary: Diary) -> List<Int> { diary.entries.flat_map(entry => entry.days) }
+fn booked_days(diary: Diary) -> List<Int> { diary.bookings.flat_map(booking => booking.days) }
 
 test "a plan keeps as many of the days in hand as it has time for" {
   // Begun on 1 March, its bidding closes on Sunday the 21st, and it can end on Tuesday the 30th.
@@ -51,7 +51,7 @@ test "a plan keeps as many of the days in hand as it has time for" {
 
   // A plan that's too slow anyway is no later for them.
   expect diary_for(online_plan, estate_until(30), 7).go_ahead
-    == go_ahead_by(online_plan, estate_until(30))
+    == last_chance_for(online_plan, estate_until(30))
 }
 
 fn can_do(job: Job, day: Int, estate: Estate) -> Bool {
@@ -102,7 +102,7 @@ test "with any days in hand, the jobs and the go-ahead are where a plain model h
     expected = model_days(work, estate, in_hand)
     expect booked_days(diary) == expected and diary.handover == estate.handover_day()
     expect diary.go_ahead == List.filled_by(work.size, at => expected[at] - work[at].notice).min()
-    expect (diary.start <= diary.go_ahead) == (diary.start <= go_ahead_by(plan, estate))
+    expect (diary.start <= diary.go_ahead) == (diary.start <= last_chance_for(plan, estate))
   }
 }
 

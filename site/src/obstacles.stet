@@ -9,7 +9,7 @@ import ./options { Option }
 import ./plans { Plan, all_plans }
 import ./timetable
 import ./ways { can_keep }
-import ./work { go_ahead_by, work_for, works }
+import ./work { last_chance_for, work_for, works }
 
 pub type Obstacle = objection(Objection) | lack_of_time
 
@@ -33,13 +33,13 @@ pub fn nearest_plan(options: [Option], estate: Estate) -> Plan {
   claim every plan: Plan {
     if plan.has_all(options) and objections_to(plan, estate.house).is_empty() {
       objections_to(result, estate.house).is_empty()
-        and go_ahead_by(plan, estate) <= go_ahead_by(result, estate)
+        and last_chance_for(plan, estate) <= last_chance_for(result, estate)
     }
   }
 
   all_plans()
       .filter(plan => plan.has_all(options))
-      .min_by(plan => (objections_to(plan, estate.house).size, -go_ahead_by(plan, estate)))
+      .min_by(plan => (objections_to(plan, estate.house).size, -last_chance_for(plan, estate)))
     else panic("two of the options have the same topic")
 }
 
@@ -77,7 +77,7 @@ pub fn further_reasons(
   plan = trade.taking(choice)
   objections = objections_in_words(plan, estate)
   if given.any(reason => objections.any(it => it.obstacle == reason.obstacle)) { return [] }
-  if estate.start_day() <= go_ahead_by(plan, estate) { return objections }
+  if estate.start_day() <= last_chance_for(plan, estate) { return objections }
   if given.any(reason => reason.obstacle == :lack_of_time) { return [] }
   [Reason { obstacle: :lack_of_time, words: "Keeping “{choice.phrase()}” would take too long." }]
 }
@@ -87,23 +87,23 @@ fn objections_in_words(plan: Plan, estate: Estate) -> List<Reason> {
 }
 
 fn lateness(plan: Plan, estate: Estate, today: time.Date) -> Text {
-  go_ahead = go_ahead_by(plan, estate)
-  short = (estate.start_day() - go_ahead).with_noun("day", "days")
+  last_chance = last_chance_for(plan, estate)
+  short = (estate.start_day() - last_chance).with_noun("day", "days")
   cause = if job_short_of_notice(plan, estate) is some(job) {
     "We need {job.notice} days’ notice for the {job.label.lower_ascii()}."
   } else {
     "There’s more work than time."
   }
 
-  "{cause} Counting back from the handover, we’d have to begin by {days.full_name(go_ahead, today)}, {short} before we can."
+  "{cause} Counting back from the handover, we’d have to begin by {days.full_name(last_chance, today)}, {short} before we can."
 }
 
 // The job whose notice sets the go-ahead, if one does.
 fn job_short_of_notice(plan: Plan, estate: Estate) -> Job? {
   work = work_for(plan, estate.house)
-  go_ahead = go_ahead_by(plan, estate)
+  last_chance = last_chance_for(plan, estate)
   for at, day in timetable.latest_days(work, estate.handover_day(), estate.days_off) {
-    if work[at].notice > 0 and day - work[at].notice == go_ahead { return work[at] }
+    if work[at].notice > 0 and day - work[at].notice == last_chance { return work[at] }
   }
 
   none

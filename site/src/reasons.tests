@@ -13,7 +13,7 @@ import ./plans { Plan, all_plans }
 import ./sheet { Sheet }
 import ./steps { ask_at_random, saved_text }
 import ./ways { Ways }
-import ./work { go_ahead_by, work_for }
+import ./work { last_chance_for, work_for }
 
 with test_tabs
 
@@ -25,7 +25,7 @@ fn put_back(choice: Option, trade: Plan) -> Plan {
 // What has to be said about a plan that doesn't work, once `reasons` have been given.
 fn left_to_say(choice: Option, plan: Plan, estate: Estate, reasons: Str) -> Text? {
   objections = objections_to(plan, estate.house).map(it => "{it.reason}")
-  is_too_slow = go_ahead_by(plan, estate) < estate.start_day()
+  is_too_slow = last_chance_for(plan, estate) < estate.start_day()
   expect is_too_slow or not objections.is_empty()
   if objections.any(it => reasons.contains(it)) { return none }
   if not is_too_slow { return objections.join(" ") }
@@ -74,10 +74,10 @@ test "a reason of time is about their own choices, or else first says which plan
       .filter(plan => plan.has_all(kept) and objections_to(plan, sheet.estate.house).is_empty())
     reasons = tab.texts(css(".reason")).join(" ")
     expect reasons.contains("quickest") == (not has_trades and not plans.is_empty())
-    latest = plans.map(plan => go_ahead_by(plan, sheet.estate)).max() else continue
+    latest = plans.map(plan => last_chance_for(plan, sheet.estate)).max() else continue
     expect reasons.contains("begin by {days.long_name(latest)}")
     expect has_trades or plans.any(plan => {
-      go_ahead_by(plan, sheet.estate) == latest
+      last_chance_for(plan, sheet.estate) == latest
         and reasons.starts_with("Even the quickest way, selling {plan.venue.phrase}, is too slow.")
     })
 

@@ -17,9 +17,9 @@ pub proof fn lots_leave_a_week_before_their_auction(
 ) {
   claim if diary_for(plan, estate, in_hand) returns diary {
     if diary.saleroom_day() returns some(auction) {
-      every entry in diary.entries {
-        every day in entry.days {
-          not takes_lots_to_saleroom(entry.job, plan) or day + 7 <= auction
+      every booking in diary.bookings {
+        every day in booking.days {
+          not takes_lots_to_saleroom(booking.job, plan) or day + 7 <= auction
         }
       }
     }

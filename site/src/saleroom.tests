@@ -2,7 +2,7 @@
 import test_tabs { BrowserTab, css, open_tab }
 import ./days
 import ./days_off { DaysOff }
-import ./diary { Diary, Entry }
+import ./diary { Diary, Booking }
 import ./estate { House }
 import ./helpers { estate_until, march, random_days_off }
 import ./holidays { holiday_on }
@@ -89,12 +89,12 @@ test "the saleroom's auction ignores entries, and waits for a Wednesday that isn
 
 test "the saleroom needs a full week after the last load" {
   for (last_load, sale) in [(3, 10), (4, 17)] {
-    entries: List<Entry> = [Entry { job: :carting, days: [march(last_load)] }]
+    bookings: List<Booking> = [Booking { job: :carting, days: [march(last_load)] }]
     dates = Diary {
       start: march(1),
       go_ahead: march(1),
       last_chance: march(1),
-      entries,
+      bookings,
       handover: march(5),
       days_off: DaysOff {},
       in_hand: 0,
@@ -120,9 +120,11 @@ test "the auction is on the first Wednesday that gives all its lots a week, and 
     return
   }
 
-  loads = diary.entries
-    .filter(entry => entry.job == :carting or (entry.job == :piano_movers and plan.piano == :sold))
-    .flat_map(entry => entry.days)
+  loads = diary.bookings
+    .filter(
+      booking => booking.job == :carting or (booking.job == :piano_movers and plan.piano == :sold)
+    )
+    .flat_map(booking => booking.days)
   var day = loads[0]
   while days.weekday(day) != 3
       or loads.any(load => day - load < 7)

@@ -34,8 +34,8 @@ pub proof fn no_job_is_drawn_on_a_day_that_stops_it(
   in_hand: DaysInHand,
 ) {
   claim if diary_for(plan, estate, in_hand) returns diary {
-    every entry in diary.entries {
-      every day in entry.days { not is_stopped(entry.job, day, estate.days_off) }
+    every booking in diary.bookings {
+      every day in booking.days { not is_stopped(booking.job, day, estate.days_off) }
     }
   }
 }

@@ -3,7 +3,7 @@ import icons { Icon }
 import page
 import time
 import ./days
-import ./diary { Axis, Diary, Entry, diary_for }
+import ./diary { Axis, Diary, Booking, diary_for }
 import ./estate { PlanDate }
 import ./planner
 
@@ -13,9 +13,9 @@ pub view Timeline() {
   <section class="timeline" aria-label="Timeline">
     <Strip dates={@dates}/>
     <ol class="diary">
-      for at, entry in @dates.entries key at {
-        <li class="topic-{entry.job.topic.name}" class.pencilled={is_pencilled(entry)}>
-          <span>{entry.job.label} " " <small>{entry.dates()}</small></span>
+      for at, booking in @dates.bookings key at {
+        <li class="topic-{booking.job.topic.name}" class.pencilled={is_pencilled(booking)}>
+          <span>{booking.job.label} " " <small>{booking.dates()}</small></span>
         </li>
       }
     </ol>
@@ -34,7 +34,7 @@ pub view Timeline() {
     </p>
     <small class="hint">
       "Drag the key to try another handover."
-      if planner.prospects.fits and @dates.entries.any(entry => is_pencilled(entry)) {
+      if planner.prospects.fits and @dates.bookings.any(booking => is_pencilled(booking)) {
         " Hatched days are pencilled in, from the plan that leaves most for the estate."
       }
     </small>
@@ -61,7 +61,7 @@ view Absences(dates: Diary) {
   }
 }
 
-fn is_pencilled(entry: Entry) -> Bool { planner.current.open_topics().has(entry.job.topic) }
+fn is_pencilled(booking: Booking) -> Bool { planner.current.open_topics().has(booking.job.topic) }
 
 // A press that goes fewer pixels than this along the strip is a tap, and not a drag.
 const least_drag = 8.0
@@ -152,14 +152,14 @@ view Day(day: Int, dates: Diary, axis: Axis) {
     class.too-soon={day < dates.start and day < dates.handover}
     class.afterward={day >= dates.handover}
   >
-    if dates.entries.find_where(entry => entry.days.has(day)) is some(at) {
-      entry = dates.entries[at]
+    if dates.bookings.find_where(booking => booking.days.has(day)) is some(at) {
+      booking = dates.bookings[at]
       <div
-        class="work topic-{entry.job.topic.name}"
-        class.pencilled={is_pencilled(entry)}
-        data-tip="{days.short_name(day)}: {entry.job.label}"
+        class="work topic-{booking.job.topic.name}"
+        class.pencilled={is_pencilled(booking)}
+        data-tip="{days.short_name(day)}: {booking.job.label}"
       >
-        if day == entry.days[0] {
+        if day == booking.days[0] {
           <b
             style.--crowding={dates.crowding(at, axis.scale())}
             style.--jobs-before={at}

@@ -27,9 +27,9 @@ test "the charity van doesn't come on Good Friday, once the house is shut for it
 }
 
 // A plain model, which goes the other way: it starts at once, and does each job as soon as it can.
-fn finishes_going_forward(work: [Job], start: Int, handover: Int, days_off: DaysOff) -> Bool {
+fn finishes_going_forward(work: [Job], start: Int, limit: Int, days_off: DaysOff) -> Bool {
   var done = 0
-  for day in start..handover {
+  for day in start..limit {
     job = work.get(done) else break
     if is_stopped(job, day, days_off) { continue }
     if job.rota.allows(day) and day - start >= job.notice { done += 1 }
@@ -44,11 +44,11 @@ test "working backward agrees with working forward" (
   length: u8,
   seed: u64,
 ) {
-  (start, handover) = (march(from), march(from) + length)
+  (start, limit) = (march(from), march(from) + length)
   for days_off in [DaysOff {}, random_days_off(seed)] {
-    latest = latest_start(work, handover, days_off)
-    expect (start <= latest) == finishes_going_forward(work, start, handover, days_off)
-    expect finishes_going_forward(work, latest, handover, days_off)
-    expect work.is_empty() or not finishes_going_forward(work, latest + 1, handover, days_off)
+    latest = latest_start(work, limit, days_off)
+    expect (start <= latest) == finishes_going_forward(work, start, limit, days_off)
+    expect finishes_going_forward(work, latest, limit, days_off)
+    expect work.is_empty() or not finishes_going_forward(work, latest + 1, limit, days_off)
   }
 }

@@ -24,10 +24,13 @@ pub fn works(plan: Plan, estate: Estate) -> Bool {
       and not (plan.venue == :online and plan.pickup == :one_day)
   }
 
-  objections_to(plan, estate.house).is_empty() and estate.start_day() <= go_ahead_by(plan, estate)
+  objections_to(plan, estate.house).is_empty()
+    and estate.start_day() <= last_chance_for(plan, estate)
 }
 
-pub fn go_ahead_by(plan: Plan, estate: Estate) -> Int {
+// The last day on which a go-ahead still empties the house by the handover. Days in hand can make
+// the diary's go-ahead earlier than this.
+pub fn last_chance_for(plan: Plan, estate: Estate) -> Int {
   timetable.latest_start(work_for(plan, estate.house), estate.handover_day(), estate.days_off)
 }
 

@@ -10,7 +10,7 @@ test "an online sale, worked back by hand from Friday 2 April" {
   expect days[..4] == listing.map(march) and days[4..7] == viewing.map(march)
   expect days[7..14] == bidding.map(march)
   expect days[14..] == [25, 26, 27, 29, 30, 31, 32].map(march)
-  expect go_ahead_by(online_plan, estate_until(33)) == march(5)
+  expect last_chance_for(online_plan, estate_until(33)) == march(5)
 }
 
 test "a plan works with no day to spare after its sale, and not a day sooner" {
@@ -126,5 +126,5 @@ test "the charity van's notice can be all that's in the way" {
   plan = Plan { ..online_plan, venue: :saleroom, leftovers: :charity }
 
   // The van comes on Friday 12 March. Carting on the 10th and 11th could be booked on the 3rd.
-  expect go_ahead_by(plan, estate_until(13, house: cottage)) == march(2)
+  expect last_chance_for(plan, estate_until(13, house: cottage)) == march(2)
 }
