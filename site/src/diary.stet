@@ -1,16 +1,13 @@
 // A plan's dates, arranged for drawing.
 import time
 import ./days { Rota }
-import ./days_off { Absence, DaysOff }
+import ./days_off { DaysOff }
 import ./estate { Estate }
 import ./in_hand { DaysInHand, finish_before, has_time_to_keep }
 import ./jobs { Job }
 import ./plans { Plan }
 import ./timetable
 import ./work { last_chance_for, work_for }
-
-// The timeline leaves off idle days that are further than this from the handover.
-const most_idle_days = 56
 
 // A job, and the days that the timetable gives it.
 pub data Booking { job: Job, days: List<Int> }
@@ -27,15 +24,6 @@ pub data Diary {
   in_hand: DaysInHand,
   is_piano_sold_with_rest: Bool,
 }
-
-// The days that the timeline shows, with both ends included.
-pub data Axis { first: Int, last: Int }
-
-pub fn Axis.size(self) -> Int { @last + 1 - @first }
-
-// The labels are spaced for a strip of up to 72 days, each of which has 4 pixels on a small phone.
-// Days off can stretch it much further, and then it takes this many days to fill that room.
-pub fn Axis.scale(self) -> Int { @size().ceil_div(72) }
 
 pub fn diary_for(plan: Plan, estate: Estate, in_hand: DaysInHand) -> Diary {
   claim every booking in result.bookings {
@@ -130,27 +118,6 @@ pub fn Diary.saleroom_day(self) -> Int? {
   while not Rota.wednesdays.allows(day) or @days_off.is_holiday(day) { day += 1 }
 
   day
-}
-
-// It runs on past the handover to a Sunday, so that there's room to drag the handover later.
-pub fn Diary.axis(self) -> Axis {
-  Axis {
-    first: min(@go_ahead, max(@start, @handover - most_idle_days)),
-    last: Rota.sundays.last_before(@handover + 12),
-  }
-}
-
-// The days off that the timeline reaches.
-pub fn Diary.absences(self) -> List<Absence> { @days_off.between(@axis().first, @axis().last) }
-
-// On the narrowest strip, a job's number needs the width of three days, and the key's stem two,
-// each times the strip's scale. This is how many days early the number has to stand there, to leave
-// room for all that come after it.
-pub fn Diary.crowding(self, at: Int, scale: Int) -> Int {
-  var place = @handover + scale
-  for booking in reverse @bookings[at..] { place = min(booking.days[0], place - 3 * scale) }
-
-  @bookings[at].days[0] - place
 }
 
 // It's none once the go-ahead can no longer be given in time.

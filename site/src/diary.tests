@@ -1,3 +1,4 @@
+import ./axis { axis_for }
 import ./days_off { DaysOff }
 import ./estate { House }
 import ./helpers { estate_until, is_stopped, march, online_plan, random_days_off }
@@ -20,24 +21,7 @@ test "the diary has all of a plan's work, each job on a day of its own that the 
     expect at == 0 or booked[at - 1].1 < day
   }
 
-  expect diary.axis().first <= diary.go_ahead and estate.handover_day() < diary.axis().last
-}
-
-test "the narrowest strip has room for any plan's numbers" (
-  plan: Plan,
-  house: House,
-  handover: i8,
-) {
-  diary = diary_for(plan, estate_until(handover, house: house), 0)
-
-  // The styles count on a day being 4 pixels wide, of the 288 that a small phone has.
-  expect diary.axis().size() <= 72
-  places =
-    List.filled_by(diary.bookings.size, at => diary.bookings[at].days[0] - diary.crowding(at, 1))
-  for at, place in places {
-    room = (places.get(at + 1) else (diary.handover + 1)) - place
-    expect room == 3 or (room > 3 and diary.crowding(at, 1) == 0)
-  }
+  expect axis_for(diary).first <= diary.go_ahead and estate.handover_day() < axis_for(diary).last
 }
 
 fn booked_days(diary: Diary) -> List<Int> { diary.bookings.flat_map(booking => booking.days) }

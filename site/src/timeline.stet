@@ -2,8 +2,9 @@
 import icons { Icon }
 import page
 import time
+import ./axis { Axis, absences_for, axis_for, crowding }
 import ./days
-import ./diary { Axis, Diary, Booking, diary_for }
+import ./diary { Diary, Booking, diary_for }
 import ./estate { PlanDate }
 import ./planner
 
@@ -43,7 +44,7 @@ pub view Timeline() {
 }
 
 view Absences(dates: Diary) {
-  live absences = dates.absences()
+  live absences = absences_for(dates)
 
   if not @absences.is_empty() {
     <ul class="absences" aria-label="Days off">
@@ -80,7 +81,7 @@ view Strip(dates: Diary) {
   live grip = if planner.is_dragging { @last_grip } else { none }
 
   // The scale stays still while the key is being dragged along it.
-  live axis = @grip?.axis else dates.axis()
+  live axis = @grip?.axis else axis_for(dates)
 
   fn take_hold(press: PointerEvent) {
     if press.button != 0 { return }
@@ -161,7 +162,7 @@ view Day(day: Int, dates: Diary, axis: Axis) {
       >
         if day == booking.days[0] {
           <b
-            style.--crowding={dates.crowding(at, axis.scale())}
+            style.--crowding={crowding(dates, at, axis.scale())}
             style.--jobs-before={at}
             style.--days-before={day - axis.first}
           >
