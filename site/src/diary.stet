@@ -1,6 +1,6 @@
 // A plan's dates, arranged for drawing.
 import time
-import ./days { Rota }
+import ./days
 import ./days_off { DaysOff }
 import ./estate { Estate }
 import ./in_hand { DaysInHand, finish_before, has_time_to_keep }
@@ -15,6 +15,7 @@ pub data Booking { job: Job, days: List<Int> }
 // `in_hand` is the aim, which the bookings may fall short of. `go_ahead` is for the bookings'
 // dates, and `last_chance` is the go-ahead that the plan would have with no days in hand.
 pub data Diary {
+  plan: Plan,
   start: Int,
   go_ahead: Int,
   last_chance: Int,
@@ -22,7 +23,6 @@ pub data Diary {
   handover: Int,
   days_off: DaysOff,
   in_hand: DaysInHand,
-  is_piano_sold_with_rest: Bool,
 }
 
 pub fn diary_for(plan: Plan, estate: Estate, in_hand: DaysInHand) -> Diary {
@@ -32,7 +32,7 @@ pub fn diary_for(plan: Plan, estate: Estate, in_hand: DaysInHand) -> Diary {
 
   spec needed = work_for(plan, estate.house)
   claim result.start == estate.start_day() and result.handover == estate.handover_day()
-  claim result.in_hand == in_hand and result.is_piano_sold_with_rest == (plan.piano == :sold)
+  claim result.plan == plan and result.in_hand == in_hand
   claim every booking in result.bookings { needed.has(booking.job) }
 
   // The days in hand are free of jobs, or else as many of them as any timetable could keep.
@@ -82,6 +82,7 @@ pub fn diary_for(plan: Plan, estate: Estate, in_hand: DaysInHand) -> Diary {
   }
 
   Diary {
+    plan,
     start: estate.start_day(),
     go_ahead,
     last_chance: last_chance_for(plan, estate),
@@ -89,35 +90,7 @@ pub fn diary_for(plan: Plan, estate: Estate, in_hand: DaysInHand) -> Diary {
     handover: estate.handover_day(),
     days_off: estate.days_off,
     in_hand,
-    is_piano_sold_with_rest: plan.piano == :sold,
   }
-}
-
-// Whether this job takes something to the saleroom, in a plan that sells there.
-fn Diary.is_load(self, job: Job) -> Bool {
-  job == :carting or (job == :piano_movers and @is_piano_sold_with_rest)
-}
-
-// The saleroom sells on the first Wednesday that's at least a week after the last load arrives. It
-// takes no notice of entries, but with the switch on it waits out a bank holiday.
-pub fn Diary.saleroom_day(self) -> Int? {
-  claim if result is some(day) { days.weekday(day) == 3 and not @days_off.is_holiday(day) }
-  claim if result is some(day) {
-    every booking in @bookings {
-      every loaded in booking.days { not @is_load(booking.job) or loaded + 7 <= day }
-    }
-  }
-
-  if not @bookings.any(booking => booking.job == :carting) { return none }
-  loads = @bookings.filter(booking => @is_load(booking.job)).flat_map(booking => booking.days)
-  prove every booking in @bookings {
-    every loaded in booking.days { not @is_load(booking.job) or loads.has(loaded) }
-  }
-
-  var day = (try loads.max()) + 7
-  while not Rota.wednesdays.allows(day) or @days_off.is_holiday(day) { day += 1 }
-
-  day
 }
 
 // It's none once the go-ahead can no longer be given in time.

@@ -1,10 +1,9 @@
 // The day of the saleroom's auction.
 import test_tabs { BrowserTab, css, open_tab }
-import ./days
 import ./days_off { DaysOff }
-import ./diary { Diary, Booking }
+import ./diary { Booking }
 import ./estate { House }
-import ./helpers { estate_until, march, random_days_off }
+import ./helpers { estate_until, march, online_plan, random_days_off }
 import ./holidays { holiday_on }
 import ./steps {
   add_entry, change, choose_online_plan, choose_saleroom_plan, deadline, jobs, keep_in_hand,
@@ -91,6 +90,7 @@ test "the saleroom needs a full week after the last load" {
   for (last_load, sale) in [(3, 10), (4, 17)] {
     bookings: List<Booking> = [Booking { job: :carting, days: [march(last_load)] }]
     dates = Diary {
+      plan: Plan { ..online_plan, venue: :saleroom, piano: :kept },
       start: march(1),
       go_ahead: march(1),
       last_chance: march(1),
@@ -98,10 +98,9 @@ test "the saleroom needs a full week after the last load" {
       handover: march(5),
       days_off: DaysOff {},
       in_hand: 0,
-      is_piano_sold_with_rest: false,
     }
 
-    expect dates.saleroom_day() == march(sale)
+    expect auction_day(dates) == march(sale)
   }
 }
 
@@ -116,7 +115,7 @@ test "the auction is on the first Wednesday that gives all its lots a week, and 
   days_off = seed.map(random_days_off) else DaysOff {}
   diary = diary_for(plan, estate_until(handover, house: house, days_off: days_off), in_hand)
   if plan.venue != :saleroom {
-    expect diary.saleroom_day() is none
+    expect auction_day(diary) is none
     return
   }
 
@@ -132,5 +131,5 @@ test "the auction is on the first Wednesday that gives all its lots a week, and 
     day += 1
   }
 
-  expect diary.saleroom_day() == day
+  expect auction_day(diary) == day
 }

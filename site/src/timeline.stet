@@ -7,6 +7,7 @@ import ./days
 import ./diary { Diary, Booking, diary_for }
 import ./estate { PlanDate }
 import ./planner
+import ./saleroom { auction_day }
 
 pub view Timeline() {
   live dates = diary_for(planner.prospects.drawn, planner.estate, planner.current.days_in_hand)
@@ -29,7 +30,7 @@ pub view Timeline() {
         }
       </span>
       if @dates.ending(planner.today) is some(ending) { " {ending}" }
-      if @dates.saleroom_day() is some(day) {
+      if auction_day(@dates) is some(day) {
         " The saleroom’s auction is on {days.full_name(day, planner.today)}."
       }
     </p>
