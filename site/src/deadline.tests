@@ -1,19 +1,19 @@
 // The deadline under the timeline, as the calendar moves against the plan.
 import test_tabs { css, open_tab, wait }
-import time
-import ./days
-import ./estate { Estate }
-import ./helpers { estate_until, march, online_plan }
+import ./days_off { DaysOff }
+import ./diary { diary_for }
+import ./estate { Estate, House }
+import ./helpers { estate_until, march, online_plan, random_days_off, soonest_end }
+import ./in_hand { DaysInHand }
 import ./plans { Plan }
 import ./steps {
   change, choose_online_plan, deadline, describe_house, jobs, keep_in_hand, marked, move_handover,
   move_start, open_saleroom_plan, open_settled, reopen_after, store_plan, toggle_fact,
 }
-import ./work { last_chance_for }
+import ./work { last_chance_for, work_for }
 
-with test_tabs
-
-test "a day is spare only if it hasn't passed, work can begin on it, and the go-ahead is later" {
+test "a day is spare only if it hasn't passed, work can begin on it, and the go-ahead is later"
+    with test_tabs {
   set_time_limit(120s)
   tab = open_tab("/")
   today = march(1)
@@ -46,7 +46,7 @@ test "a day is spare only if it hasn't passed, work can begin on it, and the go-
 }
 
 // The page opens half a minute after nine. There are no clicks, since each moves the page's clock.
-test "a page that's left open loses a day to spare on the stroke of midnight" {
+test "a page that's left open loses a day to spare on the stroke of midnight" with test_tabs {
   tab = open_tab("/")
   store_plan(tab, online_plan, estate_until(33))
   wait(30s)
@@ -57,12 +57,12 @@ test "a page that's left open loses a day to spare on the stroke of midnight" {
   expect deadline(tab).ends_with("with 3 days to spare.")
 }
 
-test "a go-ahead in another year says so" {
+test "a go-ahead in another year says so" with test_tabs {
   tab = open_settled(handover: "2028-03-31")
   expect deadline(tab) == "Give the go-ahead by Monday 28 February 2028, with 364 days to spare."
 }
 
-test "once the go-ahead has passed, a plan with days in hand gives its last chance" {
+test "once the go-ahead has passed, a plan with days in hand gives its last chance" with test_tabs {
   set_time_limit(180s)
   var tab = open_settled(handover: "2027-05-07")
   keep_in_hand(tab, "3")
@@ -86,7 +86,7 @@ test "once the go-ahead has passed, a plan with days in hand gives its last chan
     == "The go-ahead was due by Monday 5 April. This plan only holds if it was given by then. The last job is on Tuesday 4 May."
 }
 
-test "a plan whose last chance is today is still in time, and can be printed" {
+test "a plan whose last chance is today is still in time, and can be printed" with test_tabs {
   tab = open_settled()
   move_start(tab, "2027-02-15")
   keep_in_hand(tab, "3")
@@ -95,7 +95,8 @@ test "a plan whose last chance is today is still in time, and can be printed" {
   expect marked(tab).is_empty() and tab.is_enabled("Print")
 }
 
-test "a pencilled plan gives its last chance too, and each date has its year unless it's this one" {
+test "a pencilled plan gives its last chance too, and each date has its year unless it's this one"
+    with test_tabs {
   tab = open_tab("/")
   move_start(tab, "2026-12-01")
   move_handover(tab, "2027-02-19")
@@ -110,14 +111,14 @@ test "a pencilled plan gives its last chance too, and each date has its year unl
   )
 }
 
-test "a plan that has to begin on the first day isn't called late" {
+test "a plan that has to begin on the first day isn't called late" with test_tabs {
   tab = open_tab("/")
   choose_online_plan(tab)
   move_start(tab, "2027-03-05")
   expect deadline(tab) == "Give the go-ahead by Friday 5 March, with not a day to spare."
 }
 
-test "the days to spare run down, and then the go-ahead is overdue" {
+test "the days to spare run down, and then the go-ahead is overdue" with test_tabs {
   var tab = open_settled(handover: "2027-04-09")
   for (days_later, words) in [
     (0, "Give the go-ahead by Monday 8 March, with 7 days to spare."),
@@ -134,7 +135,8 @@ test "the days to spare run down, and then the go-ahead is overdue" {
   }
 }
 
-test "the days in hand count from the day that work can begin, even once it has passed" {
+test "the days in hand count from the day that work can begin, even once it has passed"
+    with test_tabs {
   tab = open_settled(handover: "2027-04-02")
   move_start(tab, "2027-02-22")
   keep_in_hand(tab, "3")
@@ -145,7 +147,7 @@ test "the days in hand count from the day that work can begin, even once it has 
   expect deadline(tab).contains("That leaves only 2 days in hand")
 }
 
-test "the last job has its year, unless that's this year" {
+test "the last job has its year, unless that's this year" with test_tabs {
   tab = open_settled(handover: "2028-01-07")
   keep_in_hand(tab, "2")
   expect deadline(tab).ends_with("The last job is on Tuesday 4 January 2028.")
@@ -153,7 +155,8 @@ test "the last job has its year, unless that's this year" {
   expect deadline(tab).ends_with("The last job is on Friday 31 December.")
 }
 
-test "a plan with no time for all the days in hand says how many it keeps, and can be printed" {
+test "a plan with no time for all the days in hand says how many it keeps, and can be printed"
+    with test_tabs {
   set_time_limit(120s)
   (handover, left) = each(
     ("2027-03-31", "no days"),
@@ -171,7 +174,7 @@ test "a plan with no time for all the days in hand says how many it keeps, and c
   }
 }
 
-test "a plan that's too slow anyway is as many days short as the dialog says" {
+test "a plan that's too slow anyway is as many days short as the dialog says" with test_tabs {
   tab = open_settled(handover: "2027-03-29")
   keep_in_hand(tab, "7")
   expect deadline(tab)
@@ -180,7 +183,7 @@ test "a plan that's too slow anyway is as many days short as the dialog says" {
   expect tab.has_text(css(".reason"), "begin by Monday 22 February, 7 days before we can.")
 }
 
-test "a saleroom plan on its last chance has every sentence, and can be printed" {
+test "a saleroom plan on its last chance has every sentence, and can be printed" with test_tabs {
   var tab = open_saleroom_plan("2027-05-07")
   move_start(tab, "2027-04-14")
   keep_in_hand(tab, "14")
@@ -190,7 +193,8 @@ test "a saleroom plan on its last chance has every sentence, and can be printed"
   expect tab.is_enabled("Print")
 }
 
-test "a clash that isn't about time has its dates but no go-ahead, and waiting isn't offered" {
+test "a clash that isn't about time has its dates but no go-ahead, and waiting isn't offered"
+    with test_tabs {
   tab = open_saleroom_plan("2027-05-07")
   toggle_fact(tab, "It has a piano")
   change(tab, "private previews", "no preview")
@@ -208,7 +212,7 @@ test "a clash that isn't about time has its dates but no go-ahead, and waiting i
   ]
 }
 
-test "a job's notice can put the go-ahead days before the first job" {
+test "a job's notice can put the go-ahead days before the first job" with test_tabs {
   tab = open_tab("/")
   describe_house(tab, "Size", "a cottage")
   for fact in ["It’s down a narrow lane", "It has a piano"] { toggle_fact(tab, fact) }
@@ -220,4 +224,38 @@ test "a job's notice can put the go-ahead days before the first job" {
   expect jobs(tab)[0].starts_with("Cataloguing Tue 9 –")
   expect deadline(tab) == "Give the go-ahead by Wednesday 3 March, with 2 days to spare."
   expect tab.texts(css(".costs dd")) == ["£3,850", "£9,590", "£5,740"]
+}
+
+test "on any day, the only go-ahead that a plan is said to need is the last that would do" (
+  plan: Plan,
+  house: House,
+  length: u8,
+  seed: u64?,
+  in_hand: DaysInHand,
+) {
+  days_off = seed.map(random_days_off) else DaysOff {}
+  estate = estate_until(30 + length % 70, house: house, days_off: days_off)
+  work = work_for(plan, house)
+  var last_chance = estate.handover_day()
+  while soonest_end(work, last_chance, estate) >= estate.handover_day() { last_chance -= 1 }
+
+  diary = diary_for(plan, estate, in_hand)
+  for day in diary.go_ahead - 1..=last_chance + 1 {
+    today = time.Date.from_day_number(day)
+    (aim, last) = (days.full_name(diary.go_ahead, today), days.full_name(last_chance, today))
+    words = go_ahead_words(diary, true, today)
+    if last_chance < estate.start_day() {
+      expect words.starts_with("We’d have to begin by {last},")
+    } else if day <= diary.go_ahead {
+      expect words.starts_with("Give the go-ahead by {aim},")
+    } else if day <= last_chance {
+      expect words.ends_with(
+        "{aim}. The house can still be emptied in time if it’s given by {last}."
+      )
+    } else if aim == last {
+      expect words.ends_with("{last}. This plan only holds if it was given by then.")
+    } else {
+      expect words.ends_with("{aim}. This plan only holds if it was given by {last}.")
+    }
+  }
 }

@@ -1,5 +1,4 @@
-// A plan's dates, arranged for drawing.
-import time
+// The days on which a plan's jobs are done, and the go-ahead that they need.
 import ./days
 import ./days_off { DaysOff }
 import ./estate { Estate }
@@ -93,49 +92,6 @@ pub fn diary_for(plan: Plan, estate: Estate, in_hand: DaysInHand) -> Diary {
   }
 }
 
-// It's none once the go-ahead can no longer be given in time.
-fn Diary.days_to_spare(self, today: Int) -> Int? {
-  claim (result is none) == (@go_ahead < @start or @go_ahead < today)
-  claim if result is some(spare) { @go_ahead - spare == @start or @go_ahead - spare == today }
-
-  // No day to spare has passed, or comes before work can begin.
-  claim if result is some(spare) {
-    spare >= 0 and every day in @go_ahead - spare..=@go_ahead { today <= day and @start <= day }
-  }
-
-  first = max(@start, today)
-  if first <= @go_ahead { @go_ahead - first } else { none }
-}
-
-pub fn Diary.deadline(self, today: time.Date) -> Text {
-  day = days.full_name(@go_ahead, today)
-  if @go_ahead < @start {
-    short = (@start - @go_ahead).with_noun("day", "days")
-    return "We’d have to begin by {day}, {short} before we can."
-  }
-
-  match @days_to_spare(today.day_number()) {
-    none => @overdue(today)
-    some(0) => "Give the go-ahead by {day}, with not a day to spare."
-    some(spare) => "Give the go-ahead by {day}, with {spare.with_noun("day", "days")} to spare."
-  }
-}
-
-// Once the go-ahead has passed, giving up the days in hand may still leave time.
-fn Diary.overdue(self, today: time.Date) -> Text {
-  (day, last) = (days.full_name(@go_ahead, today), days.full_name(@last_chance, today))
-  if @last_chance == @go_ahead {
-    return "The go-ahead was due by {day}. This plan only holds if it was given by then."
-  }
-
-  due = "For these dates, the go-ahead was due by {day}."
-  if @last_chance < today.day_number() {
-    "{due} This plan only holds if it was given by {last}."
-  } else {
-    "{due} The house can still be emptied in time if it’s given by {last}."
-  }
-}
-
 pub fn Diary.last_day(self) -> Int {
   claim any booking in @bookings { booking.days.has(result) }
   claim every booking in @bookings {
@@ -164,14 +120,6 @@ pub proof fn too_few_are_the_most_possible(plan: Plan, estate: Estate, in_hand: 
       not has_time_to_keep(free + 1, work_for(plan, estate.house), estate)
     }
   }
-}
-
-pub fn Diary.ending(self, today: time.Date) -> Text? {
-  if @in_hand == 0 { return none }
-  last_job = "The last job is on {days.full_name(@last_day(), today)}."
-  free = @too_few_in_hand() else return last_job
-  left = if free == 0 { "no days" } else { "only {free.with_noun("day", "days")}" }
-  "{last_job} That leaves {left} in hand, and this plan can’t finish any sooner."
 }
 
 // For example, "Fri 5 – Wed 10 Mar, 4 days".

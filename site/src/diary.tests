@@ -1,7 +1,9 @@
 import ./axis { axis_for }
 import ./days_off { DaysOff }
 import ./estate { House }
-import ./helpers { estate_until, is_stopped, march, online_plan, random_days_off }
+import ./helpers {
+  can_do, estate_until, is_stopped, march, online_plan, random_days_off, soonest_end,
+}
 import ./work { last_chance_for }
 
 test "the diary has all of a plan's work, each job on a day of its own that the strip shows" (
@@ -38,21 +40,6 @@ test "a plan keeps as many of the days in hand as it has time for" {
     == last_chance_for(online_plan, estate_until(30))
 }
 
-fn can_do(job: Job, day: Int, estate: Estate) -> Bool {
-  job.rota.allows(day) and not is_stopped(job, day, estate.days_off)
-}
-
-// The day of the last job, if each is done as soon after the go-ahead as it can be.
-fn soonest_end(work: [Job], go_ahead: Int, estate: Estate) -> Int {
-  var day = go_ahead - 1
-  for job in work {
-    day = max(day + 1, go_ahead + job.notice)
-    while not can_do(job, day, estate) { day += 1 }
-  }
-
-  day
-}
-
 // A plain model, which finds the soonest end by going forward, and then steps back a day at a time.
 fn model_days(work: [Job], estate: Estate, in_hand: Int) -> List<Int> {
   soonest = soonest_end(work, estate.start_day(), estate)
@@ -87,39 +74,5 @@ test "with any days in hand, the jobs and the go-ahead are where a plain model h
     expect booked_days(diary) == expected and diary.handover == estate.handover_day()
     expect diary.go_ahead == List.filled_by(work.size, at => expected[at] - work[at].notice).min()
     expect (diary.start <= diary.go_ahead) == (diary.start <= last_chance_for(plan, estate))
-  }
-}
-
-test "on any day, the only go-ahead that a plan is said to need is the last that would do" (
-  plan: Plan,
-  house: House,
-  length: u8,
-  seed: u64?,
-  in_hand: DaysInHand,
-) {
-  days_off = seed.map(random_days_off) else DaysOff {}
-  estate = estate_until(30 + length % 70, house: house, days_off: days_off)
-  work = work_for(plan, house)
-  var last_chance = estate.handover_day()
-  while soonest_end(work, last_chance, estate) >= estate.handover_day() { last_chance -= 1 }
-
-  diary = diary_for(plan, estate, in_hand)
-  for day in diary.go_ahead - 1..=last_chance + 1 {
-    today = time.Date.from_day_number(day)
-    (aim, last) = (days.full_name(diary.go_ahead, today), days.full_name(last_chance, today))
-    words = diary.deadline(today)
-    if last_chance < estate.start_day() {
-      expect words.starts_with("We’d have to begin by {last},")
-    } else if day <= diary.go_ahead {
-      expect words.starts_with("Give the go-ahead by {aim},")
-    } else if day <= last_chance {
-      expect words.ends_with(
-        "{aim}. The house can still be emptied in time if it’s given by {last}."
-      )
-    } else if aim == last {
-      expect words.ends_with("{last}. This plan only holds if it was given by then.")
-    } else {
-      expect words.ends_with("{aim}. This plan only holds if it was given by {last}.")
-    }
   }
 }

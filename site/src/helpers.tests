@@ -77,6 +77,21 @@ pub fn is_stopped(job: Job, day: Int, days_off: DaysOff) -> Bool {
       or job is :public_auction | :invited_auction | :carting | :collection)
 }
 
+pub fn can_do(job: Job, day: Int, estate: Estate) -> Bool {
+  job.rota.allows(day) and not is_stopped(job, day, estate.days_off)
+}
+
+// The day of the last job, if each is done as soon after the go-ahead as it can be.
+pub fn soonest_end(work: [Job], go_ahead: Int, estate: Estate) -> Int {
+  var day = go_ahead - 1
+  for job in work {
+    day = max(day + 1, go_ahead + job.notice)
+    while not can_do(job, day, estate) { day += 1 }
+  }
+
+  day
+}
+
 pub const online_plan = Plan {
   venue: :online,
   catalogue: :lots,

@@ -4,10 +4,10 @@ import page
 import time
 import ./axis { Axis, absences_for, axis_for, crowding }
 import ./days
+import ./deadline { auction_words, go_ahead_words, last_job_words }
 import ./diary { Diary, Booking, diary_for }
 import ./estate { PlanDate }
 import ./planner
-import ./saleroom { auction_day }
 
 pub view Timeline() {
   live dates = diary_for(planner.prospects.drawn, planner.estate, planner.current.days_in_hand)
@@ -23,16 +23,10 @@ pub view Timeline() {
     </ol>
     <p class="deadline">
       <span class.late={not planner.prospects.fits}>
-        if planner.prospects.fits or @dates.go_ahead < @dates.start {
-          {@dates.deadline(planner.today)}
-        } else {
-          "There’s time for this, but it can’t go ahead while the choices clash."
-        }
+        {go_ahead_words(@dates, planner.prospects.fits, planner.today)}
       </span>
-      if @dates.ending(planner.today) is some(ending) { " {ending}" }
-      if auction_day(@dates) is some(day) {
-        " The saleroom’s auction is on {days.full_name(day, planner.today)}."
-      }
+      if last_job_words(@dates, planner.today) is some(words) { " {words}" }
+      if auction_words(@dates, planner.today) is some(words) { " {words}" }
     </p>
     <small class="hint">
       "Drag the key to try another handover."
