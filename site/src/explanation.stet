@@ -4,7 +4,7 @@ import ./days
 import ./money { estimate, pounds }
 import ./notes { note_on }
 import ./obstacles { Reason, further_reasons, nearest_plan, reasons_against }
-import ./offers { Offer, Question, entries_to_give_up, offers_for, postponement_for }
+import ./offers { SwapOffer, Question, day_off_offers, swap_offers, handover_offer }
 import ./paragraph { focus_if_chosen }
 import ./planner
 
@@ -31,15 +31,14 @@ pub view Explanation(question: Question) {
 view Bargain(title: Str, question: Question, children: view()) {
   var shows_all = false
   live wanted = question.wanted()
-  live others = question.others(planner.current)
-  live trades = offers_for(question, planner.current, planner.possible)
+  live trades = swap_offers(question, planner.current, planner.possible)
   live shown = if @shows_all { @trades.size } else { min(@trades.size, trades_at_first) }
-  live spare_entries = entries_to_give_up(question, planner.current)
-  live later = postponement_for(question, planner.current, planner.today)
+  live spare_entries = day_off_offers(question, planner.current)
+  live later = handover_offer(question, planner.current, planner.today)
 
   // If no trade helps, the other choices aren't to blame.
   live reasons = reasons_against(
-    if @trades.is_empty() { @wanted } else { @wanted + @others },
+    if @trades.is_empty() { @wanted } else { question.wanted_and_others(planner.current) },
     planner.estate,
     planner.today,
   )
@@ -83,12 +82,12 @@ view Bargain(title: Str, question: Question, children: view()) {
     if not @spare_entries.is_empty() {
       <h3>"If a day off could go"</h3>
       <ul class="trades freed">
-        for listed in @spare_entries key listed.at {
-          entry = listed.entry
+        for offer in @spare_entries key offer.listed.at {
+          entry = offer.listed.entry
           <OfferRow
             label="give up {entry.name}"
             on.agree={
-              planner.agree_to_give_up(listed, question.granting(planner.current))
+              planner.agree_to_give_up(offer)
               focus_outcome(question)
             }
           >
@@ -130,7 +129,7 @@ fn focus_outcome(question: Question) {
   }
 }
 
-view TradeOffer(offer: Offer, reasons: [Reason], on.agree) {
+view TradeOffer(offer: SwapOffer, reasons: [Reason], on.agree) {
   <OfferRow label={offer.swaps.map(swap => swap.to.phrase()).join(", ")} on.agree={on.agree()}>
     for i, swap in offer.swaps key i {
       <p class="topic-{swap.from.topic().name}">

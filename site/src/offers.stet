@@ -43,20 +43,25 @@ pub fn Question.others(self, sheet: Sheet) -> List<Option> {
   }
 }
 
+// All that a plan would need to have, for nothing else to give.
+pub fn Question.wanted_and_others(self, sheet: Sheet) -> List<Option> { @wanted() + @others(sheet) }
+
 pub data Swap { from: Option, to: Option }
 
-// The page shows the `swaps` and what the `plan` would leave, and its Agree button makes the
-// `trade`.
-pub data Offer { plan: Plan, swaps: List<Swap>, trade: Trade }
+// What gives may be some choices, a day off or the handover. Each kind of offer has what the page
+// shows of it, and the `trade` that its Agree button makes.
+pub data SwapOffer { plan: Plan, swaps: List<Swap>, trade: Trade }
+pub data DayOffOffer { listed: Listed, trade: Trade }
+pub data HandoverOffer { handover: PlanDate, trade: Trade }
 
 // Each swap puts another option of the same topic in the place of something that's chosen.
-spec fn shows_real_swaps(offer: Offer, sheet: Sheet) -> Bool {
+spec fn shows_real_swaps(offer: SwapOffer, sheet: Sheet) -> Bool {
   every swap in offer.swaps {
     sheet.choices.has(swap.from) and swap.to != swap.from and swap.to.topic() == swap.from.topic()
   }
 }
 
-spec fn does_what_it_shows(offer: Offer, question: Question, sheet: Sheet) -> Bool {
+spec fn does_what_it_shows(offer: SwapOffer, question: Question, sheet: Sheet) -> Bool {
   every option: Option {
     is_coming = question == :why_not(option) or offer.swaps.any(swap => swap.to == option)
     is_going =
@@ -67,7 +72,7 @@ spec fn does_what_it_shows(offer: Offer, question: Question, sheet: Sheet) -> Bo
 }
 
 // The swaps are of just the choices that the plan gives up, for the options that it has instead.
-spec fn follows_its_plan(offer: Offer, question: Question, sheet: Sheet) -> Bool {
+spec fn follows_its_plan(offer: SwapOffer, question: Question, sheet: Sheet) -> Bool {
   every swap: Swap {
     offer.swaps.has(swap)
       == (question.others(sheet).has(swap.from)
@@ -76,7 +81,7 @@ spec fn follows_its_plan(offer: Offer, question: Question, sheet: Sheet) -> Bool
   }
 }
 
-pub fn offers_for(question: Question, sheet: Sheet, ways: Ways) -> List<Offer> {
+pub fn swap_offers(question: Question, sheet: Sheet, ways: Ways) -> List<SwapOffer> {
   require ways.estate == sheet.estate
   claim result.map(offer => offer.plan)
     == trades_for(question.wanted(), question.others(sheet), ways)
@@ -88,15 +93,15 @@ pub fn offers_for(question: Question, sheet: Sheet, ways: Ways) -> List<Offer> {
     shows_real_swaps(offer, sheet) and does_what_it_shows(offer, question, sheet)
   }
 
-  var offers = List<Offer>()
+  var offers = List<SwapOffer>()
   for plan in trades_for(question.wanted(), question.others(sheet), ways) {
-    offers.push(offer_of(plan, question, sheet))
+    offers.push(swap_offer(plan, question, sheet))
   }
 
   offers
 }
 
-fn offer_of(plan: Plan, question: Question, sheet: Sheet) -> Offer {
+fn swap_offer(plan: Plan, question: Question, sheet: Sheet) -> SwapOffer {
   proved require works(plan, sheet.estate) and plan.has_all(question.wanted())
   claim result.plan == plan and follows_its_plan(result, question, sheet)
   claim shows_real_swaps(result, sheet)
@@ -107,7 +112,7 @@ fn offer_of(plan: Plan, question: Question, sheet: Sheet) -> Offer {
   swaps = lost.map(from => Swap { from, to: plan.option(from.topic()) })
   prove every option: Option { swaps.any(swap => swap.from == option) == lost.has(option) }
   takes = question.wanted() + swaps.map(swap => swap.to)
-  Offer { plan, swaps, trade: Trade { gives: given_up(plan, sheet.choices), takes } }
+  SwapOffer { plan, swaps, trade: Trade { gives: given_up(plan, sheet.choices), takes } }
 }
 
 // No trade takes a choice away without a true reason, whichever reasons head the dialog.
@@ -118,7 +123,7 @@ pub proof fn every_swap_has_a_reason(
   given: [Reason],
 ) {
   require ways.estate == sheet.estate
-  claim every offer in offers_for(question, sheet, ways) {
+  claim every offer in swap_offers(question, sheet, ways) {
     every swap in offer.swaps {
       if further_reasons(swap.from, offer.plan, sheet.estate, given) returns further {
         any reason in given + further {
@@ -168,7 +173,7 @@ pub fn picking(option: Option, sheet: Sheet) -> Trade {
 }
 
 // The trade that goes with more time, which takes what's wanted and gives up nothing else.
-pub fn Question.granting(self, sheet: Sheet) -> Trade {
+fn Question.granting(self, sheet: Sheet) -> Trade {
   claim every option: Option {
     result.leaves(option, sheet.choices) == (self == :why_not(option) or @others(sheet).has(option))
   }
@@ -179,10 +184,8 @@ pub fn Question.granting(self, sheet: Sheet) -> Trade {
   }
 }
 
-pub data Postponement { handover: PlanDate, trade: Trade }
-
 // The offer to wait for what's wanted, if time is all that's in the way.
-pub fn postponement_for(question: Question, sheet: Sheet, today: time.Date) -> Postponement? {
+pub fn handover_offer(question: Question, sheet: Sheet, today: time.Date) -> HandoverOffer? {
   // The keys can't wait until a day that has passed.
   claim if result is some(offer) { offer.handover >= today }
   claim if result is some(offer) {
@@ -200,15 +203,14 @@ pub fn postponement_for(question: Question, sheet: Sheet, today: time.Date) -> P
     }
   }
 
-  handover =
-    try next_possible_handover(question.wanted() + question.others(sheet), sheet.estate, today)
-  Postponement { handover, trade: question.granting(sheet) }
+  handover = try next_possible_handover(question.wanted_and_others(sheet), sheet.estate, today)
+  HandoverOffer { handover, trade: question.granting(sheet) }
 }
 
 // The entries that could go so that nothing else has to give, by first day and then as entered.
-pub fn entries_to_give_up(question: Question, sheet: Sheet) -> List<Listed> {
+pub fn day_off_offers(question: Question, sheet: Sheet) -> List<DayOffOffer> {
   claim every listed: Listed {
-    result.has(listed)
+    result.any(offer => offer.listed == listed)
       == (sheet.entries().get(listed.at) == listed.entry
         and listed.entry.can_be_given_up
         and any plan: Plan {
@@ -218,17 +220,17 @@ pub fn entries_to_give_up(question: Question, sheet: Sheet) -> List<Listed> {
         })
   }
 
-  // Agreeing is never refused.
-  claim every listed in result {
-    sheet.estate.days_off.place_of(listed) == listed.at
-      and question.granting(sheet).is_possible(sheet.choices, sheet.estate.without_entry(listed.at))
+  // Agreeing is never refused, and nothing else has to give.
+  claim every offer in result {
+    sheet.estate.days_off.place_of(offer.listed) == offer.listed.at
+      and offer.trade.is_possible(sheet.choices, sheet.estate.without_entry(offer.listed.at))
+      and offer.trade == question.granting(sheet)
   }
 
-  options = question.wanted() + question.others(sheet)
-  sheet.estate.days_off.by_first_day().filter(
-    listed => listed.entry.can_be_given_up
-      and can_keep(options, sheet.estate.without_entry(listed.at))
-  )
+  options = question.wanted_and_others(sheet)
+  sheet.estate.days_off.by_first_day()
+    .filter(it => it.entry.can_be_given_up and can_keep(options, sheet.estate.without_entry(it.at)))
+    .map(listed => DayOffOffer { listed, trade: question.granting(sheet) })
 }
 
 // Takes the plan's option for each topic that's still open.

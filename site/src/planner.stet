@@ -6,7 +6,7 @@ import extra/undo
 import ./days_off { DayOff, Listed }
 import ./estate { PlanDate }
 import ./marks { marks_for }
-import ./offers { Postponement, Question, picking, settling }
+import ./offers { DayOffOffer, HandoverOffer, Question, picking, settling }
 import ./options { Option, Topic }
 import ./outlook { outlook_for }
 import ./sheet { Fact, Sheet, Trade, sample_sheet }
@@ -109,13 +109,13 @@ pub fn agree(trade: Trade) {
   @question = none
 }
 
-pub fn agree_to_wait(offer: Postponement) {
+pub fn agree_to_wait(offer: HandoverOffer) {
   change(it => _ = it.accept_later(offer.handover, offer.trade))
   @question = none
 }
 
-pub fn agree_to_give_up(listed: Listed, trade: Trade) {
-  change(it => _ = it.accept_without(listed, trade))
+pub fn agree_to_give_up(offer: DayOffOffer) {
+  change(it => _ = it.accept_without(offer.listed, offer.trade))
   @question = none
 }
 

@@ -7,7 +7,7 @@ import ./days_off { DaysOff }
 import ./estate { Estate }
 import ./helpers { is_stopped }
 import ./objections { objections_to }
-import ./offers { offers_for }
+import ./offers { swap_offers }
 import ./options { Option, Topic }
 import ./plans { Plan, all_plans }
 import ./sheet { Sheet }
@@ -41,7 +41,7 @@ test "every choice that a trade gives up has a true reason, under its swap if it
     (sheet, question) = ask_at_random(tab, u64(seed))
     if tab.count(css("dialog .link")) == 1 { tab.click(css("dialog .link")) }
     reasons = tab.texts(css(".reason")).join(" ")
-    for at, offer in offers_for(question, sheet, Ways(sheet.estate)) {
+    for at, offer in swap_offers(question, sheet, Ways(sheet.estate)) {
       var expected = List<Text>()
       for swap in offer.swaps {
         expected.push("{swap.from.topic().label} {swap.from.phrase()} → {swap.to.phrase()}")

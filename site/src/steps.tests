@@ -172,13 +172,13 @@ pub fn ask_at_random(tab: BrowserTab, seed: u64, has_days_off: Bool = false) -> 
     options = topics.flat_map(topic => topic.options())
     option = options[rng.below(options.size)]
     question: Question = if choices.has(option) { :clash } else { :why_not(option) }
-    if can_keep(question.wanted() + question.others(sheet), estate) { continue }
+    if can_keep(question.wanted_and_others(sheet), estate) { continue }
 
     // Few sheets are stopped by their days off alone, so most of the others are passed over.
     free = Estate { ..estate, days_off: DaysOff {} }
     if has_days_off
         and rng.below(20) > 0
-        and not can_keep(question.wanted() + question.others(sheet), free) {
+        and not can_keep(question.wanted_and_others(sheet), free) {
       continue
     }
 
