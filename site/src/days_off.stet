@@ -2,10 +2,7 @@
 import unicode
 import ./holidays { holiday_on }
 import ./jobs { Job }
-
-// 1 January 2000, and 31 December 2999.
-const first_plan_day = 10_957
-pub const last_plan_day = 376_199
+import ./plan_dates { PlanDay, year_refusal }
 
 pub const most_entries = 20
 pub const most_characters = 40
@@ -25,10 +22,6 @@ pub fn Kind.stops(self, job: Job) -> Bool {
 
 pub type Name = Text where 1 <= unicode.grapheme_count(it) <= most_characters
 
-// An entry keeps numbers and not dates, since each plan's timetable looks through all the entries
-// for each of its days.
-pub type PlanDay = Int where first_plan_day <= it <= last_plan_day
-
 // An entry, which includes both its first day and its last.
 pub data DayOff { name: Name, first: PlanDay, last: PlanDay, kind: Kind, can_be_given_up: Bool }
   where 0 <= last - first < most_days
@@ -43,12 +36,12 @@ pub data DaysOff { entries: Entries = [], is_shut_on_holidays: Bool = false }
 // Why an entry can't be saved.
 pub table Refusal | reason: Str {
   no_name         | "Give it a name."
-  long_name       | "Keep the name to 40 characters."
+  long_name       | "Keep the name to {most_characters} characters."
   no_first_day    | "Give the first day."
-  far_year        | "Give a year from 2000 to 2999."
+  far_year        | year_refusal
   backward        | "The last day can’t come before the first."
-  too_long        | "An entry can cover at most 31 days."
-  full            | "There may be 20 entries. Remove one to add another."
+  too_long        | "An entry can cover at most {most_days} days."
+  full            | "There may be {most_entries} entries. Remove one to add another."
   gone            | "Another tab has changed or removed this entry."
 }
 

@@ -1,7 +1,8 @@
 // An entry as it's typed, which may break any of the limits.
 import time
 import unicode
-import ./days_off { DayOff, Kind, PlanDay, Refusal, most_characters, most_days }
+import ./days_off { DayOff, Kind, Refusal, most_characters, most_days }
+import ./plan_dates { PlanDay }
 
 // With no last day, it's for one day.
 pub data Draft {

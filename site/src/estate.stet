@@ -1,7 +1,7 @@
 // The facts, which no plan can change.
 import json { Json }
-import time
 import ./days_off { DaysOff }
+import ./plan_dates { PlanDate }
 
 // `loads` is how many lorries the contents would fill, and `value` is their worth in pounds.
 pub table HouseSize | phrase: Str      | loads: Size | value: Int {
@@ -11,9 +11,6 @@ pub table HouseSize | phrase: Str      | loads: Size | value: Int {
 }
 
 pub data House { size: HouseSize, has_narrow_lane: Bool, has_piano: Bool }
-
-// The limits catch a year that's half typed, and leave room to count back from any date.
-pub type PlanDate = time.Date where 2000 <= it.year <= 2999, "Give a year from 2000 to 2999."
 
 // `start` is the first day on which anything can be booked or done.
 pub data Estate {

@@ -3,8 +3,9 @@
 import widgets/menus
 import ./days
 import ./days_off_editor { DaysOffPhrase }
-import ./estate { House, HouseSize, PlanDate }
+import ./estate { House, HouseSize }
 import ./in_hand { InvalidCount }
+import ./plan_dates { PlanDate }
 import ./planner
 import ./sheet { Fact }
 
@@ -150,7 +151,7 @@ view InHandForm() {
 
   <form on.submit={submit()}>
     <label>
-      "Days to keep in hand, from 0 to 14"
+      "Days to keep in hand, from 0 to {in_hand.most_in_hand}"
       <input
         inputmode="numeric"
         value={@typed else "{planner.current.days_in_hand}"}

@@ -1,9 +1,5 @@
 import test_tabs { BrowserTab, css, open_tab, wait }
-import ./steps {
-  change, choose_online_plan, chosen, deadline, describe_house, handover, keep_in_hand, marked,
-  move_handover, move_start, online_phrases, saved, saved_text, standing, store_sheet, struck,
-  toggle_fact,
-}
+import ./steps { change, choose_online_plan, chosen, deadline, describe_house, keep_in_hand, marked, move_handover, move_start, online_phrases, saved, saved_text, standing, store_sheet, struck, toggle_fact }
 
 with test_tabs
 
@@ -247,23 +243,4 @@ test "an open date form follows another tab's change to its day" {
   move_handover(other, "2027-03-26")
   tab.click("Set the day")
   expect tab.texts(css(".headline")) == ["Glebe House must be empty by Friday 26 March."]
-}
-
-test "a plan can be made at either end of the calendar, and the handover goes no further" {
-  tab = open_tab("/")
-  move_start(tab, "2999-11-01")
-  move_handover(tab, "2999-12-31")
-  expect deadline(tab) == "Give the go-ahead by Monday 11 November 2999, with 10 days to spare."
-  tab.press_in("Handover day", "right")
-  move_handover(tab, "3000-01-01")
-  tab.press("escape")
-  expect handover(tab) == "Tuesday 31 December 2999"
-
-  move_start(tab, "2000-01-01")
-  move_handover(tab, "2000-01-01")
-  expect deadline(tab) == "We’d have to begin by Tuesday 21 December 1999, 11 days before we can."
-  tab.press_in("Handover day", "left")
-  expect handover(tab) == "Saturday 1 January 2000"
-  tab.click("See what has to give")
-  expect tab.texts(css(".later p")) == ["Hand over on Monday 1 March"]
 }

@@ -4,15 +4,15 @@ import ./estate { Estate }
 import ./jobs { Job }
 import ./timetable
 
-const most_in_hand = 14
+pub const most_in_hand = 14
 
 pub type DaysInHand = Int where 0 <= it <= most_in_hand
 
 pub table InvalidCount | reason: Str {
   empty                | "Give a number of days, or 0 for none."
-  not_whole            | "Give a whole number from 0 to 14."
+  not_whole            | "Give a whole number from 0 to {most_in_hand}."
   negative             | "There can’t be fewer than 0 days in hand."
-  too_many             | "There may be at most 14 days in hand."
+  too_many             | "There may be at most {most_in_hand} days in hand."
 }
 
 pub fn read_days(typed: Str) -> DaysInHand {

@@ -1,11 +1,12 @@
 // Why some options can't all be had, and when they could be.
 import time
 import ./days
-import ./days_off { DaysOff, PlanDay, last_plan_day }
-import ./estate { Estate, PlanDate }
+import ./days_off { DaysOff }
+import ./estate { Estate }
 import ./jobs { Job }
 import ./objections { Objection, objections_to }
 import ./options { Option }
+import ./plan_dates { PlanDate, PlanDay, last_plan_day }
 import ./plans { Plan, all_plans }
 import ./timetable
 import ./ways { can_keep }

@@ -1,9 +1,10 @@
 // What the page offers to change, each with the trade that agreeing to it makes.
 import time
 import ./days_off { Listed }
-import ./estate { Estate, PlanDate }
+import ./estate { Estate }
 import ./obstacles { Reason, further_reasons, next_possible_handover }
 import ./options { Option, choice_for, choices_besides }
+import ./plan_dates { PlanDate }
 import ./plans { Plan }
 import ./sheet { Sheet, Trade }
 import ./trades { given_up, keeps_as_much, trades_for }

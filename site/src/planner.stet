@@ -4,11 +4,11 @@ import storage
 import time
 import extra/undo
 import ./days_off { DayOff, Listed }
-import ./estate { PlanDate }
 import ./marks { marks_for }
 import ./offers { DayOffOffer, HandoverOffer, Question, picking, settling }
 import ./options { Option, Topic }
 import ./outlook { outlook_for }
+import ./plan_dates { PlanDate }
 import ./sheet { Fact, Sheet, Trade, sample_sheet }
 import ./ways { Ways }
 

@@ -3,9 +3,10 @@ import json { Json }
 import time
 import ./days { Rota }
 import ./days_off { DayOff, DaysOff, Listed, Refusal, most_entries }
-import ./estate { Estate, House, HouseSize, PlanDate }
+import ./estate { Estate, House, HouseSize }
 import ./in_hand { DaysInHand }
 import ./options { Option, Topic, choices_besides }
+import ./plan_dates { PlanDate }
 import ./plans { Plan }
 import ./ways { can_keep }
 import ./work { works }

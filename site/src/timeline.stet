@@ -1,12 +1,11 @@
 // A thin strip with a cell for each day, and a numbered list of what's done on them.
 import icons { Icon }
 import page
-import time
 import ./axis { Axis, absences_for, axis_for, crowding }
 import ./days
 import ./deadline { auction_words, go_ahead_words, last_job_words }
 import ./diary { Diary, Booking, diary_for }
-import ./estate { PlanDate }
+import ./plan_dates { plan_date }
 import ./planner
 
 pub view Timeline() {
@@ -64,8 +63,6 @@ const least_drag = 8.0
 
 // Where the key was pressed, and how the strip stood then.
 data Grip { pointer: Int, x: F64, y: F64, handover: Int, axis: Axis, has_moved: Bool = false }
-
-fn plan_date(day: Int) -> PlanDate? { PlanDate.of(time.Date.from_day_number(day)) }
 
 // The slider is only for the keyboard and screen readers. Its thumb would jump to wherever it was
 // touched, which on a phone can be days from the handover.
