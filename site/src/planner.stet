@@ -4,6 +4,7 @@ import storage
 import time
 import extra/undo
 import ./days_off { DayOff, Listed }
+import ./drag { Cause, Drag, Grip }
 import ./marks { marks_for }
 import ./offers { DayOffOffer, HandoverOffer, Question, picking, settling }
 import ./options { Option, Topic }
@@ -15,9 +16,8 @@ import ./ways { Ways }
 pub var today = local_today()
 pub var history = undo.History<Sheet>.new()
 
-// Whether the key is being dragged, and whether that drag made Undo's newest step.
-pub var is_dragging = false
-var has_drag_step = false
+// It's none unless the key is being held.
+pub var drag: Drag? = none
 
 // What the page is explaining. Asking changes nothing on the sheet.
 pub var question: Question? = none
@@ -52,18 +52,17 @@ task follow_the_date_on_waking {
   }
 }
 
-// Makes a change that Undo can take back. One that fails saves nothing. A drag's moves share a
-// step, so long as nothing comes between them.
-fn change<E>(make_change: pure fn(edit Sheet) fails E, is_drag: Bool = false) fails E {
+// Makes a change that Undo can take back. One that fails saves nothing.
+fn change<E>(make_change: pure fn(edit Sheet) fails E, cause: Cause = :other) fails E {
   before = @saved.change(it => {
-    newest = copy it
+    unchanged = copy it
     make_change(edit it)
-    newest
+    unchanged
   })
 
   if @current == before { return }
-  if not (is_drag and @has_drag_step) { @history.record(before) }
-  @has_drag_step = is_drag
+  if not (@drag?.shares_step_with(cause) else false) { @history.record(before) }
+  if edit @drag is some(drag) { drag.note_change(cause) }
 }
 
 fn restore(step: fn(edit Sheet) -> Bool) {
@@ -82,7 +81,7 @@ pub fn redo_change() { restore(it => @history.redo(edit it)) }
 // After another tab's change, Undo would erase its work, and an open question may be out of date.
 fn catch_up() {
   @history.clear()
-  @has_drag_step = false
+  if edit @drag is some(drag) { drag.note_change(:other) }
   @question = none
 }
 
@@ -142,19 +141,18 @@ pub fn move_handover(date: PlanDate) {
   set_facts([:handover(date)])
 }
 
-pub fn begin_drag() {
-  @is_dragging = true
-  @has_drag_step = false
-}
+pub fn begin_drag(grip: Grip) { @drag = Drag(grip) }
 
-pub fn end_drag() { @is_dragging = false }
+pub fn end_drag() { @drag = none }
 
 pub fn drag_handover(date: PlanDate) {
   claim never uses Sheet.accept
   claim never uses Sheet.reopen
   claim never uses Sheet.reopen_all
 
-  change(it => it.set_fact(:handover(date)), is_drag: true)
+  if date == @estate.handover { return }
+  if edit @drag is some(drag) { drag.note_move() }
+  change(it => it.set_fact(:handover(date)), cause: :drag)
 }
 
 pub fn move_start(date: PlanDate) {

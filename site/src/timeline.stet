@@ -5,6 +5,7 @@ import ./axis { Axis, absences_for, axis_for, crowding }
 import ./days
 import ./deadline { auction_words, go_ahead_words, last_job_words }
 import ./diary { Diary, Booking, diary_for }
+import ./drag { Grip }
 import ./plan_dates { plan_date }
 import ./planner
 
@@ -58,49 +59,28 @@ view Absences(dates: Diary) {
 
 fn is_pencilled(booking: Booking) -> Bool { planner.current.open_topics().has(booking.job.topic) }
 
-// A press that goes fewer pixels than this along the strip is a tap, and not a drag.
-const least_drag = 8.0
-
-// Where the key was pressed, and how the strip stood then.
-data Grip { pointer: Int, x: F64, y: F64, handover: Int, axis: Axis, has_moved: Bool = false }
-
 // The slider is only for the keyboard and screen readers. Its thumb would jump to wherever it was
 // touched, which on a phone can be days from the handover.
 view Strip(dates: Diary) {
-  var last_grip: Grip? = none
-
-  // Undo and Redo end a drag while the key is still pressed.
-  live grip = if planner.is_dragging { @last_grip } else { none }
-
   // The scale stays still while the key is being dragged along it.
-  live axis = @grip?.axis else axis_for(dates)
+  live axis = planner.drag?.grip.axis else axis_for(dates)
 
   fn take_hold(press: PointerEvent) {
     if press.button != 0 { return }
-    @last_grip = Grip {
+    planner.begin_drag(Grip {
       pointer: press.id,
       x: press.client_x,
       y: press.client_y,
       handover: dates.handover,
       axis: @axis,
-    }
-
-    planner.begin_drag()
+    })
   }
 
-  fn drag(move: PointerEvent) {
-    held = @grip else return
-    if move.id != held.pointer { return }
-    (across, down) = (move.client_x - held.x, move.client_y - held.y)
-    if not held.has_moved and across.abs() < max(least_drag, down.abs()) { return }
-
+  fn follow(move: PointerEvent) {
+    held = planner.drag else return
+    if move.id != held.grip.pointer { return }
     strip = page.rect(".strip") else panic("the key is on the strip")
-    size = held.axis.size()
-    shift = (across / strip.width * F64(size)).round().to_int_clamped(-size, size)
-    date = plan_date((held.handover + shift).clamp(held.axis.first, held.axis.last)) else return
-    if date == planner.estate.handover { return }
-    planner.drag_handover(date)
-    @last_grip = Grip { ..held, has_moved: true }
+    planner.drag_handover(held.date_at(move.client_x, move.client_y, strip.width) else return)
   }
 
   <div class="strip">
@@ -119,7 +99,7 @@ view Strip(dates: Diary) {
       aria-hidden="true"
       style.left="{100.0 * F64(dates.handover - @axis.first) / F64(@axis.size())}%"
       on.pointerdown={take_hold(event)}
-      on.pointermove={drag(event)}
+      on.pointermove={follow(event)}
       on.pointerup={
         planner.end_drag()
         Window.focus("handover-day")
