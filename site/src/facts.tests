@@ -1,5 +1,8 @@
 import test_tabs { BrowserTab, css, open_tab, wait }
-import ./steps { change, choose_online_plan, chosen, deadline, describe_house, keep_in_hand, marked, move_handover, move_start, online_phrases, saved, saved_text, standing, store_sheet, struck, toggle_fact }
+import ./steps {
+  change, choose_online_plan, chosen, deadline, describe_house, keep_in_hand, marked, move_handover,
+  move_start, online_phrases, saved, saved_text, standing, store_sheet, struck, toggle_fact,
+}
 
 with test_tabs
 

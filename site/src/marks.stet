@@ -4,7 +4,7 @@ import ./options { Option, Piano, Topic }
 import ./plans { Plan }
 import ./sheet { Sheet }
 import ./trades { clashing, keeps_as_much }
-import ./ways { Ways }
+import ./ways { Ways, can_be_had, can_be_picked }
 import ./work { works }
 
 pub data Marks { clashes: List<Option>, struck: List<Option> }
@@ -19,11 +19,7 @@ pub fn marks_for(sheet: Sheet, ways: Ways) -> Marks {
   // Any other option is struck through exactly when no plan with it works.
   claim every option: Option {
     if not sheet.choices.has(option) {
-      result.struck.has(option) == not any plan: Plan {
-        works(plan, sheet.estate)
-          and plan.has(option)
-          and every choice in sheet.choices { choice.topic() == option.topic() or plan.has(choice) }
-      }
+      result.struck.has(option) == not can_be_picked(option, sheet.choices, sheet.estate)
     }
   }
 
@@ -51,7 +47,7 @@ spec fn is_shown(choice: Option, sheet: Sheet) -> Bool {
 
 fn shown_clashes(sheet: Sheet, ways: Ways) -> List<Option> {
   require ways.estate == sheet.estate
-  spec fit = any plan: Plan { works(plan, ways.estate) and plan.has_all(sheet.choices) }
+  spec fit = can_be_had(sheet.choices, ways.estate)
   claim every marked in result { sheet.choices.has(marked) and is_shown(marked, sheet) }
 
   // If no plan at all is quick enough, every choice in the paragraph is marked.

@@ -9,7 +9,7 @@ import ./options { Option }
 import ./plan_dates { PlanDate, PlanDay, last_plan_day }
 import ./plans { Plan, all_plans }
 import ./timetable
-import ./ways { can_keep }
+import ./ways { can_be_had, can_keep }
 import ./work { last_chance_for, work_for, works }
 
 pub type Obstacle = objection(Objection) | lack_of_time
@@ -110,25 +110,17 @@ fn job_short_of_notice(plan: Plan, estate: Estate) -> Job? {
   none
 }
 
-spec fn has_time(options: [Option], estate: Estate) -> Bool {
-  any plan: Plan { plan.has_all(options) and works(plan, estate) }
-}
-
 // The first handover after this estate's that isn't before today, and would leave time for these
 // options. It's none if time isn't all that's wrong.
 pub fn next_possible_handover(options: [Option], estate: Estate, today: time.Date) -> PlanDate? {
   claim if result is some(handover) { handover > estate.handover and handover >= today }
-  claim if result is some(handover) {
-    any plan: Plan {
-      plan.has_all(options) and works(plan, Estate { ..estate, handover })
-    }
-  }
+  claim if result is some(handover) { can_be_had(options, Estate { ..estate, handover }) }
 
   // It's only none if no later day would do.
   claim if result is none {
     every handover: PlanDate {
       if estate.handover < handover and today <= handover {
-        not has_time(options, Estate { ..estate, handover })
+        not can_be_had(options, Estate { ..estate, handover })
       }
     }
   }
@@ -137,7 +129,7 @@ pub fn next_possible_handover(options: [Option], estate: Estate, today: time.Dat
   claim if result is some(offered) {
     every handover: PlanDate {
       if estate.handover < handover < offered and today <= handover {
-        not has_time(options, Estate { ..estate, handover })
+        not can_be_had(options, Estate { ..estate, handover })
       }
     }
   }
@@ -154,7 +146,7 @@ pub fn next_possible_handover(options: [Option], estate: Estate, today: time.Dat
     invariant leaves_time(plans, estate, enough)
     invariant every handover: PlanDate {
       if first <= handover.day_number() <= too_soon {
-        not has_time(options, Estate { ..estate, handover })
+        not can_be_had(options, Estate { ..estate, handover })
       }
     }
 

@@ -8,7 +8,7 @@ import ./plan_dates { PlanDate }
 import ./plans { Plan }
 import ./sheet { Sheet, Trade }
 import ./trades { given_up, keeps_as_much, trades_for }
-import ./ways { Ways, can_keep }
+import ./ways { Ways, can_be_had, can_be_picked, can_keep }
 import ./work { works }
 
 pub type Question = why_not(Option) | clash
@@ -45,7 +45,13 @@ pub fn Question.others(self, sheet: Sheet) -> List<Option> {
 }
 
 // All that a plan would need to have, for nothing else to give.
-pub fn Question.wanted_and_others(self, sheet: Sheet) -> List<Option> { @wanted() + @others(sheet) }
+pub fn Question.wanted_and_others(self, sheet: Sheet) -> List<Option> {
+  claim every option: Option {
+    result.has(option) == (self == :why_not(option) or @others(sheet).has(option))
+  }
+
+  @wanted() + @others(sheet)
+}
 
 pub data Swap { from: Option, to: Option }
 
@@ -164,11 +170,8 @@ pub fn picking(option: Option, sheet: Sheet) -> Trade {
   }
 
   // It's accepted exactly when the option is available.
-  claim result.is_possible(sheet.choices, sheet.estate) == any plan: Plan {
-    works(plan, sheet.estate)
-      and plan.has(option)
-      and every choice in sheet.choices { choice.topic() == option.topic() or plan.has(choice) }
-  }
+  claim result.is_possible(sheet.choices, sheet.estate)
+    == can_be_picked(option, sheet.choices, sheet.estate)
 
   Trade { gives: sheet.choices.filter(choice => choice.topic() == option.topic()), takes: [option] }
 }
@@ -214,11 +217,7 @@ pub fn day_off_offers(question: Question, sheet: Sheet) -> List<DayOffOffer> {
     result.any(offer => offer.listed == listed)
       == (sheet.entries().get(listed.at) == listed.entry
         and listed.entry.can_be_given_up
-        and any plan: Plan {
-          works(plan, sheet.estate.without_entry(listed.at))
-            and plan.has_all(question.wanted())
-            and plan.has_all(question.others(sheet))
-        })
+        and can_be_had(question.wanted_and_others(sheet), sheet.estate.without_entry(listed.at)))
   }
 
   // Agreeing is never refused, and nothing else has to give.

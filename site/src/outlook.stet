@@ -4,7 +4,7 @@ import ./money { estimate, fee, pounds }
 import ./obstacles { nearest_plan }
 import ./options { Option, Topic }
 import ./plans { Plan }
-import ./ways { Ways }
+import ./ways { Ways, can_be_had }
 import ./work { works }
 
 // `plans` are those that the figures cover, and `drawn` is the one on the timeline, which leaves
@@ -13,7 +13,7 @@ import ./work { works }
 pub data Outlook { house: House, fits: Bool, plans: List<Plan>, drawn: Plan }
 
 pub fn outlook_for(choices: [Option], ways: Ways) -> Outlook {
-  claim result.fits == any plan: Plan { works(plan, ways.estate) and plan.has_all(choices) }
+  claim result.fits == can_be_had(choices, ways.estate)
   claim if result.fits {
     works(result.drawn, ways.estate) and result.drawn.has_all(choices)
   }

@@ -8,7 +8,7 @@ import ./in_hand { DaysInHand }
 import ./options { Option, Topic, choices_besides }
 import ./plan_dates { PlanDate }
 import ./plans { Plan }
-import ./ways { can_keep }
+import ./ways { can_be_had, can_keep }
 import ./work { works }
 
 // The days in hand are only an aim. They're kept out of the estate, which decides what plans work.
@@ -158,9 +158,7 @@ pub fn Sheet.accept(edit self, trade: Trade) -> Bool {
   }
 
   // Choosing never leads into a dead end.
-  claim if result {
-    any plan: Plan { works(plan, @estate) and plan.has_all(@choices) }
-  }
+  claim if result { can_be_had(@choices, @estate) }
 
   kept = @choices.filter(choice => not trade.gives.has(choice) and not trade.takes.has(choice))
   after = kept + trade.takes
@@ -243,9 +241,7 @@ pub fn Sheet.open_topics(self) -> List<Topic> {
 }
 
 pub fn Sheet.can_print(self) -> Bool {
-  claim result
-    == (@open_topics().is_empty()
-      and any plan: Plan { works(plan, @estate) and plan.has_all(@choices) })
+  claim result == (@open_topics().is_empty() and can_be_had(@choices, @estate))
 
   @open_topics().is_empty() and can_keep(@choices, @estate)
 }

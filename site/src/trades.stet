@@ -2,7 +2,7 @@
 import ./money { estimate }
 import ./options { Option }
 import ./plans { Plan }
-import ./ways { Ways }
+import ./ways { Ways, can_be_had }
 import ./work { works }
 
 // The choices that this plan gives up.
@@ -78,7 +78,7 @@ pub fn trades_for(wanted: [Option], choices: [Option], ways: Ways) -> List<Plan>
 // The choices that take part in a clash, which are those that some way out of it would give up. If
 // no plan at all is quick enough, that's all of them.
 pub fn clashing(choices: [Option], ways: Ways) -> List<Option> {
-  spec fit = any plan: Plan { works(plan, ways.estate) and plan.has_all(choices) }
+  spec fit = can_be_had(choices, ways.estate)
   claim result.is_empty() == (fit or choices.is_empty())
 
   // The choices that aren't marked can all be kept.
