@@ -67,6 +67,8 @@ pub fn diary_for(plan: Plan, estate: Estate, in_hand: DaysInHand) -> Diary {
   work = work_for(plan, estate.house)
   limit = finish_before(work, estate, in_hand)
   go_ahead = timetable.latest_start(work, limit, estate.days_off)
+  proof timetable.more_time_never_hurts(work, limit, estate.handover_day(), estate.days_off)
+
   var bookings = List<Booking>()
   for at, day in timetable.latest_days(work, limit, estate.days_off) {
     invariant at == 0 or bookings.last()?.job == work[at - 1]

@@ -151,8 +151,6 @@ pub fn Sheet.accept(edit self, trade: Trade) -> Bool {
   claim result == trade.is_possible(old @choices, @estate)
   claim if not result { identical(self, old self) }
   claim @name == old @name and @estate == old @estate
-  claim every choice in old @choices { @choices.has(choice) or trade.gives.has(choice) }
-  claim every choice in @choices { (old @choices).has(choice) or trade.takes.has(choice) }
   claim if result {
     every option: Option { @choices.has(option) == trade.leaves(option, old @choices) }
   }

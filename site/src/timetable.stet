@@ -76,3 +76,11 @@ pub fn latest_start(work: [Job], limit: Int, days_off: DaysOff) -> Int {
 
   latest
 }
+
+// Whatever is done before one limit is done before any later one.
+pub proof fn more_time_never_hurts(work: [Job], limit: Int, later: Int, days_off: DaysOff) {
+  require limit <= later
+  claim latest_start(work, limit, days_off) <= latest_start(work, later, days_off)
+
+  prove can_be_done(work, latest_start(work, limit, days_off), later, days_off)
+}

@@ -34,12 +34,8 @@ pub fn last_chance_for(plan: Plan, estate: Estate) -> Int {
   timetable.latest_start(work_for(plan, estate.house), estate.handover_day(), estate.days_off)
 }
 
-// Each day's job, in order.
+// Each day's job, in order. emptying.stet proves that it leaves nothing behind.
 pub fn work_for(plan: Plan, house: House) -> List<Job> {
-  // Neither the piano nor the unsold furniture is ever left behind.
-  claim if house.has_piano { result.has(:piano_movers) or result.has(:specialist_movers) }
-  claim if plan.reserves != :unreserved { result.has(:hauling) or result.has(:carting) }
-
   cataloguing(plan.catalogue, house)
     + selling(plan, house)
     + piano_moving(plan, house)
