@@ -31,7 +31,7 @@ pub fn diary_for(plan: Plan, estate: Estate, in_hand: DaysInHand) -> Diary {
 
   spec needed = work_for(plan, estate.house)
   claim result.start == estate.start_day() and result.handover == estate.handover_day()
-  claim result.plan == plan and result.in_hand == in_hand
+  claim result.plan == plan and result.days_off == estate.days_off and result.in_hand == in_hand
   claim every booking in result.bookings { needed.has(booking.job) }
 
   // The days in hand are free of jobs, or else as many of them as any timetable could keep.
