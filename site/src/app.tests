@@ -1,7 +1,7 @@
 import test_tabs { css, open_tab }
 import ./steps {
-  change, choose_online_plan, chosen, online_phrases, proceeds, saved_text, standing, store_sheet,
-  struck,
+  change, choose_online_plan, chosen, deadline, online_phrases, proceeds, reopen_after, saved_text,
+  standing, store_sheet, struck,
 }
 
 with test_tabs
@@ -11,6 +11,32 @@ test "at first, only the narrow lane rules anything out" {
   expect tab.texts(css(".headline")) == ["Glebe House must be empty by Friday 2 April."]
   expect tab.count(css(".offered")) == 22
   expect struck(tab) == ["on site to all comers"]
+}
+
+// The sample's dates move by whole weeks, and it has no days off, so one week covers every day.
+test "README.md's example works as it's written, on each day of the week" {
+  tab = reopen_after(open_tab("/"), each(0..7))
+  expect struck(tab).has("on site to all comers") and not struck(tab).has("by the roomful")
+  tab.click("online")
+  expect struck(tab).has("by the roomful")
+  tab.click("by the roomful")
+  expect tab.texts(css(".reason"))
+    == ["Online bidders need a photograph of each lot, and a roomful has none."]
+  expect tab.count(css(".trades li")) == 1
+  tab.click("Agree: on site by invitation")
+  for phrase in [
+    "private previews",
+    "no reserves",
+    "collect in timed slots",
+    "sells with the rest",
+    "to a clearance firm",
+  ] {
+    tab.click(phrase)
+  }
+
+  expect standing(tab) == "It’s all settled, and the house is empty in time."
+  expect proceeds(tab) == "£7,993" and deadline(tab).starts_with("Give the go-ahead by ")
+  expect tab.is_enabled("Print")
 }
 
 test "a choice narrows the others, until it's left open again" {
