@@ -96,5 +96,22 @@ pub fn clashing(choices: [Option], ways: Ways) -> List<Option> {
   }
 
   nearest = closest(ways.plans, choices)
+
+  // A choice that one of these gives up can't be put back without losing another.
+  prove every choice in choices {
+    every given in nearest {
+      given.has(choice) or any without in ways.plans {
+        every plan in ways.plans {
+          not (plan.has(choice) and keeps_as_much(plan, without, choices))
+        }
+      }
+    }
+  } by {
+    prove ways.plans.has(given)
+    prove given.has(choice) or every plan in ways.plans {
+      not (plan.has(choice) and keeps_as_much(plan, given, choices))
+    }
+  }
+
   choices.filter(choice => nearest.is_empty() or nearest.any(plan => not plan.has(choice)))
 }
